@@ -1,0 +1,72 @@
+// The tiles on the floor of the pool.
+import ./pitch { Row, row_count }
+
+pub const column_count = 64
+pub const brightest = 5
+
+pub type ColumnIndex = Int where 0 <= it < column_count
+pub type Brightness = Int where 1 <= it <= brightest
+
+// A glaze is only a color, and makes no difference to the sound.
+pub type Glaze = gold | coral | lilac | aqua | jade
+
+pub data Tile { brightness: Brightness, glaze: Glaze }
+
+// The place for one tile.
+pub data Spot { column: ColumnIndex, row: Row }
+
+// A column from the bottom up, with none where the floor is bare.
+pub type Column = List<Tile?> where it.size == row_count
+
+pub fn bare_column() -> Column { List<Tile?>.filled(row_count, none) }
+
+// A tone's amplitude, in hundredths of the loudest. Each step is at least 6 dB.
+pub table loudness_of(brightness: Brightness) -> Int {
+  1    => 3
+  2    => 10
+  3    => 25
+  4    => 50
+  else => 100
+}
+
+// A brighter tile is always louder, and even the dimmest is heard.
+claim every dim: Brightness {
+  every bright: Brightness {
+    if dim < bright { 0 < loudness_of(dim) < loudness_of(bright) }
+  }
+}
+
+pub type Mosaic { pub readonly columns: List<Column> }
+  claim @columns.size == column_count
+
+pub fn Mosaic.new() -> Mosaic { Mosaic { columns: List.filled(column_count, bare_column()) } }
+
+pub fn Mosaic.tile_at(self, spot: Spot) -> Tile? { @columns[spot.column][spot.row] }
+
+pub fn Mosaic.tile_count(self) -> Int {
+  @columns.sum(column => column.count(tile => tile is not none))
+}
+
+// Lays a tile, or lifts the one that's there if given none.
+pub fn Mosaic.set(edit self, spot: Spot, tile: Tile?) {
+  claim @tile_at(spot) == tile
+  claim every other: Spot {
+    other == spot or @tile_at(other) == (old self).tile_at(other)
+  }
+
+  @columns[spot.column][spot.row] = tile
+}
+
+// The spots on a straight line, with both ends and no gaps, since a quick pointer skips many.
+pub fn spots_between(from: Spot, to: Spot) -> List<Spot> {
+  steps = max((to.column - from.column).abs(), (to.row - from.row).abs())
+  if steps == 0 { return [to] }
+  List.filled_by(steps + 1, step => Spot {
+    column: part_way(from.column, to.column, step, steps),
+    row: part_way(from.row, to.row, step, steps),
+  })
+}
+
+fn part_way(from: Int, to: Int, step: Int, steps: Int) -> Int {
+  (from * (steps - step) + to * step + steps / 2) / steps
+}
