@@ -1,0 +1,101 @@
+// The extra tiles that would make a column's note fuller, or more like a voice.
+import ./harmony { harmonics, note_of }
+import ./mosaic { Brightness, Column, Glaze, Tile }
+import ./pitch { Harmonic, Note, Row, frequency, is_nearest, row_count, row_of }
+
+// A vowel is two bands of overtones that the mouth makes louder, which are called formants. These
+// are their middles in hertz, for a high voice.
+pub table Style | label: Str | formants: (F64, F64)? {
+  fuller        | "Fuller"   | none
+  ah            | "Ah"       | (850.0, 1220.0)
+  eh            | "Eh"       | (600.0, 2000.0)
+  ee            | "Ee"       | (310.0, 2450.0)
+  oh            | "Oh"       | (500.0, 850.0)
+  oo            | "Oo"       | (330.0, 700.0)
+}
+
+pub data Suggestion { harmonic: Harmonic, row: Row, tile: Tile }
+
+// A tile that would be more steps dimmer than this adds too little to be worth offering.
+const most_dimming = 3
+const hertz_per_dimming = 110.0
+
+// Each harmonic is about as much softer as its number, as a bowed string's is.
+table string_dimming(harmonic: Harmonic) -> Int {
+  1     => 0
+  2     => 1
+  3..=5 => 2
+  6..=8 => 3
+  else  => most_dimming + 1
+}
+
+// The harmonic nearest a formant is at full strength, and its neighbors fall away.
+fn formant_dimming(note: Note, harmonic: Harmonic, formant: F64) -> Int {
+  hertz = frequency(F64(note))
+  distance = (hertz * F64(harmonic) - formant).abs()
+  if distance <= hertz / 2.0 { return 0 }
+  (distance / hertz_per_dimming).round().to_int_clamped(1, most_dimming + 1)
+}
+
+// How many steps dimmer than the note's brightest tile a harmonic should be.
+fn dimming_of(note: Note, harmonic: Harmonic, style: Style) -> Int {
+  (low, high) = style.formants else return string_dimming(harmonic)
+  in_bands = min(formant_dimming(note, harmonic, low), formant_dimming(note, harmonic, high) + 1)
+
+  // The vocal cords put some strength in the first two harmonics, whatever the vowel.
+  if harmonic <= 2 { min(in_bands, harmonic + 1) } else { in_bands }
+}
+
+fn brightest_tile(column: Column, note: Note) -> Tile? {
+  harmonics.filter_map(harmonic => column[try row_of(note, harmonic)]).max_by(it => it.brightness)
+}
+
+// The tiles that a style asks for on bare rows, in the glaze of the note's brightest tile.
+fn wanted_tiles(column: Column, note: Note, style: Style) -> List<Suggestion> {
+  claim every it in result {
+    is_nearest(it.row - note, it.harmonic) and column[it.row] is none
+  }
+
+  lead = brightest_tile(column, note) else return []
+  var wanted = List<Suggestion>()
+  for harmonic in harmonics {
+    row = row_of(note, harmonic) else continue
+    dimming = dimming_of(note, harmonic, style)
+    if column[row] is not none or dimming > most_dimming { continue }
+    tile = Tile { brightness: max(lead.brightness - dimming, 1), glaze: lead.glaze }
+    wanted.push(Suggestion { harmonic, row, tile })
+  }
+
+  wanted
+}
+
+pub fn with_tiles(column: Column, suggestions: [Suggestion]) -> Column {
+  claim every row in 0..row_count {
+    result[row] == column[row] or suggestions.any(it => it.row == row and result[row] == it.tile)
+  }
+
+  var filled = column
+  for suggestion in suggestions { filled[suggestion.row] = suggestion.tile }
+  filled
+}
+
+pub fn offer_for(column: Column, style: Style) -> List<Suggestion> {
+  // Suggested tiles lie on the rows nearest whole multiples of the detected note.
+  claim every it in result {
+    note_of(column) is some(note) and is_nearest(it.row - note, it.harmonic)
+  }
+
+  // Taking an offer never covers a tile of the artist's, or turns the note into another.
+  claim every it in result { column[it.row] is none }
+  claim result.is_empty() or note_of(with_tiles(column, result)) == note_of(column)
+
+  note = note_of(column) else return []
+  var offer = List<Suggestion>()
+  for suggestion in wanted_tiles(column, note, style) {
+    // Together with a stray tile, a new one could spell some other note.
+    longer = offer + [suggestion]
+    if note_of(with_tiles(column, longer)) == note { offer = longer }
+  }
+
+  offer
+}

@@ -1,0 +1,45 @@
+import ./columns { bright_rows, column_of }
+
+fn offered(column: Column, style: Style) -> List<(Int, Int)> {
+  offer_for(column, style).map(it => (Int(it.row), Int(it.tile.brightness)))
+}
+
+test "a lone A3 is offered its next seven harmonics, growing dimmer" {
+  expect offered(bright_rows([4]), :fuller)
+    == [(16, 4), (23, 3), (28, 3), (32, 3), (35, 2), (38, 2), (40, 2)]
+}
+
+test "a vowel is brightest on the harmonics nearest its formants" {
+  // At 220 Hz, those of "ah" are the fourth and the sixth, and those of "ee" the first and the
+  // 11th.
+  expect offered(bright_rows([4]), :ah) == [(16, 2), (23, 3), (28, 5), (32, 3), (35, 4)]
+  expect offered(bright_rows([4]), :ee) == [(16, 4), (23, 2), (44, 2), (46, 4), (47, 2)]
+}
+
+test "a missing note is offered its own row, unless that's under the pool" {
+  expect offered(bright_rows([16, 23, 28]), :fuller).first() == (4, 5)
+  expect offered(bright_rows([0, 7, 12]), :fuller).first() == (16, 3)
+}
+
+test "nothing is offered without a note, or above the pool" (style: Style) {
+  expect offered(bright_rows([]), style).is_empty()
+  expect offered(bright_rows([4, 5]), style).is_empty()
+  expect offered(bright_rows([40]), style).is_empty()
+}
+
+test "the tile that would turn a note into the octave below is left out" {
+  // With row 16 lit as well, these would be harmonics 2, 3, 4, 5, 6, 8 and 10 of row 4.
+  column = bright_rows([23, 28, 32, 35, 40, 44])
+  expect note_of(column) == 16
+  expect offered(column, :fuller) == [(47, 2)]
+}
+
+test "any lone tile with room for an overtone is offered one, and only once" (
+  brightness: Brightness,
+) {
+  column = column_of([(each(0..36), brightness)])
+  style = each(Style.fuller, Style.ah, Style.eh, Style.ee, Style.oh, Style.oo)
+  offer = offer_for(column, style)
+  expect not offer.is_empty() and offer.all(it => it.tile.brightness <= brightness)
+  expect offer_for(with_tiles(column, offer), style).is_empty()
+}
