@@ -57,6 +57,10 @@ pub fn Mosaic.set(edit self, spot: Spot, tile: Tile?) {
   @columns[spot.column][spot.row] = tile
 }
 
+pub fn Mosaic.set_column(edit self, index: ColumnIndex, take column: Column) {
+  @columns[index] = column
+}
+
 // The spots on a straight line, with both ends and no gaps, since a quick pointer skips many.
 pub fn spots_between(from: Spot, to: Spot) -> List<Spot> {
   steps = max((to.column - from.column).abs(), (to.row - from.row).abs())

@@ -1,0 +1,56 @@
+// All that an artist makes: the tiles, the drips, and how fast the line moves.
+import ./harmony { note_of }
+import ./mosaic { Mosaic, Spot, Tile, column_count }
+import ./offer { Style, offer_for, with_tiles }
+import ./water { Drip }
+
+pub const most_drips = 12
+pub const slowest = 3
+pub const fastest = 16
+
+// In columns a second.
+pub type Speed = Int where slowest <= it <= fastest
+
+pub type Piece { pub mosaic: Mosaic, pub readonly drips: List<Drip>, pub speed: Speed }
+  claim @drips.size <= most_drips
+
+pub fn Piece.new() -> Piece { Piece { mosaic: Mosaic(), drips: [], speed: 8 } }
+
+// Returns false if the schedule is full.
+pub fn Piece.add_drip(edit self, drip: Drip) -> ignorable Bool {
+  claim result == (old @drips.size < most_drips)
+  claim @drips == if result { old @drips + [drip] } else { old @drips }
+  claim identical(@mosaic, old @mosaic)
+
+  if @drips.size == most_drips { return false }
+  @drips.push(drip)
+  true
+}
+
+pub fn Piece.replace_drip(edit self, index: Int, drip: Drip) {
+  require 0 <= index < @drips.size
+  claim identical(@mosaic, old @mosaic)
+
+  @drips[index] = drip
+}
+
+pub fn Piece.remove_drip(edit self, index: Int) {
+  require 0 <= index < @drips.size
+  claim identical(@mosaic, old @mosaic)
+
+  _ = @drips.remove(index)
+}
+
+// Lays the tiles that are offered for the columns from `start` up to but not including `end`.
+pub fn Piece.take_offers(edit self, start: Int, end: Int, style: Style) {
+  require 0 <= start <= end <= column_count
+  claim every i, column in old @mosaic.columns {
+    @mosaic.columns[i]
+      == if start <= i < end { with_tiles(column, offer_for(column, style)) } else { column }
+  }
+
+  for i in start..end {
+    column = @mosaic.columns[i]
+    @mosaic.set_column(i, with_tiles(column, offer_for(column, style)))
+  }
+}
