@@ -24,21 +24,22 @@ pub fn Example.piece(self) -> Piece {
 }
 
 // In a drawing, 1 to 5 are brightnesses of its first glaze, and a to e those of its second.
+// The koi is brightest on the rows of the tune's scale, so that it shimmers in tune.
 const koi = """
   ...................aaaa...............
-  bb...............aaabbbaa.............
-  abbb............aabb22222222..........
-  .aabbb.......2222222333ccc33322.......
-  ..aabbb...22223333333cccccc333332.....
-  ...aabb222223ccc333334ccccc44433332...
-  ....aab2233ccccc3334444ccc44444.4332..
-  ....aab22333ccc333344444444cc44444333.
-  ...aabb2222233333333444444cccc4443332.
-  ..aabbb...22222333333333333cc3333322..
-  .aabbb.......2222222233333333322222...
-  abbb.........aab....222bb222222.......
-  bb..........aaa......abbba............
-  ....................aaba..............
+  cb...............abbbbbba.............
+  abba............aaaa22222222..........
+  .aabba.......2222222bbbbbb22222.......
+  ..abccb...2233333333ccccccc3333332....
+  ...aaab22222bbb222222bbbbb222222.222..
+  ....abc3333ccccc333444ccc444444333332.
+  ....aab22222bbb222222222222bb22222222.
+  ...abcc2333333333333333333cccc333332..
+  ..aabba...2222222222222222bbb22222....
+  .aabba.......111222222222222221.......
+  bccb.........bcb......bccb............
+  aa..........aaa......aaaa.............
+  ....................bccb..............
   ...................aaa................
   """
 
@@ -61,7 +62,7 @@ const bubbles = """
 
 const minnow = """
   1..222.
-  122333a
+  122332a
   1..222.
   """
 
@@ -75,7 +76,7 @@ fn koi_pond() -> Piece {
   lay_tune(edit piece.mosaic, tune, 3, Tile { brightness: 3, glaze: :aqua })
   draw(edit piece.mosaic, koi, Spot { column: 11, row: 44 }, :coral, :gold)
   draw(edit piece.mosaic, bubbles, Spot { column: 50, row: 46 }, :aqua, :aqua)
-  draw(edit piece.mosaic, minnow, Spot { column: 2, row: 33 }, :lilac, :lilac)
+  draw(edit piece.mosaic, minnow, Spot { column: 2, row: 32 }, :lilac, :lilac)
   piece.speed = 6
   piece.add_drip(drip(16, 20, 8, :medium))
   piece.add_drip(drip(42, 22, 30, :heavy))

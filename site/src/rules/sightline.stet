@@ -15,7 +15,7 @@ const most_magnified = 4
 const least_rise = knot_gap / most_magnified
 
 // The point on the floor that's seen at one height.
-data Knot { across: Across, up: Int, crest: F64 } where 0 <= up <= pool_height
+data Knot { across: Across, up: Int, crest: u8 } where 0 <= up <= pool_height
 
 pub type Sightline { knots: List<Knot> }
   claim @knots.size == top_knot + 1
@@ -64,10 +64,9 @@ pub fn Sightline.floor_up(self, height: Up) -> Up {
   blend(@knots[knot].up, @knots[knot + 1].up, height % knot_gap)
 }
 
-pub fn Sightline.crest_at(self, height: Up) -> F64 {
+pub fn Sightline.crest_at(self, height: Up) -> Int {
   knot = height / knot_gap
-  (below, above) = (@knots[knot].crest, @knots[knot + 1].crest)
-  below + (above - below) * F64(height % knot_gap) / F64(knot_gap)
+  blend(@knots[knot].crest, @knots[knot + 1].crest, height % knot_gap)
 }
 
 fn blend(from: Int, to: Int, part: Int) -> Int { (from * (knot_gap - part) + to * part) / knot_gap }

@@ -21,9 +21,9 @@ pub fn in_tiles(grains: Int) -> F64 { F64(grains) / F64(grains_per_tile) }
 // `reach` and `wavelength` are in tiles. `rate` is in waves, and `life` in columns, of the line's
 // travel. A life is shorter than a lap, so a drip's ripple is gone before it falls again.
 pub table Weight | label: Str | reach: F64 | wavelength: F64 | rate: F64 | life: F64 {
-  light          | "Light"    | 0.55       | 4.5             | 0.7       | 18.0
-  medium         | "Medium"   | 0.9        | 6.5             | 0.5       | 26.0
-  heavy          | "Heavy"    | 1.5        | 10.0            | 0.33      | 36.0
+  light          | "Light"    | 0.5        | 4.0             | 0.7       | 18.0
+  medium         | "Medium"   | 0.7        | 5.5             | 0.5       | 26.0
+  heavy          | "Heavy"    | 1.1        | 7.5             | 0.33      | 36.0
 }
 
 // A drip lands over `spot`, as the line enters the column `falls_at`.
@@ -35,10 +35,18 @@ pub fn Drip.age_at(self, time: Across) -> F64 {
 }
 
 // One drip's rings at one moment. They lie between `front` and `front - breadth` from the center.
-type Ripple { x: F64, y: F64, front: F64, breadth: F64, wavelength: F64, phase: F64, reach: F64 }
+pub data Ripple {
+  x: F64,
+  y: F64,
+  front: F64,
+  breadth: F64,
+  wavelength: F64,
+  phase: F64,
+  reach: F64,
+}
 
 const tiles_spread_per_column = 1.7
-const waves_per_ripple = 4.0
+const waves_per_ripple = 5.0
 
 fn ripple_of(drip: Drip, time: Across, swell: F64) -> Ripple? {
   age = drip.age_at(time)
@@ -64,7 +72,7 @@ fn Ripple.strength_at(self, distance: F64) -> F64 {
   rise * rise * (3.0 - 2.0 * rise) * (1.0 - behind / @breadth)
 }
 
-pub type Water { ripples: List<Ripple> }
+pub data Water { ripples: List<Ripple> }
 
 // `swell` scales the ripples, from 0 for still water to 1 for their full height.
 pub fn Water.at(time: Across, drips: [Drip], swell: F64) -> Water {
@@ -76,9 +84,11 @@ pub fn Water.at(time: Across, drips: [Drip], swell: F64) -> Water {
 
 pub fn Water.is_still(self) -> Bool { @ripples.is_empty() }
 
+pub const level_crest = 128
+
 // How far the surface bends a look at one point, in grains. `crest` is how high the water stands
 // there, which only lights the picture.
-pub data Bend { across: Int = 0, up: Int = 0, crest: F64 = 0.0 }
+pub data Bend { across: Int = 0, up: Int = 0, crest: u8 = level_crest }
 
 pub fn Water.bend_at(self, across: Int, up: Int) -> Bend {
   claim if @is_still() { result.across == 0 and result.up == 0 }
@@ -97,13 +107,13 @@ pub fn Water.bend_at(self, across: Int, up: Int) -> Bend {
     push = strength * sine(turns) / (distance + 1.0)
     bend_x += push * dx
     bend_y += push * dy
-    crest += strength * sine(turns + 0.25) * 6.5 / ripple.wavelength
+    crest += strength * sine(turns + 0.25) * 7.0 / ripple.wavelength
   }
 
   Bend {
     across: in_grains(bend_x * calm_by_wall(x, column_count)),
     up: in_grains(bend_y * calm_by_wall(y, row_count)),
-    crest,
+    crest: u8(((1.0 + crest) * F64(level_crest)).to_int_clamped(0, 255)),
   }
 }
 

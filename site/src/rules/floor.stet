@@ -1,0 +1,27 @@
+// How the floor would look with no water over it.
+import ./colors { Color, color_of, mix }
+import ./mosaic { Mosaic, Spot, column_count }
+import ./pitch { row_count }
+
+const bare_color: Color = 0x0b2536
+const grout_color: Color = 0x020c15
+
+pub data Face { color: Color, grout: Color = grout_color, is_lit: Bool = false }
+
+// The face of every spot, a column at a time.
+pub data Floor { faces: List<Face> } where faces.size == column_count * row_count
+
+pub fn Floor.of(mosaic: Mosaic) -> Floor {
+  Floor { faces: List.filled_by(column_count * row_count, i => face_of(mosaic, i)) }
+}
+
+pub fn Floor.face_at(self, column: Int, row: Int) -> Face { @faces[column * row_count + row] }
+
+fn face_of(mosaic: Mosaic, index: Int) -> Face {
+  // No two tiles come out of the kiln quite alike. This looks random, and is from 0 to 15.
+  unevenness = u8((index * index * 7919 + index * 104_729) % 211 % 16)
+  match mosaic.tile_at(Spot { column: index / row_count, row: index % row_count }) {
+    some(tile) => Face { color: mix(color_of(tile), 0, unevenness), is_lit: true }
+    none => Face { color: mix(bare_color, 0, unevenness * 5) }
+  }
+}

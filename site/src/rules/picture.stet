@@ -1,0 +1,65 @@
+// Paints the floor as it's seen through the water. It visits every pixel of every frame, so the
+// page runs it as Wasm.
+import ./colors { Color, mix }
+import ./floor { Floor }
+import ./sightline { Sightline }
+import ./water { Up, Water, grains_per_tile, level_crest, pool_height, pool_width }
+
+// How much of each part of a spot its tile covers. A tile is a rounded square with a soft edge,
+// which keeps it smooth however the water bends it.
+const grains_per_part = 4
+const parts = grains_per_tile / grains_per_part
+const tile_shape: List<u8> = List.filled_by(parts * parts, i => cover_at(i / parts, i % parts))
+
+fn cover_at(across: Int, up: Int) -> u8 {
+  outside = beyond_corner(across).hypot(beyond_corner(up)) - 0.14
+  to_byte(0.5 - outside / 0.09)
+}
+
+fn beyond_corner(part: Int) -> F64 { max(((F64(part) + 0.5) / F64(parts) - 0.5).abs() - 0.3, 0.0) }
+
+// A crest gathers the sunlight into a bright band, and a trough casts a faint shadow.
+const sunlight: Color = 0x2a7486
+
+const sunlight_by_crest: List<u8> = List.filled_by(256, crest => {
+  height = F64(crest - level_crest) / F64(level_crest)
+  to_byte(0.1 + 0.22 * height + 0.6 * max(height, 0.0).powi(2))
+})
+
+fn to_byte(fraction: F64) -> u8 { u8((fraction * 255.0).to_int_clamped(0, 255)) }
+
+fn color_seen(floor: Floor, line: Sightline, height: Up) -> Color {
+  (across, up) = (line.floor_across(height), line.floor_up(height))
+  face = floor.face_at(across / grains_per_tile, up / grains_per_tile)
+  cover = tile_shape[part_of(across) * parts + part_of(up)]
+  light = sunlight_by_crest[line.crest_at(height)]
+
+  // The sunlight keeps off the lit tiles, since their brightness has to be their loudness.
+  color = if face.is_lit { face.color } else { mix(face.color, sunlight, light) }
+  mix(mix(face.grout, sunlight, light / 2), color, cover)
+}
+
+fn part_of(grains: Int) -> Int { grains % grains_per_tile / grains_per_part }
+
+// The pixels in rows from the top, as a canvas stores them.
+export fn paint(floor: Floor, water: Water, width: Size, height: Size) -> List<u32> {
+  heights = List.filled_by(height, y => middle_of_pixel(height - 1 - y, height, pool_height))
+  var pixels = List.filled(width * height, u32(0))
+  for x in 0..width {
+    line = Sightline.through(water, middle_of_pixel(x, width, pool_width))
+    for y, seen_at in heights {
+      pixels[y * width + x] = for_canvas(color_seen(floor, line, seen_at))
+    }
+  }
+
+  pixels
+}
+
+fn middle_of_pixel(pixel: Int, pixels: Int, grains: Int) -> Int {
+  (2 * pixel + 1) * grains / (2 * pixels)
+}
+
+// A canvas has red in the lowest byte, and opacity in the highest.
+fn for_canvas(color: Color) -> u32 {
+  0xff00_0000 | ((color & 0xff) << 16) | (color & 0xff00) | (color >> 16)
+}

@@ -1,0 +1,22 @@
+.pool {
+  position: relative;
+  aspect-ratio: 4 / 3;
+  background: #0b2536;
+  border-radius: 3px;
+  box-shadow: 0 0 0 1px #2b5866, 0 18px 60px -20px #1a7f9655;
+}
+
+canvas, svg {
+  position: absolute;
+  inset: 0;
+  width: 100%;
+  height: 100%;
+  border-radius: inherit;
+}
+
+.scanner line { stroke: #f2fdff; stroke-width: 0.1; }
+.scanner .halo { stroke-width: 0.8; opacity: 0.12; }
+.scanner circle { fill: #fff; stroke: #04141f; stroke-width: 0.06; }
+
+.pitches { grid-column: 1; position: relative; font-size: 0.7rem; color: var(--muted-foreground); }
+.pitches span { position: absolute; right: 0.5rem; line-height: 1; translate: 0 50%; }

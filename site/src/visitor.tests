@@ -1,0 +1,38 @@
+// Helpers that use the page, and read it, as a person would.
+import test_tabs { BrowserTab, css, open_tab }
+
+pub const line_slider = "Scanning line's column"
+
+// Painting the pool takes real time, so tests have few frames.
+pub fn open_page(address: Str = "/") -> BrowserTab {
+  tab = open_tab(address)
+  tab.set_frame_rate(10)
+  tab
+}
+
+// Where a place that's measured in tiles from the bottom left is, in the pool's pixels.
+pub fn pixel_of(tab: BrowserTab, across: F64, up: F64) -> (F64, F64) {
+  box = tab.bounding_box(css(".pool"))
+  (across / 64.0 * box.width, (1.0 - up / 48.0) * box.height)
+}
+
+// The brightness that's painted at a place, from 0 for a bare spot to 5.
+pub fn brightness_seen(tab: BrowserTab, across: F64, up: F64) -> Int {
+  (x, y) = pixel_of(tab, across, up)
+  color = tab.color_at(css("canvas"), x, y)
+  light =
+    0.2126 * F64(color.r).powi(2) + 0.7152 * F64(color.g).powi(2) + 0.0722 * F64(color.b).powi(2)
+  [55.0, 89.0, 121.0, 155.0, 190.0].count(step => light.sqrt() > step)
+}
+
+pub fn brightness_of(tab: BrowserTab, column: Int, row: Int) -> Int {
+  brightness_seen(tab, F64(column) + 0.5, F64(row) + 0.5)
+}
+
+// The pitch of each bead on the scanning line in rows, from the lowest.
+pub fn pitches_on_line(tab: BrowserTab) -> List<F64> {
+  List.filled_by(tab.count(css(".scanner circle")), i => {
+    down = tab.attribute(css(".scanner circle:nth-of-type({i + 1})"), "cy")?.to_float()
+    47.5 - (down else panic("a bead has a height"))
+  })
+}
