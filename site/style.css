@@ -15,6 +15,5 @@
 .app > header { display: flex; align-items: center; gap: 1rem; padding: 0.6rem 1.25rem; }
 h1 { margin: 0; font-size: 1.4rem; font-weight: 600; white-space: nowrap; }
 h1 em { font-weight: 400; color: var(--primary-text); }
-.play { min-width: 6.5rem; }
 
 .stage { display: grid; grid-template-columns: 2rem 1fr; max-width: 54rem; }

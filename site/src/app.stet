@@ -1,7 +1,7 @@
 // Mosaic Under Moving Water: a tile picture that's played as pure tones, through ripples.
-import icons { Icon }
 import site
-import ./state/transport
+import widgets/toasts
+import ./views/playback { Playback }
 import ./views/pool { PitchScale, Pool }
 import ./views/timeline { Timeline }
 
@@ -11,10 +11,7 @@ view Page() {
   <div class="app dark">
     <header>
       <h1>"Mosaic " <em>"under moving water"</em></h1>
-      <button class="primary play" on.click={transport.toggle()}>
-        <Icon name={if transport.is_playing { icons.pause } else { icons.play }}/>
-        if transport.is_playing { "Pause" } else { "Play" }
-      </button>
+      <Playback/>
     </header>
     <main>
       <div class="stage">
@@ -23,5 +20,6 @@ view Page() {
         <Pool/>
       </div>
     </main>
+    <toasts.ToastList/>
   </div>
 }

@@ -29,3 +29,28 @@ test "in a ripple, each tone has moved with its tile" {
   expect pitches.any(pitch => (pitch - pitch.round()).abs() > 0.3)
   expect pitches.map(pitch => brightness_seen(tab, 41.5, pitch + 0.5)) == [5, 4, 3]
 }
+
+test "stilling the water puts every tone back on its row, until it's switched off" {
+  tab = open_page()
+  tab.type(line_slider, "42")
+  bent = pitches_on_line(tab)
+  tab.click("Still water")
+  wait(1s)
+  expect pitches_on_line(tab)[..3] == [2.0, 14.0, 21.0]
+  expect [2, 13, 14, 15, 21].map(row => brightness_of(tab, 41, row)) == [5, 0, 4, 0, 3]
+  tab.click("Still water")
+  wait(1s)
+  expect pitches_on_line(tab) == bent
+}
+
+test "the line follows the speed, and keeps time while the tab is hidden" {
+  tab = open_page()
+  tab.type("Speed", "3")
+  tab.type(line_slider, "1")
+  tab.click("Play")
+  tab.hide()
+  wait(10s)
+  tab.show()
+  tab.click("Pause")
+  expect tab.value(line_slider) == "31"
+}

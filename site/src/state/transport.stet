@@ -1,27 +1,90 @@
-// The scanning line: where it is, and whether it's moving.
-import ../rules/water { Across, Water, grains_per_tile, middle_of, pool_width }
+// The scanning line and the surface. The picture and the sound both follow these.
+import ../rules/mosaic { ColumnIndex }
+import ../rules/player { Cue, Motion, moved_on, time_at }
+import ../rules/water { Water, grains_per_tile, middle_of }
 import ./studio
 
 pub var is_playing = false
 
 // The page opens partway through a ripple, to show what it's for.
-pub var time: Across = middle_of(42)
+var place = F64(middle_of(42))
+var placed_at = Clock.monotonic()
 
+pub live time = time_at(@place)
 pub live column = @time / grains_per_tile
-pub live water = Water.at(@time, studio.piece.drips, 1.0)
 
-pub fn toggle() { @is_playing = not @is_playing }
+pub fn toggle() {
+  catch_up()
+  @is_playing = not @is_playing
+}
 
-pub fn seek(to: Across) { @time = to }
+pub fn seek(to: ColumnIndex) {
+  catch_up()
+  @place = F64(middle_of(to))
+}
+
+fn catch_up() {
+  now = Clock.monotonic()
+  if @is_playing {
+    @place = moved_on(@place, studio.piece.speed, (now - @placed_at).float_seconds())
+  }
+
+  @placed_at = now
+}
 
 task scan {
   run while @is_playing
 
+  loop {
+    _ = await Window.next_frame()
+    catch_up()
+  }
+}
+
+// While the line is paused, this lets it be heard for a moment.
+pub action sound_briefly() {
+  restart if running
+
+  await sleep(600ms)
+}
+
+pub live motion: Motion = if @is_playing {
+  :scanning
+} else if sound_briefly.running {
+  :holding
+} else {
+  :silent
+}
+
+// The artist can still the water, to compare the piece with and without its ripples.
+pub var is_stilled = false
+
+pub fn set_stilled(is_on: Bool) { @is_stilled = is_on }
+
+var swell = 1.0
+live wanted_swell = if @is_stilled { 0.0 } else { 1.0 }
+
+pub live water = Water.at(@time, studio.piece.drips, @swell)
+pub live is_moving = @is_playing or @swell != @wanted_swell
+
+const milliseconds_to_settle = 250.0
+
+task ease_swell {
+  run while @swell != @wanted_swell
+
   var last_frame = await Window.next_frame()
   loop {
     now = await Window.next_frame()
-    grains = (now - last_frame) / 1000.0 * F64(studio.piece.speed * grains_per_tile)
+    step = (now - last_frame) / milliseconds_to_settle
     last_frame = now
-    @time = (@time + grains.round().to_int_clamped(0, Int.max_value() / 2)) % pool_width
+    @swell = @wanted_swell.clamp(@swell - step, @swell + step)
   }
+}
+
+// What to start playing now, if it will take `delay` seconds to reach the ear. This goes by the
+// clock, since a hidden tab has no frames.
+pub fn cue(delay: F64) -> Cue {
+  catch_up()
+  ahead = if @is_playing { moved_on(@place, studio.piece.speed, delay) } else { @place }
+  Cue { motion: @motion, place: ahead, swell: @swell }
 }

@@ -13,7 +13,7 @@ pub view Pool() {
   live floor = Floor.of(studio.piece.mosaic)
 
   // A moving picture has to be quick, and a resting one sharp.
-  live pixels_per_tile = if transport.is_playing { 12 } else { 20 }
+  live pixels_per_tile = if transport.is_moving { 12 } else { 20 }
 
   task repaint {
     restart on @floor, transport.water, @pixels_per_tile

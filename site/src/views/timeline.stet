@@ -1,6 +1,5 @@
 // The strip over the pool, where the scanning line is moved by hand.
 import ../rules/mosaic { column_count }
-import ../rules/water { middle_of }
 import ../state/transport
 
 pub view Timeline() {
@@ -11,7 +10,10 @@ pub view Timeline() {
       min="1"
       max={column_count}
       value={transport.column + 1}
-      on.input={transport.seek(middle_of(value - 1))}
+      on.input={
+        transport.seek(value - 1)
+        transport.sound_briefly()
+      }
     />
   </div>
 }
