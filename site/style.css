@@ -16,4 +16,14 @@
 h1 { margin: 0; font-size: 1.4rem; font-weight: 600; white-space: nowrap; }
 h1 em { font-weight: 400; color: var(--primary-text); }
 
-.stage { display: grid; grid-template-columns: 2rem 1fr; max-width: 54rem; }
+/* The pool is as large as the window's height allows, with the tools and the panels beside it. */
+main {
+  display: grid;
+  grid-template-columns: 3.75rem minmax(0, max(34rem, (100dvh - 12rem) * 4 / 3 + 2rem)) 19rem;
+  justify-content: center;
+  align-items: start;
+  column-gap: 0.75rem;
+  padding: 0.25rem 1rem 1rem;
+}
+
+.stage { display: grid; grid-template-columns: 2rem minmax(0, 1fr); }

@@ -1,9 +1,12 @@
 // Mosaic Under Moving Water: a tile picture that's played as pure tones, through ripples.
 import site
 import widgets/toasts
+import widgets/tooltips
 import ./views/playback { Playback }
-import ./views/pool { PitchScale, Pool }
+import ./views/pool { Caption, PitchScale, Pool }
 import ./views/timeline { Timeline }
+import ./views/toolbox { Toolbox }
+import ./views/commands { Commands }
 
 const config = site.Config { wasm: ["site/src/rules/picture"] }
 
@@ -12,14 +15,18 @@ view Page() {
     <header>
       <h1>"Mosaic " <em>"under moving water"</em></h1>
       <Playback/>
+      <Commands/>
     </header>
     <main>
+      <Toolbox/>
       <div class="stage">
         <Timeline/>
         <PitchScale/>
         <Pool/>
+        <Caption/>
       </div>
     </main>
     <toasts.ToastList/>
+    <tooltips.Tooltips/>
   </div>
 }

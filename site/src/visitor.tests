@@ -1,5 +1,5 @@
 // Helpers that use the page, and read it, as a person would.
-import test_tabs { BrowserTab, css, open_tab }
+import test_tabs { BrowserTab, css, open_tab, wait }
 
 pub const line_slider = "Scanning line's column"
 
@@ -35,4 +35,25 @@ pub fn pitches_on_line(tab: BrowserTab) -> List<F64> {
     down = tab.attribute(css(".scanner circle:nth-of-type({i + 1})"), "cy")?.to_float()
     47.5 - (down else panic("a bead has a height"))
   })
+}
+
+pub fn point_at_spot(tab: BrowserTab, column: Int, row: Int) {
+  (x, y) = pixel_of(tab, F64(column) + 0.5, F64(row) + 0.5)
+  tab.point_at(css(".pool"), x, y)
+}
+
+// Drags through some columns and rows, and lets the water settle.
+pub fn drag_through(tab: BrowserTab, spots: [(Int, Int)]) {
+  for i, (column, row) in spots {
+    point_at_spot(tab, column, row)
+    if i == 0 { tab.pointer_down() }
+  }
+
+  tab.pointer_up()
+  wait(500ms)
+}
+
+// The brightness of each spot along part of a row.
+pub fn row_seen(tab: BrowserTab, row: Int, start: Int, end: Int) -> List<Int> {
+  List.filled_by(end - start, i => brightness_of(tab, start + i, row))
 }

@@ -23,3 +23,9 @@ table shades_of(glaze: Glaze) -> [Color; 5] {
 }
 
 pub fn color_of(tile: Tile) -> Color { shades_of(tile.glaze)[tile.brightness - 1] }
+
+// The red, green and blue of a tile, for a style.
+pub fn parts_of(tile: Tile) -> (Int, Int, Int) {
+  color = Int(color_of(tile))
+  (color >> 16, (color >> 8) & 0xff, color & 0xff)
+}

@@ -15,6 +15,10 @@ pub data Tile { brightness: Brightness, glaze: Glaze }
 // The place for one tile.
 pub data Spot { column: ColumnIndex, row: Row }
 
+pub fn Spot.nearest(column: Int, row: Int) -> Spot {
+  Spot { column: column.clamp(0, column_count - 1), row: row.clamp(0, row_count - 1) }
+}
+
 // A column from the bottom up, with none where the floor is bare.
 pub type Column = List<Tile?> where it.size == row_count
 

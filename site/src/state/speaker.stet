@@ -11,6 +11,21 @@ pub var volume = 70
 
 pub fn set_volume(percent: Int) { @volume = percent }
 
+// The Player keeps time by itself, but the sound card's clock drifts from the page's.
+var time_checks = 0
+
+task check_time {
+  run while transport.is_playing
+
+  loop {
+    await sleep(500ms)
+    @time_checks += 1
+  }
+}
+
+// The Player needs a new cue when any of these changes.
+live news = (transport.motion, transport.swell, transport.seeks, @volume, @time_checks)
+
 task speak {
   // A browser allows sound only after a click or a key press, and the first sound follows one.
   await until transport.motion != :silent
@@ -25,6 +40,7 @@ task speak {
 
   var loaded = Piece()
   loop {
+    told = @news
     if loaded != studio.piece {
       piece = studio.piece
       await player.run((edit it) => it.load(piece))
@@ -34,12 +50,8 @@ task speak {
     cue = transport.cue(context.base_latency + context.output_latency)
     await player.run((edit it) => it.follow(cue))
     amplifier.gain.set_target_at_time((F64(@volume) / 100.0).powi(2), context.current_time, 0.01)
-    if cue.motion == :silent {
-      await until transport.motion != :silent
-    } else {
-      if context.state != :running { wake(context) }
-      await sleep(30ms)
-    }
+    if context.state != :running { wake(context) }
+    await until @news != told or loaded != studio.piece
   }
 }
 

@@ -16,11 +16,26 @@ pub live column = @time / grains_per_tile
 pub fn toggle() {
   catch_up()
   @is_playing = not @is_playing
+  @is_settled = false
+  sound_briefly.stop()
 }
+
+// How many times the line has been moved by hand.
+pub var seeks = 0
 
 pub fn seek(to: ColumnIndex) {
   catch_up()
   @place = F64(middle_of(to))
+  @seeks += 1
+  @is_settled = false
+}
+
+// Lets the artist hear a column that they're working on, unless the piece is playing.
+pub fn audition(heard: ColumnIndex) {
+  if @is_playing { return }
+  seek(heard)
+  settle()
+  sound_briefly()
 }
 
 fn catch_up() {
@@ -59,10 +74,18 @@ pub live motion: Motion = if @is_playing {
 // The artist can still the water, to compare the piece with and without its ripples.
 pub var is_stilled = false
 
-pub fn set_stilled(is_on: Bool) { @is_stilled = is_on }
+pub fn set_stilled(is_on: Bool) {
+  @is_stilled = is_on
+  @is_settled = false
+}
 
-var swell = 1.0
-live wanted_swell = if @is_stilled { 0.0 } else { 1.0 }
+// Frozen ripples would be in the way of work on the tiles, so paused water settles for that.
+var is_settled = false
+
+pub fn settle() { @is_settled = not @is_playing }
+
+pub var swell = 1.0
+live wanted_swell = if @is_stilled or @is_settled { 0.0 } else { 1.0 }
 
 pub live water = Water.at(@time, studio.piece.drips, @swell)
 pub live is_moving = @is_playing or @swell != @wanted_swell

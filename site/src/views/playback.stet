@@ -27,7 +27,8 @@ pub view Playback() {
         min={slowest}
         max={fastest}
         value={studio.piece.speed}
-        on.input={studio.set_speed(value)}
+        on.input={studio.adjust(it => it.speed = value)}
+        on.change={studio.finish_gesture()}
       />
     </label>
     <label class="slider">

@@ -1,12 +1,15 @@
 .pool {
   position: relative;
   aspect-ratio: 4 / 3;
+  cursor: crosshair;
+  touch-action: none;
+  user-select: none;
   background: #0b2536;
   border-radius: 3px;
   box-shadow: 0 0 0 1px #2b5866, 0 18px 60px -20px #1a7f9655;
 }
 
-canvas, svg {
+.pool > :global(canvas), svg {
   position: absolute;
   inset: 0;
   width: 100%;
@@ -20,3 +23,18 @@ canvas, svg {
 
 .pitches { grid-column: 1; position: relative; font-size: 0.7rem; color: var(--muted-foreground); }
 .pitches span { position: absolute; right: 0.5rem; line-height: 1; translate: 0 50%; }
+
+.cursor { fill: none; stroke: #fff; stroke-width: 0.12; }
+.cursor .row-guide { fill: #fff; stroke: none; opacity: 0.06; }
+
+.caption {
+  grid-column: 2;
+  display: flex;
+  justify-content: space-between;
+  gap: 1rem;
+  margin: 0.5rem 0 0;
+  font-size: 0.8rem;
+  color: var(--muted-foreground);
+}
+
+.place { flex: 0 0 11.5rem; text-align: end; font-variant-numeric: tabular-nums; }

@@ -1,44 +1,82 @@
-// The picture, and the scanning line over it.
-import browser
-import ../rules/floor { Floor }
-import ../rules/mosaic { column_count }
-import ../rules/picture
-import ../rules/pitch { name_of, row_count }
+// The pool: what's drawn over its picture, and how the pointer and the keys work in it.
+import ../rules/mosaic { Spot, column_count }
+import ../rules/pitch { frequency, name_of, row_count }
 import ../rules/sightline { tones_at }
-import ../rules/water { Water, in_tiles }
+import ../rules/water { in_tiles }
 import ../state/studio
+import ../state/tools
 import ../state/transport
+import ./floor_canvas { FloorCanvas }
 
 pub view Pool() {
-  live floor = Floor.of(studio.piece.mosaic)
+  // Only the first pointer to come down draws, so a second finger can't scribble a line to itself.
+  var held_pointer: Int? = none
 
-  // A moving picture has to be quick, and a resting one sharp.
-  live pixels_per_tile = if transport.is_moving { 12 } else { 20 }
-
-  task repaint {
-    restart on @floor, transport.water, @pixels_per_tile
-
-    await next_draw()
-    paint(@floor, transport.water, @pixels_per_tile)
+  fn press(event: PointerEvent) {
+    if event.button != 0 or @held_pointer is not none { return }
+    @held_pointer = event.id
+    tools.press(spot_under(event))
   }
 
-  <div class="pool">
-    <canvas id="floor" aria-hidden="true"></canvas>
-    <svg viewBox="0 0 {column_count} {row_count}" aria-hidden="true"><ScanningLine/></svg>
+  fn move(event: PointerEvent) {
+    if @held_pointer is none or @held_pointer == event.id { tools.move_to(spot_under(event)) }
+  }
+
+  fn release(event: PointerEvent) {
+    if @held_pointer != event.id { return }
+    @held_pointer = none
+    tools.release()
+  }
+
+  <div
+    class="pool"
+    role="application"
+    aria-label="The pool. The arrow keys move, and Enter uses the tool."
+    tabindex="0"
+    on.pointerdown={press(event)}
+    on.pointermove={move(event)}
+    on.pointerup={release(event)}
+    on.pointercancel={release(event)}
+    on.pointerleave={tools.leave()}
+    on.keydown={use_key(event)}
+    on.blur={tools.leave()}
+  >
+    <FloorCanvas/>
+    <svg viewBox="0 0 {column_count} {row_count}" aria-hidden="true">
+      <ScanningLine/>
+      if tools.cursor is some(spot) { <Cursor spot={spot}/> }
+    </svg>
   </div>
 }
 
-fn paint(floor: Floor, water: Water, pixels_per_tile: Size) {
-  (width, height) = (column_count * pixels_per_tile, row_count * pixels_per_tile)
-  canvas = document.element("canvas#floor")
-  if canvas.width != width {
-    canvas.width = width
-    canvas.height = height
+fn spot_under(event: PointerEvent) -> Spot {
+  across = (event.x / event.width * F64(column_count)).floor()
+  down = (event.y / event.height * F64(row_count)).floor()
+  Spot.nearest(
+    across.to_int_clamped(0, column_count),
+    row_count - 1 - down.to_int_clamped(0, row_count),
+  )
+}
+
+fn use_key(event: KeyEvent) {
+  if event.ctrl or event.meta or event.alt { return }
+  match event.key {
+    "ArrowLeft" => tools.nudge(-1, 0, event.shift)
+    "ArrowRight" => tools.nudge(1, 0, event.shift)
+    "ArrowUp" => tools.nudge(0, 1, event.shift)
+    "ArrowDown" => tools.nudge(0, -1, event.shift)
+    "Enter" => tools.press_at_cursor()
+    else => return
   }
 
-  pen = canvas.get_context("2d") else return
-  pixels = Uint32Array(picture.paint(floor, water, width, height))
-  pen.put_image_data(ImageData(Uint8ClampedArray(pixels.buffer), width, height), 0, 0)
+  event.prevent_default()
+}
+
+view Cursor(spot: Spot) {
+  <g class="cursor" transform="translate(0 {row_count - 1 - spot.row})">
+    <rect class="row-guide" width={column_count} height="1"/>
+    <rect x={spot.column} width="1" height="1" rx="0.2"/>
+  </g>
 }
 
 // Each bead on the line is a tone, at the height of its pitch.
@@ -66,4 +104,16 @@ pub view PitchScale() {
       <span style.bottom="{F64(row * 2 + 1) * 50.0 / F64(row_count)}%">{name_of(row)}</span>
     }
   </div>
+}
+
+// Says what the tool does, and where it is.
+pub view Caption() {
+  <p class="caption">
+    <span>{tools.tool.hint}</span>
+    <span class="place" aria-live="polite">
+      if tools.cursor is some(spot) {
+        "Column {spot.column + 1} · {name_of(spot.row)} · {frequency(F64(spot.row)).to_fixed(0)} Hz"
+      }
+    </span>
+  </p>
 }

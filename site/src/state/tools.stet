@@ -1,0 +1,83 @@
+// The tool in the artist's hand, and what it does to the pool.
+import ../rules/mosaic { Brightness, Glaze, Spot, Tile, column_count, spots_between }
+import ../rules/pitch { row_count }
+import ./studio
+import ./transport
+
+pub table Tool | label: Str | shortcut: Str | hint: Str {
+  tile         | "Tile"     | "t"           | "Drag to lay tiles. Higher rows are higher tones, and brighter tiles are louder."
+  hold         | "Hold"     | "h"           | "Drag sideways to hold one flat tone, however your hand wanders."
+  erase        | "Erase"    | "e"           | "Drag to lift tiles from the floor."
+}
+
+pub var tool = Tool.tile
+pub var brush = Tile { brightness: 5, glaze: :gold }
+
+// The spot that the pointer or the arrow keys are on. It's a place on the floor whatever the water
+// is doing, so that a ripple never decides where a tile goes.
+pub var cursor: Spot? = none
+
+// The last spot of the stroke that's under way.
+var stroke: Spot? = none
+
+pub fn choose(chosen: Tool) {
+  release()
+  @tool = chosen
+}
+
+pub fn choose_brightness(brightness: Brightness) {
+  @brush.brightness = brightness
+  take_up_tiles()
+}
+
+pub fn choose_glaze(glaze: Glaze) {
+  @brush.glaze = glaze
+  take_up_tiles()
+}
+
+fn take_up_tiles() {
+  if @tool != :hold { choose(:tile) }
+}
+
+pub fn press(spot: Spot) {
+  release()
+  @stroke = spot
+  move_to(spot)
+}
+
+pub fn move_to(pointed_at: Spot) {
+  transport.settle()
+  @cursor = pointed_at
+  last = @stroke else return
+  spot = if @tool == :hold { Spot { ..pointed_at, row: last.row } } else { pointed_at }
+  @cursor = spot
+  @stroke = spot
+  laid: Tile? = if @tool == :erase { none } else { @brush }
+  studio.adjust(
+    piece => for each_spot in spots_between(last, spot) { piece.mosaic.set(each_spot, laid) }
+  )
+  transport.audition(spot.column)
+}
+
+pub fn release() {
+  @stroke = none
+  studio.finish_gesture()
+}
+
+pub fn leave() { @cursor = none }
+
+// Where the arrow keys start from.
+const middle = Spot { column: column_count / 2, row: row_count / 2 }
+
+// Moves the cursor by a spot, and with `is_dragging` uses the tool on the way.
+pub fn nudge(right: Int, up: Int, is_dragging: Bool) {
+  from = @cursor else middle
+  if is_dragging { press(from) }
+  move_to(Spot.nearest(from.column + right, from.row + up))
+  if is_dragging { release() }
+}
+
+pub fn press_at_cursor() {
+  press(@cursor else middle)
+  release()
+}

@@ -1,0 +1,1 @@
+.commands { display: flex; align-items: center; gap: 0.25rem; margin-inline-start: auto; }

@@ -1,0 +1,18 @@
+.toolbox { display: flex; flex-direction: column; gap: 0.9rem; }
+.tools { display: grid; gap: 2px; }
+
+.tools button {
+  flex-direction: column;
+  gap: 0.2rem;
+  height: auto;
+  padding: 0.5rem 0.25rem;
+  font-size: 0.75rem;
+}
+
+.tools [aria-pressed=true] { background: #14404f; color: #bdf4ff; }
+
+.swatches { display: flex; flex-direction: column; align-items: center; gap: 6px; }
+.swatches small { font-size: 0.7rem; color: var(--muted-foreground); }
+.swatch { width: 2.25rem; height: 1.5rem; min-height: 0; padding: 0; border-radius: 4px; }
+.glazes .swatch { width: 1.5rem; border-radius: 50%; }
+.swatch[aria-pressed=true] { box-shadow: 0 0 0 2px #05121b, 0 0 0 4px #f2fdff; }
