@@ -27,3 +27,21 @@ main {
 }
 
 .stage { display: grid; grid-template-columns: 2rem minmax(0, 1fr); }
+
+aside { display: grid; gap: 0.75rem; margin-inline-start: 0.5rem; }
+
+.panel {
+  display: grid;
+  gap: 0.6rem;
+  padding: 0.85rem 1rem 1rem;
+  border: 1px solid #17394a;
+  border-radius: 10px;
+  background: #081c29;
+  font-size: 0.85rem;
+}
+
+.panel header { display: flex; align-items: baseline; justify-content: space-between; }
+.panel h2 { margin: 0; font-size: 1.1rem; }
+.panel p { margin: 0; }
+.panel .segmented { display: flex; flex: 1; }
+.panel .segmented button { flex: 1 1 auto; padding-inline: 0.4rem; font-size: 0.8rem; }

@@ -2,6 +2,7 @@
 import site
 import widgets/toasts
 import widgets/tooltips
+import ./views/drip_panel { DripPanel }
 import ./views/playback { Playback }
 import ./views/pool { Caption, PitchScale, Pool }
 import ./views/timeline { Timeline }
@@ -25,6 +26,7 @@ view Page() {
         <Pool/>
         <Caption/>
       </div>
+      <aside><DripPanel/></aside>
     </main>
     <toasts.ToastList/>
     <tooltips.Tooltips/>

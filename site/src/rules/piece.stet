@@ -16,6 +16,13 @@ pub type Piece { pub mosaic: Mosaic, pub readonly drips: List<Drip>, pub speed: 
 
 pub fn Piece.new() -> Piece { Piece { mosaic: Mosaic(), drips: [], speed: 8 } }
 
+// Which drip's marker is at a spot, if any. A marker reaches a tile each way.
+pub fn Piece.drip_near(self, spot: Spot) -> Int? {
+  @drips.find_last_where(
+    drip => (drip.spot.column - spot.column).abs() <= 1 and (drip.spot.row - spot.row).abs() <= 1
+  )
+}
+
 // Returns false if the schedule is full.
 pub fn Piece.add_drip(edit self, drip: Drip) -> ignorable Bool {
   claim result == (old @drips.size < most_drips)

@@ -1,6 +1,7 @@
 // The tool in the artist's hand, and what it does to the pool.
 import ../rules/mosaic { Brightness, Glaze, Spot, Tile, column_count, spots_between }
 import ../rules/pitch { row_count }
+import ./drips
 import ./studio
 import ./transport
 
@@ -8,6 +9,7 @@ pub table Tool | label: Str | shortcut: Str | hint: Str {
   tile         | "Tile"     | "t"           | "Drag to lay tiles. Higher rows are higher tones, and brighter tiles are louder."
   hold         | "Hold"     | "h"           | "Drag sideways to hold one flat tone, however your hand wanders."
   erase        | "Erase"    | "e"           | "Drag to lift tiles from the floor."
+  drip         | "Drip"     | "d"           | "Click where a drip should land, or drag one. While it plays, a new drip falls at once."
 }
 
 pub var tool = Tool.tile
@@ -23,6 +25,7 @@ var stroke: Spot? = none
 pub fn choose(chosen: Tool) {
   release()
   @tool = chosen
+  if chosen == :drip { transport.unsettle() }
 }
 
 pub fn choose_brightness(brightness: Brightness) {
@@ -41,22 +44,34 @@ fn take_up_tiles() {
 
 pub fn press(spot: Spot) {
   release()
+  if @tool == :drip and not drips.choose_or_add(spot) { return }
   @stroke = spot
   move_to(spot)
 }
 
-pub fn move_to(pointed_at: Spot) {
-  transport.settle()
-  @cursor = pointed_at
-  last = @stroke else return
-  spot = if @tool == :hold { Spot { ..pointed_at, row: last.row } } else { pointed_at }
+pub fn move_to(spot: Spot) {
   @cursor = spot
-  @stroke = spot
-  laid: Tile? = if @tool == :erase { none } else { @brush }
-  studio.adjust(
-    piece => for each_spot in spots_between(last, spot) { piece.mosaic.set(each_spot, laid) }
-  )
-  transport.audition(spot.column)
+  if @tool != :drip { transport.settle() }
+  last = @stroke else return
+  match @tool {
+    :tile => lay(last, spot, @brush)
+    :hold => lay(last, Spot { ..spot, row: last.row }, @brush)
+    :erase => lay(last, spot, none)
+    :drip => drag_drip(last, spot)
+  }
+}
+
+fn lay(from: Spot, to: Spot, tile: Tile?) {
+  studio.adjust(piece => for spot in spots_between(from, to) { piece.mosaic.set(spot, tile) })
+  @stroke = to
+  @cursor = to
+  transport.audition(to.column)
+}
+
+// A press that only chooses a drip may be a little off its middle, and mustn't move it.
+fn drag_drip(from: Spot, to: Spot) {
+  if to != from { drips.move_to(to) }
+  @stroke = to
 }
 
 pub fn release() {

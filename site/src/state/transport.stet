@@ -16,7 +16,7 @@ pub live column = @time / grains_per_tile
 pub fn toggle() {
   catch_up()
   @is_playing = not @is_playing
-  @is_settled = false
+  unsettle()
   sound_briefly.stop()
 }
 
@@ -27,7 +27,7 @@ pub fn seek(to: ColumnIndex) {
   catch_up()
   @place = F64(middle_of(to))
   @seeks += 1
-  @is_settled = false
+  unsettle()
 }
 
 // Lets the artist hear a column that they're working on, unless the piece is playing.
@@ -76,13 +76,15 @@ pub var is_stilled = false
 
 pub fn set_stilled(is_on: Bool) {
   @is_stilled = is_on
-  @is_settled = false
+  unsettle()
 }
 
 // Frozen ripples would be in the way of work on the tiles, so paused water settles for that.
 var is_settled = false
 
 pub fn settle() { @is_settled = not @is_playing }
+
+pub fn unsettle() { @is_settled = false }
 
 pub var swell = 1.0
 live wanted_swell = if @is_stilled or @is_settled { 0.0 } else { 1.0 }

@@ -6,6 +6,7 @@ import ../rules/water { in_tiles }
 import ../state/studio
 import ../state/tools
 import ../state/transport
+import ./drip_markers { DripMarkers }
 import ./floor_canvas { FloorCanvas }
 
 pub view Pool() {
@@ -44,6 +45,7 @@ pub view Pool() {
     <FloorCanvas/>
     <svg viewBox="0 0 {column_count} {row_count}" aria-hidden="true">
       <ScanningLine/>
+      <DripMarkers/>
       if tools.cursor is some(spot) { <Cursor spot={spot}/> }
     </svg>
   </div>

@@ -31,3 +31,36 @@ input::-moz-range-thumb {
   background: #f2fdff;
   clip-path: polygon(0 20%, 100% 20%, 100% 60%, 50% 100%, 0 60%);
 }
+
+.lane { position: relative; height: 1.6rem; }
+
+.drop {
+  position: absolute;
+  bottom: 0;
+  isolation: isolate;
+  width: 1.25rem;
+  height: 1.25rem;
+  min-height: 0;
+  padding: 0;
+  translate: -50%;
+  color: #04141f;
+  font-size: 0.68rem;
+  font-weight: 700;
+  line-height: 1.25rem;
+  text-align: center;
+  cursor: ew-resize;
+  touch-action: none;
+}
+
+.drop::before {
+  content: "";
+  position: absolute;
+  inset: 0;
+  z-index: -1;
+  border-radius: 0 50% 50%;
+  rotate: 45deg;
+  background: #4fa9c0;
+}
+
+.drop[aria-pressed=true] { z-index: 1; }
+.drop[aria-pressed=true]::before { background: #bdf4ff; }

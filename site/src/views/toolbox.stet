@@ -44,6 +44,7 @@ view ToolIcon(tool: Tool) {
     :tile => <Icon name={icons.paintbrush}/>
     :hold => <Icon name={icons.move_horizontal}/>
     :erase => <Icon name={icons.eraser}/>
+    :drip => <Icon name={icons.droplet}/>
   }
 }
 

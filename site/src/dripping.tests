@@ -1,0 +1,93 @@
+// Scheduling drips. The piece that the page opens with has three.
+import test_tabs { BrowserTab, css, wait }
+import ./visitor {
+  brightness_of, drag_through, line_slider, open_page, pitches_on_line, point_at_spot,
+}
+
+with test_tabs
+
+fn schedule(tab: BrowserTab) -> Text { tab.texts(css(".schedule")).join("") }
+
+fn count_shown(tab: BrowserTab) -> Text {
+  tab.texts(css("[aria-label=Drips] header small")).join("")
+}
+
+fn remove_every_drip(tab: BrowserTab) {
+  while tab.count(css(".drop")) > 0 { tab.click("Remove this drip") }
+}
+
+test "a new drip bends the tones near it, and removing it flattens them again" {
+  tab = open_page()
+  remove_every_drip(tab)
+  expect count_shown(tab) == "0 of 12" and tab.has_text(css("aside"), "The water is still.")
+  tab.click("Drip")
+  drag_through(tab, [(56, 18)])
+  expect schedule(tab) == "Lands on B4 in column 57, as the line reaches column 53."
+  expect tab.value(line_slider) == "60"
+  expect pitches_on_line(tab)[1..3] != [12.0, 19.0]
+  tab.click("Remove this drip")
+  expect pitches_on_line(tab)[..3] == [0.0, 12.0, 19.0]
+}
+
+test "a press beside a marker chooses its drip without moving it, and a drag moves it" {
+  tab = open_page()
+  tab.click("Drip")
+  drag_through(tab, [(43, 23)])
+  expect schedule(tab) == "Lands on E♭5 in column 43, as the line reaches column 31."
+  expect tab.is_disabled("Undo")
+  drag_through(tab, [(42, 22), (30, 10), (20, 4)])
+  expect schedule(tab) == "Lands on A3 in column 21, as the line reaches column 31."
+  expect count_shown(tab) == "3 of 12" and brightness_of(tab, 30, 10) == 0
+  tab.click("Undo")
+  expect tab.is_disabled("Undo") and schedule(tab).contains("column 43")
+}
+
+test "a drip is timed by its slider, or by dragging it along the strip" {
+  tab = open_page()
+  tab.type("When the drip falls", "20")
+  expect tab.is_visible("Drip 1 falls at column 20")
+
+  drop = tab.bounding_box("Drip 3 falls at column 53")
+  column_width = tab.bounding_box(css(".pool")).width / 64.0
+  tab.point_at("Drip 3 falls at column 53", drop.width / 2.0, 10.0)
+  tab.pointer_down()
+  tab.point_at(css(".lane"), 42.5 * column_width, 10.0)
+  tab.pointer_up()
+  tab.point_at(css(".lane"), 5.0, 10.0)
+  expect schedule(tab) == "Lands on E♭4 in column 60, as the line reaches column 43."
+}
+
+test "a drip that's added during play falls at once, and ends still water" {
+  tab = open_page()
+  tab.click("Still water")
+  tab.type("Speed", "3")
+  tab.click("Drip")
+  point_at_spot(tab, 5, 5)
+  tab.type(line_slider, "2")
+  tab.click("Play")
+  drag_through(tab, [(30, 40)])
+  expect schedule(tab) == "Lands on A6 in column 31, as the line reaches column 2."
+  expect not tab.is_checked("Still water")
+}
+
+test "a thirteenth drip is refused, and dragging on doesn't move another" {
+  tab = open_page()
+  tab.click("Drip")
+  for i in 0..9 { drag_through(tab, [(4 + 3 * i, 40)]) }
+  expect count_shown(tab) == "12 of 12"
+  drag_through(tab, [(50, 40), (55, 30)])
+  expect tab.is_visible("The pool takes 12 drips. Remove one to add another.")
+  expect schedule(tab) == "Lands on A6 in column 29, as the line reaches column 25."
+}
+
+test "a drip's weight is kept, and Undo can take away the drip that's chosen" {
+  tab = open_page()
+  tab.click("Drip")
+  drag_through(tab, [(30, 40)])
+  tab.click("Heavy")
+  expect tab.texts(css("[aria-label=Weight] [aria-pressed=true]")) == ["Heavy"]
+  tab.click("Undo")
+  expect tab.texts(css("[aria-label=Weight] [aria-pressed=true]")) == ["Medium"]
+  tab.click("Undo")
+  expect count_shown(tab) == "3 of 12" and schedule(tab) == ""
+}
