@@ -8,6 +8,8 @@
 }
 
 .app {
+  --muted: #0d2836;
+  --accent: #12374a;
   min-height: 100dvh;
   background: radial-gradient(90rem 50rem at 35% 0, #0c2a39, #05121b 75%);
 }
@@ -45,3 +47,4 @@ aside { display: grid; gap: 0.75rem; margin-inline-start: 0.5rem; }
 .panel p { margin: 0; }
 .panel .segmented { display: flex; flex: 1; }
 .panel .segmented button { flex: 1 1 auto; padding-inline: 0.4rem; font-size: 0.8rem; }
+.panel .segmented [aria-pressed=true] { background: #1f6275; color: #fff; }

@@ -3,6 +3,8 @@ import site
 import widgets/toasts
 import widgets/tooltips
 import ./views/drip_panel { DripPanel }
+import ./views/note_panel { NotePanel }
+import ./views/note_strip { NoteStrip }
 import ./views/playback { Playback }
 import ./views/pool { Caption, PitchScale, Pool }
 import ./views/timeline { Timeline }
@@ -24,9 +26,13 @@ view Page() {
         <Timeline/>
         <PitchScale/>
         <Pool/>
+        <NoteStrip/>
         <Caption/>
       </div>
-      <aside><DripPanel/></aside>
+      <aside>
+        <NotePanel/>
+        <DripPanel/>
+      </aside>
     </main>
     <toasts.ToastList/>
     <tooltips.Tooltips/>

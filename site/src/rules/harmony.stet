@@ -80,6 +80,8 @@ pub fn note_of(column: Column) -> Note? {
 // Neighboring columns that have the same note, from `start` up to but not including `end`.
 pub data Run { start: Int, end: Int, note: Note? }
 
+pub fn Run.has(self, column: Int) -> Bool { @start <= column < @end }
+
 pub fn runs_of(notes: [Note?]) -> List<Run> {
   var runs = List<Run>(), start = 0
   for i, note in notes {

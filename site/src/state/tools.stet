@@ -2,6 +2,7 @@
 import ../rules/mosaic { Brightness, Glaze, Spot, Tile, column_count, spots_between }
 import ../rules/pitch { row_count }
 import ./drips
+import ./overtones
 import ./studio
 import ./transport
 
@@ -65,7 +66,7 @@ fn lay(from: Spot, to: Spot, tile: Tile?) {
   studio.adjust(piece => for spot in spots_between(from, to) { piece.mosaic.set(spot, tile) })
   @stroke = to
   @cursor = to
-  transport.audition(to.column)
+  overtones.examine(to.column)
 }
 
 // A press that only chooses a drip may be a little off its middle, and mustn't move it.

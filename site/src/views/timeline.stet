@@ -1,6 +1,7 @@
 // The strip over the pool, where drips are timed and the scanning line is moved by hand.
 import ../rules/mosaic { column_count }
 import ../state/drips
+import ../state/overtones
 import ../state/studio
 import ../state/tools
 import ../state/transport
@@ -14,10 +15,7 @@ pub view Timeline() {
       min="1"
       max={column_count}
       value={transport.column + 1}
-      on.input={
-        transport.seek(value - 1)
-        transport.sound_briefly()
-      }
+      on.input={overtones.scrub_to(value - 1)}
     />
   </div>
 }
