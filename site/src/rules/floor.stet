@@ -1,18 +1,27 @@
 // How the floor would look with no water over it.
 import ./colors { Color, color_of, mix }
-import ./mosaic { Mosaic, Spot, column_count }
+import ./mosaic { Mosaic, Spot, Tile, column_count }
+import ./offer { OfferedTile }
 import ./pitch { row_count }
 
 const bare_color: Color = 0x0b2536
-const grout_color: Color = 0x020c15
 
-pub data Face { color: Color, grout: Color = grout_color, is_lit: Bool = false }
+// An outlined spot is bare, but has a tile on offer.
+pub type Kind = bare | lit | outlined
+
+pub data Face { color: Color, kind: Kind = :bare }
 
 // The face of every spot, a column at a time.
 pub data Floor { faces: List<Face> } where faces.size == column_count * row_count
 
-pub fn Floor.of(mosaic: Mosaic) -> Floor {
-  Floor { faces: List.filled_by(column_count * row_count, i => face_of(mosaic, i)) }
+pub fn Floor.of(mosaic: Mosaic, outlines: [OfferedTile] = []) -> Floor {
+  var faces = List.filled_by(column_count * row_count, i => face_of(mosaic, i))
+  for it in outlines {
+    color = color_of(Tile { ..it.tile, brightness: 4 })
+    faces[it.spot.column * row_count + it.spot.row] = Face { color, kind: :outlined }
+  }
+
+  Floor { faces }
 }
 
 pub fn Floor.face_at(self, column: Int, row: Int) -> Face { @faces[column * row_count + row] }
@@ -21,7 +30,7 @@ fn face_of(mosaic: Mosaic, index: Int) -> Face {
   // No two tiles come out of the kiln quite alike. This looks random, and is from 0 to 15.
   unevenness = u8((index * index * 7919 + index * 104_729) % 211 % 16)
   match mosaic.tile_at(Spot { column: index / row_count, row: index % row_count }) {
-    some(tile) => Face { color: mix(color_of(tile), 0, unevenness), is_lit: true }
+    some(tile) => Face { color: mix(color_of(tile), 0, unevenness), kind: :lit }
     none => Face { color: mix(bare_color, 0, unevenness * 5) }
   }
 }

@@ -1,6 +1,6 @@
 // The extra tiles that would make a column's note fuller, or more like a voice.
 import ./harmony { harmonics, note_of }
-import ./mosaic { Brightness, Column, Glaze, Tile }
+import ./mosaic { Brightness, Column, Mosaic, Spot, Tile, column_count }
 import ./pitch { Harmonic, Note, Row, frequency, is_nearest, row_count, row_of }
 
 // A vowel is two bands of overtones that the mouth makes louder, which are called formants. These
@@ -98,4 +98,20 @@ pub fn offer_for(column: Column, style: Style) -> List<Suggestion> {
   }
 
   offer
+}
+
+pub data OfferedTile { spot: Spot, tile: Tile }
+
+// What's offered for the columns from `start` up to but not including `end`.
+pub fn offers_between(mosaic: Mosaic, start: Int, end: Int, style: Style) -> List<OfferedTile> {
+  require 0 <= start <= end <= column_count
+
+  var offered = List<OfferedTile>()
+  for column in start..end {
+    for it in offer_for(mosaic.columns[column], style) {
+      offered.push(OfferedTile { spot: Spot { column, row: it.row }, tile: it.tile })
+    }
+  }
+
+  offered
 }

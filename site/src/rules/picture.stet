@@ -9,14 +9,22 @@ import ./water { Up, Water, grains_per_tile, level_crest, pool_height, pool_widt
 // which keeps it smooth however the water bends it.
 const grains_per_part = 4
 const parts = grains_per_tile / grains_per_part
-const tile_shape: List<u8> = List.filled_by(parts * parts, i => cover_at(i / parts, i % parts))
+const tile_shape: List<u8> = List.filled_by(parts * parts, part => cover_at(part, 0.19))
 
-fn cover_at(across: Int, up: Int) -> u8 {
-  outside = beyond_corner(across).hypot(beyond_corner(up)) - 0.14
+const outline_shape: List<u8> =
+  List.filled_by(parts * parts, part => { cover_at(part, 0.14) - cover_at(part, 0.05) })
+
+// The square has a half width of 0.25 tiles, and is grown all round by `radius`.
+fn cover_at(part: Int, radius: F64) -> u8 {
+  outside = beyond_corner(part / parts).hypot(beyond_corner(part % parts)) - radius
   to_byte(0.5 - outside / 0.09)
 }
 
-fn beyond_corner(part: Int) -> F64 { max(((F64(part) + 0.5) / F64(parts) - 0.5).abs() - 0.3, 0.0) }
+fn beyond_corner(part: Int) -> F64 {
+  max(((F64(part) + 0.5) / F64(parts) - 0.5).abs() - 0.25, 0.0)
+}
+
+const grout_color: Color = 0x020c15
 
 // A crest gathers the sunlight into a bright band, and a trough casts a faint shadow.
 const sunlight: Color = 0x2a7486
@@ -31,12 +39,16 @@ fn to_byte(fraction: F64) -> u8 { u8((fraction * 255.0).to_int_clamped(0, 255)) 
 fn color_seen(floor: Floor, line: Sightline, height: Up) -> Color {
   (across, up) = (line.floor_across(height), line.floor_up(height))
   face = floor.face_at(across / grains_per_tile, up / grains_per_tile)
-  cover = tile_shape[part_of(across) * parts + part_of(up)]
+  part = part_of(across) * parts + part_of(up)
   light = sunlight_by_crest[line.crest_at(height)]
+  grout = mix(grout_color, sunlight, light / 2)
 
   // The sunlight keeps off the lit tiles, since their brightness has to be their loudness.
-  color = if face.is_lit { face.color } else { mix(face.color, sunlight, light) }
-  mix(mix(face.grout, sunlight, light / 2), color, cover)
+  match face.kind {
+    :bare => mix(grout, mix(face.color, sunlight, light), tile_shape[part])
+    :lit => mix(grout, face.color, tile_shape[part])
+    :outlined => mix(grout, face.color, outline_shape[part])
+  }
 }
 
 fn part_of(grains: Int) -> Int { grains % grains_per_tile / grains_per_part }

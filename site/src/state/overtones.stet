@@ -12,6 +12,7 @@ pub var examined: ColumnIndex = 42
 
 pub live column = studio.piece.mosaic.columns[@examined]
 pub live note = @notes[@examined]
+pub live run = @runs.first_where(it => it.has(@examined)) else panic("the runs cover every column")
 
 pub fn examine(index: ColumnIndex) {
   @examined = index

@@ -23,6 +23,8 @@ pub var cursor: Spot? = none
 // The last spot of the stroke that's under way.
 var stroke: Spot? = none
 
+pub live is_in_stroke = @stroke is not none
+
 pub fn choose(chosen: Tool) {
   release()
   @tool = chosen

@@ -5,11 +5,15 @@ import ../rules/mosaic { column_count }
 import ../rules/picture
 import ../rules/pitch { row_count }
 import ../rules/water { Water }
+import ../state/offers
 import ../state/studio
+import ../state/tools
 import ../state/transport
 
 pub view FloorCanvas() {
-  live floor = Floor.of(studio.piece.mosaic)
+  // Outlines would flicker about during a stroke, as each new tile changes the note.
+  live outlines = if offers.is_outlined and not tools.is_in_stroke { offers.tiles } else { [] }
+  live floor = Floor.of(studio.piece.mosaic, outlines: @outlines)
 
   // A moving picture has to be quick, and a resting one sharp.
   live pixels_per_tile = if transport.is_moving { 12 } else { 20 }

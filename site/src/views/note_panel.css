@@ -11,6 +11,7 @@
 .rung { position: relative; flex: 1; border-radius: 3px; background: #0d2836; }
 .rung i { position: absolute; inset: auto 0 0; border-radius: 3px; }
 .rung .laid { background: var(--primary); }
+.rung .offered { border: 1px dashed #bdf4ff; }
 .rung.outside { background: none; opacity: 0.4; }
 
 .rung span {

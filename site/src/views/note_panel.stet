@@ -3,7 +3,9 @@ import icons { Icon }
 import ../rules/harmony { harmonics, lit_count, lit_harmonics }
 import ../rules/mosaic { Column, column_count }
 import ../rules/pitch { Note, frequency, name_of, row_of }
+import ../state/offers
 import ../state/overtones
+import ./offer_form { OfferForm }
 
 pub view NotePanel() {
   <section class="panel" aria-label="Overtones">
@@ -20,6 +22,7 @@ pub view NotePanel() {
       }
       <p class="finding">{finding(overtones.column, overtones.note)}</p>
     </div>
+    <OfferForm/>
   </section>
 }
 
@@ -60,7 +63,7 @@ fn finding(column: Column, found: Note?) -> Text {
   "{share} line up on this note's harmonics.{root}"
 }
 
-// A bar for each harmonic, as tall as its tile is bright.
+// A bar for each harmonic, as tall as its tile is bright. One that's only offered is hollow.
 view Ladder(column: Column, note: Note) {
   <div
     class="ladder"
@@ -72,6 +75,9 @@ view Ladder(column: Column, note: Note) {
       tile = if row is some(inside) { column[inside] } else { none }
       <div class="rung" class.outside={row is none}>
         if tile is some(laid) { <i class="laid" style.height="{laid.brightness * 20}%"></i> }
+        if offers.in_column.first_where(it => it.harmonic == harmonic) is some(offered) {
+          <i class="offered" style.height="{offered.tile.brightness * 20}%"></i>
+        }
         <span>"{harmonic}"</span>
       </div>
     }

@@ -1,0 +1,63 @@
+// Offered tiles. The first note of the opening piece is F3, on rows 0, 12 and 19 of six columns.
+import test_tabs { BrowserTab, css, wait }
+import ./visitor { brightness_of, brightness_seen, drag_through, open_page, pitches_on_line }
+
+with test_tabs
+
+fn open_first_note() -> BrowserTab {
+  tab = open_page()
+  tab.click("F3 in columns 1 to 6")
+  wait(500ms)
+  tab
+}
+
+fn is_outlined(tab: BrowserTab, column: Int, row: Int) -> Bool {
+  brightness_of(tab, column, row) == 0
+    and brightness_seen(tab, F64(column) + 0.16, F64(row) + 0.5) > 0
+}
+
+test "offered tiles are outlined but silent, until they're laid" {
+  tab = open_first_note()
+  tab.click("Column")
+  expect [23, 24, 28, 31, 34, 36].map(row => is_outlined(tab, 0, row))
+    == [false, true, true, true, true, true]
+  expect not is_outlined(tab, 1, 24) and tab.count(css(".ladder .offered")) == 5
+  expect pitches_on_line(tab) == [0.0, 12.0, 19.0]
+
+  tab.click("Lay 5 suggested tiles")
+  expect pitches_on_line(tab) == [0.0, 12.0, 19.0, 24.0, 28.0, 31.0, 34.0, 36.0]
+  expect [24, 28, 31, 34, 36].map(row => brightness_of(tab, 0, row)) == [3, 3, 2, 2, 2]
+  expect tab.is_disabled("Nothing more to add") and brightness_of(tab, 1, 24) == 0
+}
+
+test "a whole note's offer goes round the tiles that are there, and is one step to undo" {
+  tab = open_first_note()
+
+  // That's five tiles in each of six columns, less the four on row 31 that the minnow covers.
+  tab.click("Lay 26 suggested tiles")
+  expect [0, 1, 2, 5].map(column => brightness_of(tab, column, 31)) == [2, 2, 1, 3]
+  expect brightness_of(tab, 5, 24) == 3 and brightness_of(tab, 6, 24) == 0
+  tab.click("Undo")
+  expect tab.is_visible("Lay 26 suggested tiles") and tab.is_disabled("Undo")
+}
+
+test "a vowel is offered its own rows, and the preview can be turned off" {
+  tab = open_first_note()
+  tab.click("Ee")
+
+  // The 14th harmonic of F3 is at 2445 Hz, by the vowel's second formant.
+  expect is_outlined(tab, 0, 46) and not is_outlined(tab, 0, 31)
+  tab.click("Preview")
+  expect not is_outlined(tab, 0, 46)
+}
+
+test "a column with no note is offered nothing, though the rest of the pool still is" {
+  tab = open_first_note()
+  tab.click("Erase")
+  drag_through(tab, [(0, 0), (0, 19)])
+  expect tab.is_disabled("No note to add to")
+  tab.click("Every note")
+  expect is_outlined(tab, 63, 24) and not is_outlined(tab, 0, 24)
+  tab.click(css(".accept"))
+  expect brightness_of(tab, 63, 24) == 3 and brightness_of(tab, 0, 24) == 0
+}
