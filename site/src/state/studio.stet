@@ -1,9 +1,29 @@
-// The piece that's open, and its history. Every change to it comes through here.
+// The piece that's open, and its history. Every change comes through here, and is saved.
 import extra/undo
+import storage
 import ../rules/examples { Example }
 import ../rules/piece { Piece }
+import ../rules/piece_code
 
-pub var piece = Example.koi.piece()
+live saved = storage.slot("piece", "", from_text: readable, to_text: as_is, on.outside_change: take_up_saved())
+
+pub var piece = saved_piece()
+
+fn saved_piece() -> Piece { piece_code.parse(@saved.value) else Example.koi.piece() }
+
+// The slot sets aside a text that this refuses, where it would otherwise save over it.
+fn readable(code: Str) -> Text? { if piece_code.parse(code) is none { none } else { code } }
+
+fn as_is(code: Text) -> Text { code }
+
+fn save() { @saved.set(piece_code.write(@piece)) }
+
+// Another tab has changed the piece. Undo would now erase that tab's work.
+fn take_up_saved() {
+  @piece = saved_piece()
+  @before_gesture = none
+  @history.clear()
+}
 
 var history = undo.History<Piece>.new(max_steps: 200)
 
@@ -21,7 +41,10 @@ pub fn adjust(make_change: fn(edit Piece)) {
 
 pub fn finish_gesture() {
   before = @before_gesture.take() else return
-  if before != @piece { @history.record(before) }
+  if before != @piece {
+    @history.record(before)
+    save()
+  }
 }
 
 // Makes a change that's a step by itself.
@@ -33,10 +56,10 @@ pub fn change(make_change: fn(edit Piece)) {
 
 pub fn step_back() {
   finish_gesture()
-  @history.undo(edit @piece)
+  if @history.undo(edit @piece) { save() }
 }
 
 pub fn step_forward() {
   finish_gesture()
-  @history.redo(edit @piece)
+  if @history.redo(edit @piece) { save() }
 }

@@ -1,0 +1,88 @@
+// A piece as a short text, to keep in the browser or put in a link.
+//
+// It's "1.SPEED.TILES.DRIPS". TILES goes along each row from the bottom, with a letter for each run
+// of like spots, and the run's length after it if that's over 1. DRIPS has "COLUMN-ROW-TIME-WEIGHT"
+// for each drip, with "_" between them.
+import ./mosaic { ColumnIndex, Glaze, Mosaic, Spot, Tile, brightest, column_count }
+import ./piece { Piece, Speed }
+import ./pitch { Row, row_count }
+import ./water { Drip, Weight }
+
+const spot_count = column_count * row_count
+const bare_letter: u8 = 'z'
+
+fn spot_numbered(number: Int) -> Spot {
+  Spot { column: number % column_count, row: number / column_count }
+}
+
+pub fn write(piece: Piece) -> Text {
+  drips = piece.drips.map(it => "{it.spot.column}-{it.spot.row}-{it.falls_at}-{it.weight.name}")
+  "1.{piece.speed}.{write_tiles(piece.mosaic)}.{drips.join("_")}"
+}
+
+fn write_tiles(mosaic: Mosaic) -> Text {
+  var code = "", start = 0
+  for next in 1..=spot_count {
+    tile = mosaic.tile_at(spot_numbered(start))
+    if next < spot_count and mosaic.tile_at(spot_numbered(next)) == tile { continue }
+    code.push(letter_of(tile))
+    if next - start > 1 { code.add("{next - start}") }
+    start = next
+  }
+
+  code
+}
+
+fn letter_of(spot: Tile?) -> u8 {
+  tile = spot else return bare_letter
+  'a' + u8(Int(tile.glaze) * brightest + tile.brightness - 1)
+}
+
+// Returns none for anything but a whole piece, as when a link has been cut short.
+pub fn parse(code: Str) -> Piece? {
+  ["1", speed, tiles, drips] = code.split('.').list() else return none
+  var piece = Piece()
+  piece.speed = try Speed.of(try speed.to_int())
+  piece.mosaic = try parse_tiles(tiles)
+  if drips.is_empty() { return piece }
+  for drip in drips.split('_') {
+    if not piece.add_drip(try parse_drip(drip)) { return none }
+  }
+
+  piece
+}
+
+const digits = ascii_set("0123456789")
+
+fn parse_tiles(code: [u8]) -> Mosaic? {
+  var mosaic = Mosaic(), filled = 0, at = 0
+  while at < code.size {
+    letter = code[at]
+    end = code.skip(at + 1, digits)
+    length = if end == at + 1 { 1 } else { try (try code[at + 1..end].utf8()).to_int() }
+    if letter is not 'a'..='z' or not (1 <= length <= spot_count - filled) { return none }
+    for number in filled..filled + length { mosaic.set(spot_numbered(number), tile_of(letter)) }
+    filled += length
+    at = end
+  }
+
+  if filled == spot_count { mosaic } else { none }
+}
+
+fn tile_of(letter: u8) -> Tile? {
+  if letter == bare_letter { return none }
+  number = Int(letter - 'a')
+  Tile { brightness: number % brightest + 1, glaze: Glaze.all[number / brightest] }
+}
+
+fn parse_drip(code: Str) -> Drip? {
+  [column, row, falls_at, weight] = code.split('-').list() else return none
+  Drip {
+    spot: Spot {
+      column: try ColumnIndex.of(try column.to_int()),
+      row: try Row.of(try row.to_int()),
+    },
+    falls_at: try ColumnIndex.of(try falls_at.to_int()),
+    weight: try Weight.from_name(weight),
+  }
+}

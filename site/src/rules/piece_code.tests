@@ -1,0 +1,48 @@
+import ./examples { Example }
+
+// People keep these in links, so the form mustn't change.
+test "a code names each tile and drip" {
+  piece = parse("1.12.z65e2uz3004.3-47-63-heavy_0-0-0-light") else panic("it's well formed")
+  expect piece.speed == 12 and piece.mosaic.tile_count() == 3
+  expect piece.mosaic.tile_at(Spot { column: 2, row: 1 }) == Tile { brightness: 5, glaze: :gold }
+  expect piece.mosaic.tile_at(Spot { column: 3, row: 1 }) == Tile { brightness: 1, glaze: :jade }
+  expect piece.drips[0] == Drip { spot: Spot { column: 3, row: 47 }, falls_at: 63, weight: :heavy }
+  expect write(piece) == "1.12.z65e2uz3004.3-47-63-heavy_0-0-0-light"
+}
+
+test "a piece reads back as it was" (
+  example: Example,
+  tiles: List<(Spot, Tile?)>,
+  drips: List<Drip>,
+  speed: Speed,
+) {
+  var piece = example.piece()
+  piece.speed = speed
+  for (spot, tile) in tiles { piece.mosaic.set(spot, tile) }
+  for drip in drips { piece.add_drip(drip) }
+  expect parse(write(piece)) == piece
+}
+
+test "a damaged code is refused" {
+  code = each(
+    "",
+    "2.8.z3072.",
+    "1.8.z3071.",
+    "1.8.z3073.",
+    "1.8.z3072",
+    "1.8.a0z3072.",
+    "1.8.Z3072.",
+    "1.8.z99999999999999999999.",
+    "1.0.z3072.",
+    "1.8.z3072.64-0-0-light",
+    "1.8.z3072.0-48-0-light",
+    "1.8.z3072.0-0-0-lig",
+    "1.8.z3072.{List.filled(13, "0-0-0-light").join("_")}",
+  )
+  expect parse(code) is none
+}
+
+test "no text makes it panic" (tiles: Text, drips: Text) {
+  _ = parse("1.8.{tiles}.{drips}")
+  _ = parse("1.8.z3072.{drips}")
+}

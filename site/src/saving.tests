@@ -1,0 +1,53 @@
+// Keeping a piece.
+import test_tabs { css, wait }
+import ./visitor { brightness_of, drag_through, line_slider, open_page }
+
+with test_tabs
+
+test "tiles, drips and speed outlast a reload, and what was undone stays undone" {
+  tab = open_page()
+  tab.type("Speed", "11")
+  tab.click("Remove this drip")
+  drag_through(tab, [(1, 10)])
+  drag_through(tab, [(2, 10)])
+  tab.click("Undo")
+  tab.reload()
+  expect tab.value("Speed") == "11" and tab.count(css(".drop")) == 2
+  expect brightness_of(tab, 1, 10) == 5 and brightness_of(tab, 2, 10) == 0
+}
+
+test "ripples never alter the stored tiles" {
+  tab = open_page()
+  tab.type("Speed", "16")
+  drag_through(tab, [(1, 10)])
+  tiles = tab.stored(:local, "piece")?.split('.').list()
+  tab.set_frame_rate(4)
+  tab.click("Play")
+  wait(4s)
+  tab.click("Heavy")
+  tab.click("Pause")
+  tab.type(line_slider, "40")
+  tab.type("When the drip falls", "30")
+  expect tiles is some([_, _, before, old_drips])
+    and tab.stored(:local, "piece")?.split('.').list() is some([_, _, after, new_drips])
+    and after == before
+    and new_drips != old_drips
+}
+
+test "two tabs work on one piece, and Undo in one can't erase the other's tiles" {
+  first = open_page()
+  second = open_page()
+  drag_through(first, [(1, 10)])
+  drag_through(second, [(2, 10)])
+  expect brightness_of(first, 2, 10) == 5 and brightness_of(second, 1, 10) == 5
+  expect first.is_disabled("Undo") and second.is_enabled("Undo")
+}
+
+test "a saved piece that can't be read is set aside, and not lost" {
+  tab = open_page()
+  tab.store(:local, "piece", "2.from a later version")
+  tab.reload()
+  drag_through(tab, [(1, 10)])
+  expect brightness_of(tab, 0, 0) == 5
+  expect tab.stored(:local, "piece.unread") == "2.from a later version"
+}
