@@ -1,5 +1,6 @@
 // Mosaic Under Moving Water: a tile picture that's played as pure tones, through ripples.
 import site
+import widgets/dialog
 import widgets/toasts
 import widgets/tooltips
 import ./views/drip_panel { DripPanel }
@@ -34,6 +35,7 @@ view Page() {
         <DripPanel/>
       </aside>
     </main>
+    <dialog.ConfirmDialog/>
     <toasts.ToastList/>
     <tooltips.Tooltips/>
   </div>

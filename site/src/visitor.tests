@@ -57,3 +57,8 @@ pub fn drag_through(tab: BrowserTab, spots: [(Int, Int)]) {
 pub fn row_seen(tab: BrowserTab, row: Int, start: Int, end: Int) -> List<Int> {
   List.filled_by(end - start, i => brightness_of(tab, start + i, row))
 }
+
+pub fn open_example(tab: BrowserTab, title: Str) {
+  tab.click("Open")
+  tab.click(css("[role=menuitem]", showing: title))
+}

@@ -14,6 +14,9 @@ pub live column = studio.piece.mosaic.columns[@examined]
 pub live note = @notes[@examined]
 pub live run = @runs.first_where(it => it.has(@examined)) else panic("the runs cover every column")
 
+pub fn show(index: ColumnIndex) { @examined = index }
+
+// Shows a column, and lets it be heard.
 pub fn examine(index: ColumnIndex) {
   @examined = index
   transport.audition(index)

@@ -1,5 +1,8 @@
 // The buttons that act on the whole piece.
 import icons { Icon }
+import widgets/menus
+import ../rules/examples { Example }
+import ../state/library
 import ../state/studio
 
 pub view Commands() {
@@ -22,5 +25,17 @@ pub view Commands() {
     >
       <Icon name={icons.redo_2}/>
     </button>
+    <menus.Menu class="ghost" popup_label="Pieces">
+      view label() { <Icon name={icons.folder_open}/>"Open" }
+      for example in Example.all {
+        <menus.MenuItem on.click={library.open(example.piece(), "“{example.title}”")}>
+          <span class="example"><b>{example.title}</b> <small>{example.about}</small></span>
+        </menus.MenuItem>
+      }
+    </menus.Menu>
+    <menus.Menu class="ghost" popup_label="Share">
+      view label() { <Icon name={icons.share}/>"Share" }
+      <menus.MenuItem on.click={library.copy_link()}><Icon name={icons.link}/>"Copy a link"</menus.MenuItem>
+    </menus.Menu>
   </div>
 }

@@ -1,0 +1,63 @@
+// The examples, and links.
+import test_tabs { css, open_tab, wait }
+import ./visitor { brightness_of, drag_through, open_example, open_page }
+
+with test_tabs
+
+// An A4 in the first three columns, with no drips.
+const link = "/#1.5.z1024e3z2045."
+
+test "one example replaces another without a question" {
+  tab = open_page()
+  open_example(tab, "Five vowels")
+  expect tab.texts(css(".notes button")) == ["F3", "A3", "C4", "A3", "G3", "F3"]
+  open_example(tab, "Empty pool")
+  expect tab.count(css(".notes button, .drop, .scanner circle")) == 0
+}
+
+test "the artist's own work is replaced only if they agree, and Undo brings it back" {
+  tab = open_page()
+  drag_through(tab, [(1, 10)])
+  open_example(tab, "Empty pool")
+  tab.click("Cancel")
+  expect brightness_of(tab, 1, 10) == 5
+  open_example(tab, "Empty pool")
+  tab.click("Replace")
+  expect brightness_of(tab, 1, 10) == 0
+  tab.click("Undo")
+  expect brightness_of(tab, 1, 10) == 5
+}
+
+test "a link opens its piece once, so a reload keeps the changes to it" {
+  tab = open_page(link)
+  expect tab.is_visible("A4 in columns 1 to 3") and tab.value("Speed") == "5"
+  drag_through(tab, [(3, 16)])
+  tab.reload()
+  expect tab.address() == "/" and tab.is_visible("A4 in columns 1 to 4")
+}
+
+test "a link asks before it replaces the artist's own work" {
+  tab = open_page()
+  drag_through(tab, [(1, 10)])
+  tab.visit(link)
+  expect tab.is_visible("Replace your mosaic with the one in this link?")
+  tab.click("Cancel")
+  expect brightness_of(tab, 1, 10) == 5
+}
+
+test "a link that was cut short says so, and changes nothing" {
+  tab = open_page("/#1.5.z1024e3z20")
+  expect tab.is_visible("This link's mosaic can't be read. It may have been cut short.")
+  expect tab.is_disabled("Undo") and tab.count(css(".drop")) == 3
+}
+
+test "a copied link brings the piece to a friend" {
+  tab = open_page(link)
+  drag_through(tab, [(3, 16)])
+  tab.click("Share")
+  tab.click("Copy a link")
+  (_, code) = (tab.copied() else "").cut('#')
+  expect code == "1.5.z1024e4z2044."
+  friend = open_tab("/#{code else ""}", browser: "friend")
+  expect friend.is_visible("A4 in columns 1 to 4")
+}

@@ -1,0 +1,56 @@
+// Opening another piece, and passing this one on.
+import browser
+import router
+import widgets/dialog
+import widgets/toasts
+import ../rules/examples { Example }
+import ../rules/piece { Piece }
+import ../rules/piece_code
+import ./overtones
+import ./studio
+import ./transport
+
+fn is_own_work(piece: Piece) -> Bool { Example.all.all(example => example.piece() != piece) }
+
+pub action open(piece: Piece, title: Text) {
+  restart if running
+
+  if piece != studio.piece and is_own_work(studio.piece) {
+    is_sure = await dialog.confirm(
+      "Replace your mosaic with {title}?",
+      detail: "Undo brings yours back until you leave this page. To keep it for good, copy its link first.",
+      accept: "Replace",
+    )
+    if not is_sure { return }
+  }
+
+  studio.change(it => it = piece)
+  transport.seek(0)
+  overtones.show(0)
+}
+
+// A link has its piece after the "#", which a browser never sends to the server.
+task open_link {
+  restart on router.url
+
+  code = router.fragment()
+  if code.is_empty() { return }
+  if piece_code.parse(code) is some(piece) {
+    open(piece, "the one in this link")
+  } else {
+    toasts.show("This link's mosaic can't be read. It may have been cut short.", kind: :error)
+  }
+
+  // Otherwise a reload would open it again, over any changes.
+  router.replace("/")
+}
+
+pub action copy_link() {
+  skip if running
+
+  if await Clipboard.write("{window.location.origin}/#{piece_code.write(studio.piece)}") {
+    toasts.show("Link copied. It holds the whole mosaic and its drips.", kind: :success)
+  } else {
+    toasts.show("This browser wouldn't copy the link.", kind: :error)
+  }
+}
