@@ -1,5 +1,6 @@
-// The examples, and links.
-import test_tabs { css, open_tab, wait }
+// The examples, links and recordings.
+import test_tabs { BrowserTab, css, open_tab, wait }
+import ./rules/ear { hertz_heard, rows_heard }
 import ./visitor { brightness_of, drag_through, open_example, open_page }
 
 with test_tabs
@@ -60,4 +61,27 @@ test "a copied link brings the piece to a friend" {
   expect code == "1.5.z1024e4z2044."
   friend = open_tab("/#{code else ""}", browser: "friend")
   expect friend.is_visible("A4 in columns 1 to 4")
+}
+
+fn download_samples(tab: BrowserTab) -> List<F32> {
+  tab.click("Share")
+  tab.click("Download the sound")
+  wait(1s)
+  wav = tab.downloads().last()?.body else panic("nothing was downloaded")
+  expect wav.starts_with("RIFF") and wav.le32(24) == 22_050 and wav.le32(40) == u32(wav.size - 44)
+  wav[44..].chunks(2).map(pair => F32(i16.wrap(pair.le16(0) else 0)) / 32_767.0)
+}
+
+test "the recording is one lap, and warbles unless the water is stilled" {
+  // A4 is held for the whole lap of four seconds, and a drip falls halfway through.
+  tab = open_page("/#1.16.z1024e64z1984.38-24-32-heavy")
+  rippled = download_samples(tab)
+  expect rippled.size == 4 * 22_050 + 1102 and rippled.last() == 0.0
+  expect rows_heard(rippled[22_050..44_100], 22_050.0) == [16]
+  pitches = rippled[44_100..88_200].chunks(500).map(it => hertz_heard(it, 22_050.0))
+  expect pitches.any(hertz => hertz > 450.0) and pitches.any(hertz => hertz < 430.0)
+
+  tab.click("Still water")
+  still = download_samples(tab)
+  expect still[44_100..88_000].chunks(500).all(it => hertz_heard(it, 22_050.0).is_near(440.0, 0.5))
 }

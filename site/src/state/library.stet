@@ -3,9 +3,11 @@ import browser
 import router
 import widgets/dialog
 import widgets/toasts
+import worker
 import ../rules/examples { Example }
 import ../rules/piece { Piece }
 import ../rules/piece_code
+import ../rules/recording
 import ./overtones
 import ./studio
 import ./transport
@@ -53,4 +55,14 @@ pub action copy_link() {
   } else {
     toasts.show("This browser wouldn't copy the link.", kind: :error)
   }
+}
+
+// The recording has ripples unless the water has been stilled, just as Play does.
+pub action download_sound() {
+  skip if running
+
+  (piece, swell) = (studio.piece, if transport.is_stilled { 0.0 } else { 1.0 })
+  bytes = await worker.run(() => recording.wav_of(piece, swell))
+    else return toasts.show("The sound couldn't be recorded. Try again.", kind: :error)
+  Files.download(Files.from_bytes("mosaic.wav", "audio/wav", bytes))
 }

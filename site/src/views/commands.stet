@@ -36,6 +36,7 @@ pub view Commands() {
     <menus.Menu class="ghost" popup_label="Share">
       view label() { <Icon name={icons.share}/>"Share" }
       <menus.MenuItem on.click={library.copy_link()}><Icon name={icons.link}/>"Copy a link"</menus.MenuItem>
+      <menus.MenuItem on.click={library.download_sound()}><Icon name={icons.download}/>"Download the sound"</menus.MenuItem>
     </menus.Menu>
   </div>
 }
