@@ -1,0 +1,59 @@
+#!/usr/bin/env node
+// Listens to the built page in a real browser. A page test has no audio thread, so only this
+// shows that what the page plays reaches the speakers.
+import { setTimeout as sleep } from "node:timers/promises"
+import { withPage } from "./support/chromium.mjs"
+
+// This runs in the page. It taps whatever is sent to the speakers, and gives the rows that it hears.
+function installEar() {
+  let ear
+  const connect = AudioNode.prototype.connect
+  AudioNode.prototype.connect = function (target) {
+    if (target instanceof AudioDestinationNode) {
+      ear = new AnalyserNode(this.context, { fftSize: 8192, smoothingTimeConstant: 0 })
+      connect.call(this, ear)
+    }
+    return connect.call(this, target)
+  }
+
+  window.rowsHeard = () => {
+    if (!ear) return []
+    const levels = new Float32Array(ear.frequencyBinCount)
+    ear.getFloatFrequencyData(levels)
+    return [...levels.keys()]
+      .filter(bin => levels[bin] > -65 && levels[bin] > levels[bin - 1] && levels[bin] >= levels[bin + 1])
+      .map(bin => Math.round(16 + 12 * Math.log2(bin * ear.context.sampleRate / ear.fftSize / 440)))
+  }
+
+  window.press = label => {
+    const button = [...document.querySelectorAll("button")]
+      .find(it => (it.ariaLabel ?? it.textContent) === label)
+    button?.click()
+    return button !== undefined
+  }
+}
+
+async function until(run, expression, wanted) {
+  let got
+  for (let tries = 0; tries < 200; tries++) {
+    got = JSON.stringify(await run(expression))
+    if (got === JSON.stringify(wanted)) return
+    await sleep(100)
+  }
+  throw Error(`${expression} gave ${got}, and not ${JSON.stringify(wanted)}`)
+}
+
+// Rows 4 and 16, which are A3 and A4, are lit all the way across.
+const link = "/#1.8.z256e64z704d64z1984."
+
+await withPage(process.env.SITE, link, `(${installEar})()`, async run => {
+  await until(run, `press("A3 in columns 1 to 64")`, true)
+  await until(run, `press("Play")`, true)
+  await until(run, "rowsHeard()", [4, 16])
+  await until(run, `press("Lay 384 suggested tiles")`, true)
+  await until(run, "rowsHeard()", [4, 16, 23, 28, 32, 35, 38, 40])
+  await until(run, `press("Undo")`, true)
+  await until(run, "rowsHeard()", [4, 16])
+  await until(run, `press("Pause")`, true)
+  await until(run, "rowsHeard()", [])
+})
