@@ -3,19 +3,21 @@ import site
 import widgets/dialog
 import widgets/toasts
 import widgets/tooltips
+import ./state/keys
+import ./views/commands { Commands }
 import ./views/drip_panel { DripPanel }
+import ./views/help { Help }
 import ./views/note_panel { NotePanel }
 import ./views/note_strip { NoteStrip }
 import ./views/playback { Playback }
 import ./views/pool { Caption, PitchScale, Pool }
 import ./views/timeline { Timeline }
 import ./views/toolbox { Toolbox }
-import ./views/commands { Commands }
 
 const config = site.Config { wasm: ["site/src/rules/picture"] }
 
 view Page() {
-  <div class="app dark">
+  <div class="app dark" on.keydown={keys.press(event)} on.pointerdown={keys.note_pointer()}>
     <header>
       <h1>"Mosaic " <em>"under moving water"</em></h1>
       <Playback/>
@@ -35,6 +37,7 @@ view Page() {
         <DripPanel/>
       </aside>
     </main>
+    if keys.is_help_open { <Help/> }
     <dialog.ConfirmDialog/>
     <toasts.ToastList/>
     <tooltips.Tooltips/>

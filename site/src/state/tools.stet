@@ -6,7 +6,7 @@ import ./overtones
 import ./studio
 import ./transport
 
-pub table Tool | label: Str | shortcut: Str | hint: Str {
+pub table Tool | label: Str | shortcut: Literal | hint: Str {
   tile         | "Tile"     | "t"           | "Drag to lay tiles. Higher rows are higher tones, and brighter tiles are louder."
   hold         | "Hold"     | "h"           | "Drag sideways to hold one flat tone, however your hand wanders."
   erase        | "Erase"    | "e"           | "Drag to lift tiles from the floor."

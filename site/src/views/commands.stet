@@ -2,6 +2,7 @@
 import icons { Icon }
 import widgets/menus
 import ../rules/examples { Example }
+import ../state/keys
 import ../state/library
 import ../state/studio
 
@@ -38,5 +39,8 @@ pub view Commands() {
       <menus.MenuItem on.click={library.copy_link()}><Icon name={icons.link}/>"Copy a link"</menus.MenuItem>
       <menus.MenuItem on.click={library.download_sound()}><Icon name={icons.download}/>"Download the sound"</menus.MenuItem>
     </menus.Menu>
+    <button class="ghost icon" aria-label="Help" data-tip="How it works" on.click={keys.obey(:help)}>
+      <Icon name={icons.circle_help}/>
+    </button>
   </div>
 }

@@ -11,6 +11,9 @@ pub view Playback() {
       <Icon name={if transport.is_playing { icons.pause } else { icons.play }}/>
       if transport.is_playing { "Pause" } else { "Play" }
     </button>
+    <button class="ghost icon" aria-label="Back to the start" data-tip="Back to the start" on.click={transport.seek(0)}>
+      <Icon name={icons.skip_back}/>
+    </button>
     <label class="switch">
       <input
         type="checkbox"

@@ -68,10 +68,12 @@ fn use_key(event: KeyEvent) {
     "ArrowUp" => tools.nudge(0, 1, event.shift)
     "ArrowDown" => tools.nudge(0, -1, event.shift)
     "Enter" => tools.press_at_cursor()
+    " " => if not event.repeat { transport.toggle() }
     else => return
   }
 
   event.prevent_default()
+  event.stop_propagation()
 }
 
 view Cursor(spot: Spot) {
