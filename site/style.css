@@ -7,21 +7,42 @@
   background: #05121b;
 }
 
-.app {
+/* The look's grays would seem dirty beside the water, so its surfaces are blue. */
+:root, .app {
+  --background: #05121b;
+  --card: #081c29;
+  --popover: #0b2433;
   --muted: #0d2836;
-  --accent: #12374a;
+  --secondary: #10313f;
+  --accent: #14404f;
+  --border: #17394a;
+  --muted-foreground: #93b3bd;
+}
+
+.app {
+  /* The pool is as large as the window's height allows. */
+  --stage-width: max(34rem, (100dvh - 12.5rem) * 4 / 3 + 2rem);
   min-height: 100dvh;
   background: radial-gradient(90rem 50rem at 35% 0, #0c2a39, #05121b 75%);
 }
 
-.app > header { display: flex; align-items: center; gap: 1rem; padding: 0.6rem 1.25rem; }
+.app > header {
+  display: flex;
+  flex-wrap: wrap;
+  align-items: center;
+  gap: 0.4rem 1rem;
+  max-width: max(80rem, var(--stage-width) + 26.25rem);
+  margin-inline: auto;
+  padding: 0.6rem 1.25rem;
+}
+
 h1 { margin: 0; font-size: 1.4rem; font-weight: 600; white-space: nowrap; }
 h1 em { font-weight: 400; color: var(--primary-text); }
 
-/* The pool is as large as the window's height allows, with the tools and the panels beside it. */
+
 main {
   display: grid;
-  grid-template-columns: 3.75rem minmax(0, max(34rem, (100dvh - 12rem) * 4 / 3 + 2rem)) 19rem;
+  grid-template-columns: 3.75rem minmax(0, var(--stage-width)) 19rem;
   justify-content: center;
   align-items: start;
   column-gap: 0.75rem;
@@ -29,6 +50,7 @@ main {
 }
 
 .stage { display: grid; grid-template-columns: 2rem minmax(0, 1fr); }
+.zoom { display: none; }
 
 aside { display: grid; gap: 0.75rem; margin-inline-start: 0.5rem; }
 
@@ -36,15 +58,35 @@ aside { display: grid; gap: 0.75rem; margin-inline-start: 0.5rem; }
   display: grid;
   gap: 0.6rem;
   padding: 0.85rem 1rem 1rem;
-  border: 1px solid #17394a;
+  border: 1px solid var(--border);
   border-radius: 10px;
-  background: #081c29;
+  background: var(--card);
   font-size: 0.85rem;
 }
 
-.panel header { display: flex; align-items: baseline; justify-content: space-between; }
+.panel header { display: flex; align-items: center; justify-content: space-between; }
 .panel h2 { margin: 0; font-size: 1.1rem; }
 .panel p { margin: 0; }
-.panel .segmented { display: flex; flex: 1; }
+.panel .segmented { display: flex; flex: 1; background: var(--muted); }
 .panel .segmented button { flex: 1 1 auto; padding-inline: 0.4rem; font-size: 0.8rem; }
 .panel .segmented [aria-pressed=true] { background: #1f6275; color: #fff; }
+
+@media (width < 74rem) {
+  h1 { font-size: 1.1rem; line-height: 1; }
+  h1 em { display: block; font-size: 0.8rem; }
+}
+
+/* On a narrow screen everything is in one column, with the tools just under the pool. */
+@media (width < 60rem) {
+  .app > header { gap: 0.25rem 0; padding: 0.5rem 0.75rem; }
+  main { grid-template-columns: minmax(0, 1fr); row-gap: 0.75rem; padding: 0 0.5rem 1rem; }
+  .window { order: -1; }
+  .stage { grid-template-columns: 1.5rem minmax(0, 1fr); padding-inline-end: 0.4rem; }
+  aside { grid-template-columns: repeat(auto-fit, minmax(min(18rem, 100%), 1fr)); align-items: start; margin: 0; }
+}
+
+@media (width < 40rem) {
+  .zoom { display: flex; margin: 0.4rem 0 0 1.5rem; font-size: 0.8rem; font-weight: 400; }
+  .window:has(.zoom :checked) .scroller { overflow-x: auto; }
+  .window:has(.zoom :checked) .stage { width: 44rem; }
+}

@@ -25,13 +25,7 @@ view Page() {
     </header>
     <main>
       <Toolbox/>
-      <div class="stage">
-        <Timeline/>
-        <PitchScale/>
-        <Pool/>
-        <NoteStrip/>
-        <Caption/>
-      </div>
+      <Stage/>
       <aside>
         <NotePanel/>
         <DripPanel/>
@@ -41,5 +35,24 @@ view Page() {
     <dialog.ConfirmDialog/>
     <toasts.ToastList/>
     <tooltips.Tooltips/>
+  </div>
+}
+
+// On a phone the tiles are too small to aim at, so the style sheet can enlarge the pool.
+view Stage() {
+  <div class="window">
+    <div class="scroller">
+      <div class="stage">
+        <Timeline/>
+        <PitchScale/>
+        <Pool/>
+        <NoteStrip/>
+      </div>
+    </div>
+    <Caption/>
+    <label class="zoom">
+      <input type="checkbox" role="switch"/>
+      "Larger tiles (swipe the note names to move along)"
+    </label>
   </div>
 }

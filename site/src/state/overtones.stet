@@ -8,7 +8,7 @@ pub live notes = studio.piece.mosaic.columns.map(note_of)
 pub live runs = runs_of(@notes)
 
 // This stays put while the piece plays, so that a note can be worked on as it goes round.
-pub var examined: ColumnIndex = 42
+pub var examined: ColumnIndex = transport.column
 
 pub live column = studio.piece.mosaic.columns[@examined]
 pub live note = @notes[@examined]

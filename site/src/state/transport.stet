@@ -7,7 +7,7 @@ import ./studio
 pub var is_playing = false
 
 // The page opens partway through a ripple, to show what it's for.
-var place = F64(middle_of(42))
+var place = F64(middle_of(39))
 var placed_at = Clock.monotonic()
 
 pub live time = time_at(@place)

@@ -2,3 +2,7 @@
 .example { display: grid; padding-block: 0.25rem; line-height: 1.3; }
 .example b { font-weight: 500; }
 .example small { color: var(--muted-foreground); }
+
+@media (width < 40rem) {
+  .commands { gap: 0; }
+}

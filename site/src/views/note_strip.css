@@ -2,7 +2,6 @@
 
 button {
   position: absolute;
-  container-type: inline-size;
   height: 100%;
   min-height: 0;
   padding: 0;
@@ -20,7 +19,7 @@ button {
 /* One column has no room for its name across it. */
 .narrow { font-size: 0.55rem; line-height: 1; writing-mode: vertical-rl; }
 [aria-pressed=true] { background: #1f6275; color: #fff; }
-button.sounding { background: #bdf4ff; color: #04141f; }
+button.sounding { background: #3cbfe3; color: #04141f; }
 
 /* This marks the column that's being examined. */
 i {
@@ -30,4 +29,8 @@ i {
   height: 0.2rem;
   border-radius: 1px;
   background: var(--primary);
+}
+
+@media (width < 40rem) {
+  button { font-size: 0.6rem; }
 }

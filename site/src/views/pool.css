@@ -28,13 +28,23 @@
 .cursor .row-guide { fill: #fff; stroke: none; opacity: 0.06; }
 
 .caption {
-  grid-column: 2;
   display: flex;
   justify-content: space-between;
   gap: 1rem;
-  margin: 0.5rem 0 0;
+  min-height: 2lh;
+  margin: 0.5rem 0 0 2rem;
   font-size: 0.8rem;
   color: var(--muted-foreground);
 }
 
 .place { flex: 0 0 11.5rem; text-align: end; font-variant-numeric: tabular-nums; }
+
+@media (width < 60rem) {
+  .caption { margin-inline-start: 1.5rem; }
+  .pitches { font-size: 0.6rem; }
+  .pitches span { right: 0.3rem; }
+}
+
+@media (width < 40rem) {
+  .place { display: none; }
+}

@@ -16,3 +16,11 @@
 .swatch { width: 2.25rem; height: 1.5rem; min-height: 0; padding: 0; border-radius: 4px; }
 .glazes .swatch { width: 1.5rem; border-radius: 50%; }
 .swatch[aria-pressed=true] { box-shadow: 0 0 0 2px #05121b, 0 0 0 4px #f2fdff; }
+
+@media (width < 60rem) {
+  .toolbox { flex-flow: row wrap; justify-content: space-around; gap: 0.5rem; }
+  .tools { flex: 1 0 18rem; grid-auto-flow: column; grid-auto-columns: 1fr; }
+  .swatches { display: grid; grid-template-columns: repeat(5, auto); }
+  .swatches small { grid-column: 1 / -1; }
+  .swatch, .glazes .swatch { width: 1.8rem; height: 1.8rem; }
+}
