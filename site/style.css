@@ -7,8 +7,8 @@
   background: #05121b;
 }
 
-/* The look's grays would seem dirty beside the water, so its surfaces are blue. */
-:root, .app {
+.app {
+  /* The look's grays would seem dirty beside the water, so its surfaces are blue. */
   --background: #05121b;
   --card: #081c29;
   --popover: #0b2433;
@@ -17,9 +17,7 @@
   --accent: #14404f;
   --border: #17394a;
   --muted-foreground: #93b3bd;
-}
 
-.app {
   /* The pool is as large as the window's height allows. */
   --stage-width: max(34rem, (100dvh - 12.5rem) * 4 / 3 + 2rem);
   min-height: 100dvh;

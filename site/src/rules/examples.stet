@@ -111,27 +111,27 @@ fn rain_on_a_chord() -> Piece {
     hold(edit piece.mosaic, row_of(4, harmonic) else continue, 0, 64, Tile { brightness, glaze })
   }
 
+  // The remainders scatter the drips, a little ahead of the line.
   for i in 0..12 {
     falls_at = 8 + i * 4
-    piece.add_drip(drip(falls_at + 3 + i * 5 % 7, 6 + i * 17 % 38, falls_at, Weight.all[i % 5 / 2]))
+    (column, row) = (falls_at + 3 + i * 5 % 7, 6 + i * 17 % 38)
+    piece.add_drip(drip(column, row, falls_at, Weight.all[i % 5 / 2]))
   }
 
   piece
 }
 
-// The opening of "Ode to Joy".
+// A line of "Ode to Joy".
 fn bare_tune() -> Piece {
-  var piece = Piece(), start = 0
-  for row in [4, 4, 5, 7, 7, 5, 4, 2, 0, 0, 2, 4, 2, 0] {
-    length = if start == 48 { 6 } else if start == 54 { 9 } else { 4 }
-    hold(edit piece.mosaic, row + 2, start, start + length - 1, Tile {
-      brightness: 5,
-      glaze: :gold,
-    })
-
-    start += length
+  var piece = Piece()
+  gold = Tile { brightness: 5, glaze: :gold }
+  for beat, row in [6, 6, 7, 9, 9, 7, 6, 4, 2, 2, 4, 6] {
+    hold(edit piece.mosaic, row, beat * 4, beat * 4 + 3, gold)
   }
 
+  hold(edit piece.mosaic, 4, 48, 53, gold)
+  hold(edit piece.mosaic, 2, 54, 55, gold)
+  hold(edit piece.mosaic, 2, 56, 62, gold)
   piece
 }
 
