@@ -54,3 +54,10 @@ test "the line follows the speed, and keeps time while the tab is hidden" {
   tab.click("Pause")
   expect tab.value(line_slider) == "31"
 }
+
+test "random clicks and keys don't break the page" {
+  set_time_limit(5m)
+  tab = open_page()
+  tab.set_frame_rate(2)
+  tab.run_random_steps(80)
+}

@@ -85,3 +85,22 @@ test "the arrow keys and Enter lay tiles too" {
   wait(500ms)
   expect row_seen(tab, 25, 31, 37) == [0, 5, 0, 5, 5, 0]
 }
+
+test "a press that opens the browser's menu lays nothing" {
+  tab = open_page()
+  point_at_spot(tab, 1, 10)
+  tab.right_click(css(".pool"))
+  tab.key_down("ctrl")
+  drag_through(tab, [(1, 10), (3, 10)])
+  expect tab.is_disabled("Undo")
+}
+
+test "a stroke ends when the focus leaves the pool, as its release may never come" {
+  tab = open_page()
+  point_at_spot(tab, 1, 10)
+  tab.pointer_down()
+  tab.focus("Play")
+  point_at_spot(tab, 3, 10)
+  wait(500ms)
+  expect row_seen(tab, 10, 1, 4) == [5, 0, 0] and tab.is_enabled("Undo")
+}

@@ -19,7 +19,10 @@ pub fn wav_of(piece: Piece, swell: F64) -> List<u8> {
   player.fill(edit samples[lap..])
 
   var file = header(samples.size)
-  for sample in samples { file.put_le16(u16.wrap((F64(sample) * 32_767.0).round().to_int_clamped(-32_767, 32_767))) }
+  for sample in samples {
+    file.put_le16(u16.wrap((F64(sample) * 32_767.0).round().to_int_clamped(-32_767, 32_767)))
+  }
+
   file
 }
 
@@ -30,12 +33,12 @@ fn header(sample_count: Int) -> List<u8> {
   bytes.put_le32(u32(36 + 2 * sample_count))
   bytes.extend("WAVEfmt ")
   bytes.put_le32(16)  // The size of the format's description.
-  bytes.put_le16(1)  // Plain samples.
-  bytes.put_le16(1)  // Channels.
+  bytes.put_le16(1)   // Plain samples.
+  bytes.put_le16(1)   // Channels.
   bytes.put_le32(sample_rate)
   bytes.put_le32(2 * sample_rate)  // Bytes a second.
-  bytes.put_le16(2)  // Bytes a sample.
-  bytes.put_le16(16)  // Bits a sample.
+  bytes.put_le16(2)                // Bytes a sample.
+  bytes.put_le16(16)               // Bits a sample.
   bytes.extend("data")
   bytes.put_le32(u32(2 * sample_count))
   bytes

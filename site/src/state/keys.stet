@@ -18,7 +18,11 @@ pub const commands: List<Command<Order>> = [
   Command { id: Order.help, label: "Help", keys: "?" },
 ]
   + Tool.all.map(tool => Command { id: Order.tool(tool), label: tool.label, keys: tool.shortcut })
-  + List.filled_by(brightest, i => Command { id: Order.loudness(i + 1), label: "Loudness {i + 1}", keys: "{i + 1}" })
+  + List.filled_by(brightest, i => Command {
+    id: Order.loudness(i + 1),
+    label: "Loudness {i + 1}",
+    keys: "{i + 1}",
+  })
 
 var listener = shortcuts.Listener()
 

@@ -1,9 +1,9 @@
 // Opening another piece, and passing this one on.
 import browser
 import router
+import worker
 import widgets/dialog
 import widgets/toasts
-import worker
 import ../rules/examples { Example }
 import ../rules/piece { Piece }
 import ../rules/piece_code

@@ -26,11 +26,14 @@ task check_time {
 // The Player needs a new cue when any of these changes.
 live news = (transport.motion, transport.swell, transport.seeks, @volume, @time_checks)
 
+var audio: AudioContext? = none
+
 task speak {
   // A browser allows sound only after a click or a key press, and the first sound follows one.
   await until transport.motion != :silent
   if not window.supports("AudioContext") { return apologize() }
   context = AudioContext()
+  @audio = context
   sample_rate = context.sample_rate
   var (node, player) =
     await sound.keep(context, () => Player(sample_rate), Player.fill) else return apologize()
@@ -50,16 +53,18 @@ task speak {
     cue = transport.cue(context.base_latency + context.output_latency)
     await player.run((edit it) => it.follow(cue))
     amplifier.gain.set_target_at_time((F64(@volume) / 100.0).powi(2), context.current_time, 0.01)
-    if context.state != :running { wake(context) }
     await until @news != told or loaded != studio.piece
   }
 }
 
 // A phone suspends the sound for a call, and so does a browser that didn't count the first press.
-action wake(context: AudioContext) {
-  restart if running
+task wake {
+  restart on @news, @audio is none
 
-  await context.resume() catch _ {}
+  context = @audio else return
+  if context.state != :running {
+    await context.resume() catch _ {}
+  }
 }
 
 fn apologize() {

@@ -1,18 +1,21 @@
 // The piece that's open, and its history. Every change comes through here, and is saved.
-import extra/undo
 import storage
+import extra/undo
 import ../rules/examples { Example }
 import ../rules/piece { Piece }
 import ../rules/piece_code
 
-live saved = storage.slot("piece", "", from_text: readable, to_text: as_is, on.outside_change: take_up_saved())
+live saved =
+  storage.slot("piece", "", from_text: readable, to_text: as_is, on.outside_change: take_up_saved())
 
 pub var piece = saved_piece()
 
 fn saved_piece() -> Piece { piece_code.parse(@saved.value) else Example.koi.piece() }
 
 // The slot sets aside a text that this refuses, where it would otherwise save over it.
-fn readable(code: Str) -> Text? { if piece_code.parse(code) is none { none } else { code } }
+fn readable(code: Str) -> Text? {
+  if piece_code.parse(code) is none { none } else { code }
+}
 
 fn as_is(code: Text) -> Text { code }
 

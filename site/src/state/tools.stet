@@ -7,10 +7,10 @@ import ./studio
 import ./transport
 
 pub table Tool | label: Str | shortcut: Literal | hint: Str {
-  tile         | "Tile"     | "t"           | "Drag to lay tiles. Higher rows are higher tones, and brighter tiles are louder."
-  hold         | "Hold"     | "h"           | "Drag sideways to hold one flat tone, however your hand wanders."
-  erase        | "Erase"    | "e"           | "Drag to lift tiles from the floor."
-  drip         | "Drip"     | "d"           | "Click where a drip should land, or drag one. While it plays, a new drip falls at once."
+  tile         | "Tile"     | "t"               | "Drag to lay tiles. Higher rows are higher tones, and brighter tiles are louder."
+  hold         | "Hold"     | "h"               | "Drag sideways to hold one flat tone, however your hand wanders."
+  erase        | "Erase"    | "e"               | "Drag to lift tiles from the floor."
+  drip         | "Drip"     | "d"               | "Click where a drip should land, or drag one. While it plays, a new drip falls at once."
 }
 
 pub var tool = Tool.tile

@@ -27,7 +27,9 @@ pub view Commands() {
       <Icon name={icons.redo_2}/>
     </button>
     <menus.Menu class="ghost" aria-label="Open" popup_label="Pieces">
-      view label() { <Icon name={icons.folder_open}/><span class="wide-only">"Open"</span> }
+      view label() {
+        <Icon name={icons.folder_open}/><span class="wide-only">"Open"</span>
+      }
       for example in Example.all {
         <menus.MenuItem on.click={library.open(example.piece(), "“{example.title}”")}>
           <span class="example"><b>{example.title}</b> <small>{example.about}</small></span>
@@ -35,11 +37,22 @@ pub view Commands() {
       }
     </menus.Menu>
     <menus.Menu class="ghost" aria-label="Share" popup_label="Share">
-      view label() { <Icon name={icons.share}/><span class="wide-only">"Share"</span> }
-      <menus.MenuItem on.click={library.copy_link()}><Icon name={icons.link}/>"Copy a link"</menus.MenuItem>
-      <menus.MenuItem on.click={library.download_sound()}><Icon name={icons.download}/>"Download the sound"</menus.MenuItem>
+      view label() {
+        <Icon name={icons.share}/><span class="wide-only">"Share"</span>
+      }
+      <menus.MenuItem on.click={library.copy_link()}>
+        <Icon name={icons.link}/>"Copy a link"
+      </menus.MenuItem>
+      <menus.MenuItem on.click={library.download_sound()}>
+        <Icon name={icons.download}/>"Download the sound"
+      </menus.MenuItem>
     </menus.Menu>
-    <button class="ghost icon" aria-label="Help" data-tip="How it works" on.click={keys.obey(:help)}>
+    <button
+      class="ghost icon"
+      aria-label="Help"
+      data-tip="How it works"
+      on.click={keys.obey(:help)}
+    >
       <Icon name={icons.circle_help}/>
     </button>
   </div>

@@ -12,11 +12,17 @@ pub view Help() {
     <div class="parts">
       <div class="story">
         <h3>"Lay tiles"</h3>
-        <p>"Each row is one pure tone, a semitone above the row under it. A brighter tile is louder, and its glaze is only for looks. The white line plays whatever it crosses."</p>
+        <p>
+          "Each row is one pure tone, a semitone above the row under it. A brighter tile is louder, and its glaze is only for looks. The white line plays whatever it crosses."
+        </p>
         <h3>"Send ripples"</h3>
-        <p>"A drip has a place in the pool, and a time on the strip above it. The line plays the floor as you see it through the water, so a tone that looks bent sounds bent. Your tiles stay where they are."</p>
+        <p>
+          "A drip has a place in the pool, and a time on the strip above it. The line plays the floor as you see it through the water, so a tone that looks bent sounds bent. Your tiles stay where they are."
+        </p>
         <h3>"Find the notes"</h3>
-        <p>"Tones at two, three and four times a frequency are heard as one rich note. The strip under the pool names those notes. Pick one, and the page outlines tiles that would make it fuller, or sing it as a vowel."</p>
+        <p>
+          "Tones at two, three and four times a frequency are heard as one rich note. The strip under the pool names those notes. Pick one, and the page outlines tiles that would make it fuller, or sing it as a vowel."
+        </p>
         <h3>"Without a mouse"</h3>
         <p>"In the pool, the arrow keys move and Enter uses the tool. Hold Shift to drag."</p>
       </div>

@@ -11,7 +11,12 @@ pub view Playback() {
       <Icon name={if transport.is_playing { icons.pause } else { icons.play }}/>
       if transport.is_playing { "Pause" } else { "Play" }
     </button>
-    <button class="ghost icon" aria-label="Back to the start" data-tip="Back to the start" on.click={transport.seek(0)}>
+    <button
+      class="ghost icon"
+      aria-label="Back to the start"
+      data-tip="Back to the start"
+      on.click={transport.seek(0)}
+    >
       <Icon name={icons.skip_back}/>
     </button>
     <label class="switch">

@@ -8,13 +8,14 @@ import ../state/tools
 import ../state/transport
 import ./drip_markers { DripMarkers }
 import ./floor_canvas { FloorCanvas }
+import ./pointer { is_plain_press }
 
 pub view Pool() {
   // Only the first pointer to come down draws, so a second finger can't scribble a line to itself.
   var held_pointer: Int? = none
 
   fn press(event: PointerEvent) {
-    if event.button != 0 or @held_pointer is not none { return }
+    if not is_plain_press(event) or @held_pointer is not none { return }
     @held_pointer = event.id
     tools.press(spot_under(event))
   }
@@ -24,7 +25,10 @@ pub view Pool() {
   }
 
   fn release(event: PointerEvent) {
-    if @held_pointer != event.id { return }
+    if @held_pointer == event.id { let_go() }
+  }
+
+  fn let_go() {
     @held_pointer = none
     tools.release()
   }
@@ -40,7 +44,10 @@ pub view Pool() {
     on.pointercancel={release(event)}
     on.pointerleave={tools.leave()}
     on.keydown={use_key(event)}
-    on.blur={tools.leave()}
+    on.blur={
+      let_go()
+      tools.leave()
+    }
   >
     <FloorCanvas/>
     <svg viewBox="0 0 {column_count} {row_count}" aria-hidden="true">

@@ -5,6 +5,7 @@ import ../state/overtones
 import ../state/studio
 import ../state/tools
 import ../state/transport
+import ./pointer { is_plain_press }
 
 pub view Timeline() {
   <div class="timeline">
@@ -56,7 +57,7 @@ view DripLane() {
         on.click={choose(index)}
         on.pointerdown={
           choose(index)
-          @grip = (event.client_x, drip.falls_at)
+          if is_plain_press(event) { @grip = (event.client_x, drip.falls_at) }
         }
         on.pointermove={}
       >
