@@ -6,7 +6,8 @@ button {
   min-height: 0;
   padding: 0;
   overflow: hidden;
-  border-inline: 1px solid #05121b;
+  border: solid #05121b;
+  border-width: 0 1px;
   border-radius: 5px;
   background: #10313f;
   color: #b5dbe4;
@@ -17,7 +18,7 @@ button {
 }
 
 /* One column has no room for its name across it. */
-.narrow { font-size: 0.55rem; line-height: 1; writing-mode: vertical-rl; }
+.narrow { font-size: 0.55rem; line-height: 1; writing-mode: vertical-rl; text-orientation: sideways; }
 [aria-pressed=true] { background: #1f6275; color: #fff; }
 button.sounding { background: #3cbfe3; color: #04141f; }
 
@@ -33,4 +34,5 @@ i {
 
 @media (width < 40rem) {
   button { font-size: 0.6rem; }
+  .narrow { font-size: 0; }
 }
