@@ -16,18 +16,19 @@ function installEar() {
     return connect.call(this, target)
   }
 
-  window.rowsHeard = () => {
+  window.pitchesHeard = () => {
     if (!ear) return []
     const levels = new Float32Array(ear.frequencyBinCount)
     ear.getFloatFrequencyData(levels)
     return [...levels.keys()]
       .filter(bin => levels[bin] > -65 && levels[bin] > levels[bin - 1] && levels[bin] >= levels[bin + 1])
-      .map(bin => Math.round(16 + 12 * Math.log2(bin * ear.context.sampleRate / ear.fftSize / 440)))
+      .map(bin => 16 + 12 * Math.log2(bin * ear.context.sampleRate / ear.fftSize / 440))
   }
+  window.rowsHeard = () => pitchesHeard().map(Math.round)
 
   window.press = label => {
-    const button = [...document.querySelectorAll("button")]
-      .find(it => (it.ariaLabel ?? it.textContent) === label)
+    const button = [...document.querySelectorAll("button, label")]
+      .find(it => (it.ariaLabel ?? it.textContent.trim()) === label)
     button?.click()
     return button !== undefined
   }
@@ -35,7 +36,7 @@ function installEar() {
 
 async function until(run, expression, wanted) {
   let got
-  for (let tries = 0; tries < 200; tries++) {
+  for (let tries = 0; tries < 400; tries++) {
     got = JSON.stringify(await run(expression))
     if (got === JSON.stringify(wanted)) return
     await sleep(100)
@@ -44,9 +45,9 @@ async function until(run, expression, wanted) {
 }
 
 // Rows 4 and 16, which are A3 and A4, are lit all the way across.
-const link = "/#1.8.z256e64z704d64z1984."
+const chord = "/#1.8.z256e64z704d64z1984."
 
-await withPage(process.env.SITE, link, `(${installEar})()`, async run => {
+await withPage(process.env.SITE, chord, `(${installEar})()`, async run => {
   await until(run, `press("A3 in columns 1 to 64")`, true)
   await until(run, `press("Play")`, true)
   await until(run, "rowsHeard()", [4, 16])
@@ -56,4 +57,20 @@ await withPage(process.env.SITE, link, `(${installEar})()`, async run => {
   await until(run, "rowsHeard()", [4, 16])
   await until(run, `press("Pause")`, true)
   await until(run, "rowsHeard()", [])
+})
+
+// A3 is in the left half, which takes ten seconds, and A6 in the right, under eight heavy drips.
+const drips = [26, 30, 34, 38, 42, 46, 50, 54].map(time => `${time + 6}-33-${time}-heavy`)
+const ripples = `/#1.3.z256e32z2304e32z448.${drips.join("_")}`
+const isBent = "pitchesHeard().some(pitch => pitch > 38 && Math.abs(pitch - 40) > 0.2)"
+
+await withPage(process.env.SITE, ripples, `(${installEar})()`, async run => {
+  await until(run, `press("A6 in columns 33 to 64")`, true)
+  await until(run, `press("Play")`, true)
+  await until(run, isBent, true)
+  await until(run, `press("Still water")`, true)
+
+  // The water takes a moment to settle, and from then on the tone is flat.
+  const isFlat = `!${isBent} && rowsHeard().includes(40)`
+  await until(run, `(window.flatTimes = ${isFlat} ? (window.flatTimes ?? 0) + 1 : 0) >= 20`, true)
 })

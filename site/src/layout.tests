@@ -1,6 +1,6 @@
 // The page on screens of several sizes.
 import test_tabs { css }
-import ./visitor { open_page }
+import ./visitor { line_slider, middle_in_pool, open_page }
 
 with test_tabs
 
@@ -19,4 +19,17 @@ test "on a phone the tiles can be enlarged, without widening the page" {
   tab.click("Larger tiles (swipe the note names to move along)")
   expect tab.bounding_box(css(".pool")).width > 640.0
   expect not tab.overflows_horizontally(css("html"))
+}
+
+test "the labels and markers line up with the rows and columns that they stand for" {
+  tab = open_page()
+  tab.click("Drip 3")
+  tab.type(line_slider, "8")
+  expect middle_in_pool(tab, css(".pitches span", text: "C4")).1 == 7.5
+  expect middle_in_pool(tab, css(".pitches span", text: "F6")).1 == 36.5
+  expect middle_in_pool(tab, "D4 in columns 17 to 20").0 == 18.0
+  expect middle_in_pool(tab, css(".notes i")).0 == 7.5
+  expect middle_in_pool(tab, "Drip 3 falls at column 53").0 == 52.5
+  expect middle_in_pool(tab, css(".marker.chosen circle")) == (59.5, 10.5)
+  expect middle_in_pool(tab, css(".scanner circle:nth-of-type(1)")) == (7.5, 4.5)
 }

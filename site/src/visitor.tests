@@ -16,6 +16,14 @@ pub fn pixel_of(tab: BrowserTab, across: F64, up: F64) -> (F64, F64) {
   (across / 64.0 * box.width, (1.0 - up / 48.0) * box.height)
 }
 
+// The middle of an element, in tiles from the pool's bottom left, to the nearest half.
+pub fn middle_in_pool(tab: BrowserTab, target: Str) -> (F64, F64) {
+  (pool, box) = (tab.bounding_box(css(".pool")), tab.bounding_box(target))
+  across = (box.x + box.width / 2.0 - pool.x) / pool.width * 64.0
+  up = 48.0 - (box.y + box.height / 2.0 - pool.y) / pool.height * 48.0
+  ((across * 2.0).round() / 2.0, (up * 2.0).round() / 2.0)
+}
+
 // The brightness that's painted at a place, from 0 for a bare spot to 5.
 pub fn brightness_seen(tab: BrowserTab, across: F64, up: F64) -> Int {
   (x, y) = pixel_of(tab, across, up)
