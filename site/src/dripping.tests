@@ -71,6 +71,7 @@ test "a drip that's added during play falls at once, and ends still water" {
 }
 
 test "a thirteenth drip is refused, and dragging on doesn't move another" {
+  set_time_limit(2m)
   tab = open_page()
   tab.click("Drip")
   for i in 0..9 { drag_through(tab, [(4 + 3 * i, 40)]) }

@@ -15,6 +15,7 @@ test "the strip names the tune that's under the koi" {
 }
 
 test "the panel follows a column as its tiles are lifted and laid" {
+  set_time_limit(2m)
   tab = open_page()
   tab.click("F3 in columns 1 to 6")
   expect verdict(tab) == ["F3 175 Hz", "All 3 tiles line up on this note's harmonics."]

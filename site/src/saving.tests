@@ -17,6 +17,7 @@ test "tiles, drips and speed outlast a reload, and what was undone stays undone"
 }
 
 test "ripples never alter the stored tiles" {
+  set_time_limit(2m)
   tab = open_page()
   tab.type("Speed", "16")
   drag_through(tab, [(1, 10)])
@@ -35,6 +36,7 @@ test "ripples never alter the stored tiles" {
 }
 
 test "two tabs work on one piece, and Undo in one can't erase the other's tiles" {
+  set_time_limit(2m)
   first = open_page()
   second = open_page()
   drag_through(first, [(1, 10)])

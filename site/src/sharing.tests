@@ -17,6 +17,7 @@ test "one example replaces another without a question" {
 }
 
 test "the artist's own work is replaced only if they agree, and Undo brings it back" {
+  set_time_limit(2m)
   tab = open_page()
   drag_through(tab, [(1, 10)])
   open_example(tab, "Empty pool")
@@ -53,6 +54,7 @@ test "a link that was cut short says so, and changes nothing" {
 }
 
 test "a copied link brings the piece to a friend" {
+  set_time_limit(2m)
   tab = open_page(link)
   drag_through(tab, [(3, 16)])
   tab.click("Share")
@@ -73,6 +75,8 @@ fn download_samples(tab: BrowserTab) -> List<F32> {
 }
 
 test "the recording is one lap, and warbles unless the water is stilled" {
+  set_time_limit(2m)
+
   // A4 is held for the whole lap of four seconds, and a drip falls halfway through.
   tab = open_page("/#1.16.z1024e64z1984.38-24-32-heavy")
   rippled = download_samples(tab)

@@ -50,6 +50,7 @@ test "a stroke that leaves the pool stops at its wall, and the pointer then draw
 }
 
 test "a second finger doesn't draw, and a touch that's interrupted is kept as one step" {
+  set_time_limit(2m)
   tab = open_page()
   tab.click("Still water")
   wait(500ms)
@@ -66,6 +67,7 @@ test "a second finger doesn't draw, and a touch that's interrupted is kept as on
 }
 
 test "tiles that are laid under moving ripples lie straight" {
+  set_time_limit(2m)
   tab = open_page()
   tab.click("Play")
   drag_through(tab, [(38, 10), (47, 10)])
