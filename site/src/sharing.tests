@@ -1,7 +1,7 @@
 // The examples, links and recordings.
-import test_tabs { BrowserTab, css, open_tab, wait }
+import test_tabs { css, open_tab }
 import ./rules/ear { hertz_heard, rows_heard }
-import ./visitor { brightness_of, drag_through, open_example, open_page }
+import ./visitor { brightness_of, download_samples, drag_through, open_example, open_page }
 
 with test_tabs
 
@@ -63,15 +63,6 @@ test "a copied link brings the piece to a friend" {
   expect code == "1.5.z1024e4z2044."
   friend = open_tab("/#{code else ""}", browser: "friend")
   expect friend.is_visible("A4 in columns 1 to 4")
-}
-
-fn download_samples(tab: BrowserTab) -> List<F32> {
-  tab.click("Share")
-  tab.click("Download the sound")
-  wait(1s)
-  wav = tab.downloads().last()?.body else panic("nothing was downloaded")
-  expect wav.starts_with("RIFF") and wav.le32(24) == 22_050 and wav.le32(40) == u32(wav.size - 44)
-  wav[44..].chunks(2).map(pair => F32(i16.wrap(pair.le16(0) else 0)) / 32_767.0)
 }
 
 test "the recording is one lap, and warbles unless the water is stilled" {

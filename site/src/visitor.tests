@@ -1,5 +1,6 @@
 // Helpers that use the page, and read it, as a person would.
 import test_tabs { BrowserTab, css, open_tab, wait }
+import ./rules/ear { samples_of }
 
 pub const line_slider = "Scanning line's column"
 
@@ -69,4 +70,13 @@ pub fn row_seen(tab: BrowserTab, row: Int, start: Int, end: Int) -> List<Int> {
 pub fn open_example(tab: BrowserTab, title: Str) {
   tab.click("Open")
   tab.click(css("[role=menuitem]", showing: title))
+}
+
+pub fn download_samples(tab: BrowserTab) -> List<F32> {
+  tab.click("Share")
+  tab.click("Download the sound")
+  wait(1s)
+  wav = tab.downloads().last()?.body else panic("nothing was downloaded")
+  expect wav.starts_with("RIFF") and wav.le32(24) == 22_050 and wav.le32(40) == u32(wav.size - 44)
+  samples_of(wav)
 }
