@@ -35,6 +35,21 @@ is checked on every call. Undo, saving, links and all that the page draws are on
 
 The tests measure frequencies and levels, but no person has judged the sound by ear.
 
+## How far a drip bends a tone
+
+Take one tone that's held across the pool, and one drip that falls four columns before the line
+reaches it, as a click times it. The swing is from the tone's lowest pitch in a lap to its highest,
+in cents, which are hundredths of a row.
+
+| The least swing of | Light | Medium | Heavy |
+|-|-|-|-|
+| the tone that the drip lands on | 40 | 60 | 90 |
+| a tone up to eight rows above or below it | 20 | 30 | 45 |
+
+Each of those tones goes both sharp and flat, and a heavier drip swings the tone that it lands on
+further. Where the tone or the drip is within four tiles of a wall, the warble may be gentler, but
+it never vanishes. All of this is only tested, on drips at random spots and on recordings.
+
 ## What the brief left open
 
 - The pool has 64 columns and 48 rows, a semitone apart from F3 to E7, and up to 12 drips.

@@ -87,7 +87,7 @@ pub fn Water.is_still(self) -> Bool { @ripples.is_empty() }
 pub const level_crest = 128
 
 // How far the surface bends a look at one point, in grains. `crest` is how high the water stands
-// there, which only lights the picture.
+// there, for lighting the picture.
 pub data Bend { across: Int = 0, up: Int = 0, crest: u8 = level_crest }
 
 pub fn Water.bend_at(self, across: Int, up: Int) -> Bend {
@@ -102,12 +102,18 @@ pub fn Water.bend_at(self, across: Int, up: Int) -> Bend {
     if not (ripple.front - ripple.breadth < distance < ripple.front) { continue }
     strength = ripple.strength_at(distance) * ripple.reach
     turns = distance / ripple.wavelength - ripple.phase
+    (slope, height) = (strength * sine(turns), strength * sine(turns + 0.25))
 
     // The added tile keeps the very center smooth, where the rings have no direction.
-    push = strength * sine(turns) / (distance + 1.0)
-    bend_x += push * dx
-    bend_y += push * dy
-    crest += strength * sine(turns + 0.25) * 7.0 / ripple.wavelength
+    per_tile = 1.0 / (distance + 1.0)
+    (outward_x, outward_y) = (dx * per_tile, dy * per_tile)
+
+    // A ring's slope bends the view outward, which beside the drip is along a row and changes no
+    // pitch. So there its height bends the view up and down instead. The two are a quarter wave
+    // apart, so they never cancel.
+    bend_x += slope * outward_x
+    bend_y += slope * outward_y + height * (1.0 - outward_y * outward_y)
+    crest += height * 7.0 / ripple.wavelength
   }
 
   Bend {

@@ -24,12 +24,19 @@ test "a ripple spreads outward" {
   expect largest_bend(water_at(22), 7, 23) > 100
 }
 
-test "a ripple is the same on every side" {
+test "a ring is as high, and bends the view as far outward, on every side" {
   water = water_at(18)
-  above = water.bend_at(middle_of(32), middle_of(31))
-  left = water.bend_at(middle_of(25), middle_of(24))
-  expect above.up != 0 and above.across == 0
-  expect left.across == -above.up and left.up == 0
+  [above, below, left, right, aslant] = [(0, 5), (0, -5), (-5, 0), (5, 0), (3, -4)].map(
+    ((across, up)) => water.bend_at(middle_of(32 + across), middle_of(24 + up))
+  ) else panic("there are five")
+  expect above.crest != level_crest
+  expect [below, left, right, aslant].all(it => it.crest == above.crest)
+  expect above.across == 0 and below.across == 0
+  expect right.across != 0 and left.across == -right.across
+  expect left.up != 0 and left.up == right.up
+
+  // Each of the bends is rounded to a grain.
+  expect ((above.up - below.up) - (right.across - left.across)).abs() <= 1
 }
 
 test "a late drip's ripple carries over into the next lap" {
