@@ -1,12 +1,19 @@
 // What's heard and seen when a drip lands on a flat tone.
-import test_tabs { BrowserTab }
+import test_tabs { BrowserTab, open_tab, wait }
 import ./rules/ear { warble_heard }
-import ./visitor { download_samples, drag_through, open_example, open_page }
+import ./visitor {
+  brightness_seen, download_samples, drag_through, line_slider, open_example, open_page,
+  pitches_on_line,
+}
 
 with test_tabs
 
 // At speed 8.
 const samples_a_lap = 8 * 22_050
+
+// A4 in every column, and a drip that lands on it in column 25 and falls at column 21.
+const held_a4 = "1.8.z1024e64z1984."
+const dripped_on = "{held_a4}24-16-20"
 
 fn copied_code(tab: BrowserTab) -> Text {
   tab.click("Share")
@@ -23,7 +30,7 @@ test "a click on a held tone makes it warble, once the drip has fallen" {
   drag_through(tab, [(0, 16), (63, 16)])
   tab.click("Drip")
   drag_through(tab, [(24, 16)])
-  expect copied_code(tab) == "1.8.z1024e64z1984.24-16-20-medium"
+  expect copied_code(tab) == "{dripped_on}-medium"
 
   samples = download_samples(tab)
   fall = samples_a_lap * 20 / 64
@@ -32,4 +39,36 @@ test "a click on a held tone makes it warble, once the drip has fallen" {
   expect -0.5 < before.flattest and before.sharpest < 0.5
   expect after.swing() >= 60.0
   expect after.goes_both_ways()
+}
+
+// This looks a little to each side too, since the line may be over the grout between two tiles.
+fn is_stripe_seen(tab: BrowserTab, column: Int, pitch: F64) -> Bool {
+  [0.5, 0.3, 0.7].any(part => brightness_seen(tab, F64(column) + part, pitch + 0.5) == 5)
+}
+
+test "the stripe waves up and down under the line, and the bead rides on it" {
+  set_time_limit(2m)
+  tab = open_page("/#{dripped_on}-heavy")
+  var pitches = List<F64>()
+  for column in 24..40 {
+    tab.type(line_slider, "{column + 1}")
+    [pitch] = pitches_on_line(tab) else panic("there's one bead")
+    expect is_stripe_seen(tab, column, pitch)
+    expect not is_stripe_seen(tab, column, pitch + 1.5)
+    expect not is_stripe_seen(tab, column, pitch - 1.5)
+    pitches.push(pitch)
+  }
+
+  // A straight stripe reaches less than half a row each way.
+  expect pitches.any(pitch => pitch > 16.5) and pitches.any(pitch => pitch < 15.5)
+}
+
+test "with still water, a drip on a tone changes neither the recording nor the link" {
+  set_time_limit(2m)
+  with_no_drip = download_samples(open_page("/#{held_a4}"))
+  tab = open_tab("/#{dripped_on}-medium", browser: "other")
+  tab.click("Still water")
+  wait(500ms)
+  expect download_samples(tab) == with_no_drip
+  expect copied_code(tab) == "{dripped_on}-medium"
 }
