@@ -124,3 +124,11 @@ test "in a recording, four heavy drips along a tone don't cancel out" {
   expect warble.swing() >= least_swing(:heavy)
   expect warble.goes_both_ways()
 }
+
+test "in a recording, a drip in the last column warbles a tone eight rows away" {
+  for weight in Weight.all {
+    warble = recorded(a4, [clicked(63, a4 + 8, weight)])
+    expect warble.swing() >= least_swing_by_wall
+    expect warble.goes_both_ways()
+  }
+}
