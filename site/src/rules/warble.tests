@@ -55,23 +55,34 @@ fn expect_warbles_around(spot: Spot) {
   var lighter_swing = 0.0
   for weight in Weight.all {
     warbles = warbles_under(clicked(spot.column, spot.row, weight))
-    on_tone = warbles[spot.row]
-    expect on_tone.swing()
-      >= if is_drip_by_wall { least_swing_by_wall } else { least_swing(weight) }
-    expect on_tone.goes_both_ways() and on_tone.swing() > lighter_swing
-    lighter_swing = on_tone.swing()
+    for row in max(spot.row - 8, 0)..min(spot.row + 9, row_count) {
+      least = if is_drip_by_wall or is_by_wall(row, row_count) {
+        least_swing_by_wall
+      } else if row == spot.row {
+        least_swing(weight)
+      } else {
+        least_swing(weight) / 2.0
+      }
 
-    for row, warble in warbles {
-      if (row - spot.row).abs() > 8 or is_drip_by_wall or is_by_wall(row, row_count) { continue }
-      expect warble.swing() >= least_swing(weight) / 2.0
-      expect warble.goes_both_ways()
+      expect warbles[row].swing() >= least
+      expect warbles[row].goes_both_ways()
     }
+
+    expect warbles[spot.row].swing() > lighter_swing
+    lighter_swing = warbles[spot.row].swing()
   }
 }
 
 test "a drip warbles the tone that it lands on, and those within eight rows" (spot: Spot) {
   set_time_limit(2m)
   expect_warbles_around(spot)
+}
+
+test "the warble never vanishes by a wall, and is at full strength just clear of one" {
+  set_time_limit(2m)
+  for column in [0, 4, 59, 62, 63] {
+    for row in [0, 4, 8, 39, 43, 47] { expect_warbles_around(Spot { column, row }) }
+  }
 }
 
 // How many columns before the line reaches it a drip falls.
