@@ -48,7 +48,8 @@ in cents, which are hundredths of a row.
 
 Each of those tones goes both sharp and flat, and a heavier drip swings the tone that it lands on
 further. Where the tone or the drip is within four tiles of a wall, the warble may be gentler, but
-it never vanishes. All of this is only tested, on drips at random spots and on recordings.
+it never vanishes: it still goes both ways, and swings at least 10 cents. All of this is only
+tested, on drips at random spots and by the walls, and on recordings.
 
 ## What the brief left open
 

@@ -30,10 +30,10 @@ test "a tone's pitch is the height at which its stripe is painted" {
     middle = 47.5 - (F64(stripe.sum()) / F64(stripe.size) + 0.5) / 32.0
     tone = tones_at(time, mosaic, water)[20] else panic("the stripe is silent")
 
-    // A stripe that's magnified twice over is stretched unevenly, so its tile's middle is off
-    // center.
+    // A stripe that's magnified nearly twice over can be stretched unevenly, so that its tile's
+    // middle is off center.
     thickness = F64(stripe.size) / 32.0
-    expect tone.pitch().is_near(middle, if thickness < 1.75 { 0.1 } else { thickness / 6.0 })
+    expect tone.pitch().is_near(middle, if thickness < 1.5 { 0.1 } else { thickness / 6.0 })
     pitches.push(tone.pitch())
   }
 

@@ -14,7 +14,7 @@ table least_swing(weight: Weight) -> F64 {
   :heavy  => 90.0
 }
 
-// The warble by a wall may be gentler, but it's still this many cents.
+// The warble by a wall may be gentler, but it still swings this many cents.
 const least_swing_by_wall = 10.0
 
 fn is_by_wall(tile: Int, span: Int) -> Bool { tile < 4 or tile >= span - 4 }

@@ -48,6 +48,10 @@ pub data Ripple {
 const tiles_spread_per_column = 1.7
 const waves_per_ripple = 5.0
 
+// In its first column, a splash throws the rings this many tiles further. So even from a click in
+// the last column, they're well past a tone eight rows away before the line goes round.
+const splash = 3.0
+
 fn ripple_of(drip: Drip, time: Across, swell: F64) -> Ripple? {
   age = drip.age_at(time)
   weight = drip.weight
@@ -56,7 +60,7 @@ fn ripple_of(drip: Drip, time: Across, swell: F64) -> Ripple? {
   Ripple {
     x: in_tiles(middle_of(drip.spot.column)),
     y: in_tiles(middle_of(drip.spot.row)),
-    front: age * tiles_spread_per_column,
+    front: age * tiles_spread_per_column + splash * min(age, 1.0),
     breadth: weight.wavelength * waves_per_ripple,
     wavelength: weight.wavelength,
     phase: age * weight.rate,

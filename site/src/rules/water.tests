@@ -19,9 +19,11 @@ test "the water is still before a drip falls, and again once its ripple has died
 }
 
 test "a ripple spreads outward" {
+  expect largest_bend(water_at(10), 0, 23) == 0
+  expect largest_bend(water_at(11), 5, 23) == 0
   expect largest_bend(water_at(14), 0, 6) > 100
-  expect largest_bend(water_at(14), 7, 23) == 0
-  expect largest_bend(water_at(22), 7, 23) > 100
+  expect largest_bend(water_at(14), 10, 23) == 0
+  expect largest_bend(water_at(22), 10, 23) > 100
 }
 
 test "a ring is as high, and bends the view as far outward, on every side" {
