@@ -1,6 +1,7 @@
 import ./mosaic { Mosaic, Spot, Tile, column_count }
+import ./pitch { row_count }
 import ./sightline { tones_at }
-import ./water { Drip, middle_of }
+import ./water { Across, Drip, Ripple, middle_of }
 
 fn red_of(pixel: u32) -> Int { Int(pixel & 0xff) }
 
@@ -13,29 +14,158 @@ test "in still water a tile is painted in its own square, and nowhere else" {
   }
 }
 
-test "a tone's pitch is the height at which its stripe is painted" {
+fn mosaic_where(is_lit: fn(Int, Int) -> Bool) -> Mosaic {
   var mosaic = Mosaic()
   for column in 0..column_count {
-    mosaic.set(Spot { column, row: 20 }, Tile { brightness: 5, glaze: :gold })
+    for row in 0..row_count {
+      if is_lit(column, row) {
+        mosaic.set(Spot { column, row }, Tile { brightness: 5, glaze: :gold })
+      }
+    }
   }
+
+  mosaic
+}
+
+const pixels_per_row = 64
+
+fn held_on(row: Int) -> Mosaic { mosaic_where((_, it) => it == row) }
+
+// The pixels up the middle of a column, from the lowest.
+fn column_painted(mosaic: Mosaic, water: Water, column: Int) -> List<u32> {
+  height = row_count * pixels_per_row
+  pixels = paint(Floor.of(mosaic), water, column_count, height)
+  List.filled_by(height, up => pixels[(height - 1 - up) * column_count + column])
+}
+
+fn pitch_of(pixel: Int) -> F64 { (F64(pixel) + 0.5) / F64(pixels_per_row) - 0.5 }
+
+// The pitch that's halfway up the bright part of a row's stripe.
+fn center_painted(row: Int, water: Water, column: Int) -> F64 {
+  pixels = column_painted(held_on(row), water, column)
+  stripe = List.filled_by(pixels.size, up => up).filter(up => red_of(pixels[up]) > 128)
+  stripe.sum(pitch_of) / F64(stripe.size)
+}
+
+// Nothing marks the middle of a tile, and where its stripe is stretched unevenly that's off center.
+// But if the ripples are moved half a tile up, the hairline of grout over the row is bent just as
+// the row's middle was, and that can be seen. So the middle is between these two pitches. They're
+// none if the column is bent so far sideways that it runs in the grout.
+fn middle_painted(row: Int, water: Water, column: Int) -> (F64, F64)? {
+  raised = Water { ripples: water.ripples.map(it => Ripple { ..it, y: it.y + 0.5 }) }
+  bare = column_painted(Mosaic(), raised, column)
+  lower = column_painted(held_on(row), raised, column)
+  upper = column_painted(held_on(row + 1), raised, column)
+  ups = List.filled_by(bare.size, up => up)
+  under = pitch_of(try ups.last_where(up => lower[up] != bare[up]))
+  over = pitch_of(try ups.first_where(up => upper[up] != bare[up]))
+
+  // The hairline is 0.03 rows thick, and may be magnified four times.
+  if over - under > 0.15 { none } else { (under - 0.5, over - 0.5) }
+}
+
+fn pitch_heard(row: Int, water: Water, column: Int) -> F64 {
+  tones = tones_at(middle_of(column), held_on(row), water)
+  tones[row]?.pitch() else panic("the stripe is silent")
+}
+
+fn heavy_drip(column: Int, row: Int, falls_at: Int) -> Drip {
+  Drip { spot: Spot { column, row }, falls_at, weight: :heavy }
+}
+
+test "a tone's pitch is the height at which its stripe is painted" {
+  set_time_limit(2m)
 
   // A drip that's straight above the line bends the stripe only up and down there.
   var pitches = List<F64>()
   for falls_at in 10..30 {
-    time = middle_of(32)
-    drip = Drip { spot: Spot { column: 32, row: 30 }, falls_at, weight: :heavy }
-    water = Water.at(time, [drip], 1.0)
-    pixels = paint(Floor.of(mosaic), water, 64, 48 * 32)
-    stripe = List.filled_by(48 * 32, y => y).filter(y => red_of(pixels[y * 64 + 32]) > 128)
-    middle = 47.5 - (F64(stripe.sum()) / F64(stripe.size) + 0.5) / 32.0
-    tone = tones_at(time, mosaic, water)[20] else panic("the stripe is silent")
+    water = Water.at(middle_of(32), [heavy_drip(32, 30, falls_at)], 1.0)
+    pitch = pitch_heard(20, water, 32)
+    (low, high) = middle_painted(20, water, 32) else panic("the stripe can't be seen")
+    expect low <= pitch <= high
 
-    // A stripe that's magnified nearly twice over can be stretched unevenly, so that its tile's
-    // middle is off center.
-    thickness = F64(stripe.size) / 32.0
-    expect tone.pitch().is_near(middle, if thickness < 1.5 { 0.1 } else { thickness / 6.0 })
-    pitches.push(tone.pitch())
+    // Five columns after the fall, the rings' front is crossing the stripe, and stretches its upper
+    // half much more than its lower.
+    center = center_painted(20, water, 32)
+    if falls_at == 27 {
+      expect (center - pitch).is_near(0.17, 0.02)
+    } else {
+      expect pitch.is_near(center, 0.1)
+    }
+
+    pitches.push(pitch)
   }
 
   expect pitches.any(pitch => pitch > 20.3) and pitches.any(pitch => pitch < 19.7)
+}
+
+// Where some drips land, as the line crosses row 20 in column 32.
+table Scene     | spots: List<(Int, Int)> {
+  on_the_stripe | [(32, 20)]
+  beside_it     | [(37, 20)]
+  aslant        | [(27, 15)]
+  crossing      | [(28, 24), (35, 17), (38, 22)]
+  piled_up      | [(34, 23), (34, 23), (34, 23), (33, 22)]
+}
+
+test "and so it is beside a drip, aslant from one, and where ripples pile up" {
+  set_time_limit(2m)
+  scene = each(Scene.on_the_stripe, Scene.beside_it, Scene.aslant, Scene.crossing, Scene.piled_up)
+  var pitches = List<F64>()
+  for falls_at in 18..30 {
+    drips = scene.spots.map(((column, row)) => heavy_drip(column, row, falls_at))
+    water = Water.at(middle_of(32), drips, 1.0)
+    pitch = pitch_heard(20, water, 32)
+    (low, high) = middle_painted(20, water, 32) else continue
+    expect low <= pitch <= high
+    pitches.push(pitch)
+  }
+
+  // Sideways bends put the line in the grout some of the time, but most of the twelve can be seen.
+  expect pitches.size >= 7
+  expect pitches.any(pitch => pitch > 20.3) and pitches.any(pitch => pitch < 19.7)
+}
+
+// Compares the picture with the sound along seven lines, over a floor that's lit like a chessboard.
+// Returns how many of the rows that it compared were bent in from another column.
+fn compare_on_chessboard(water: Water) -> Int {
+  lines = 7
+  (full, board) = (mosaic_where((_, _) => true), mosaic_where((x, y) => (x + y) % 2 == 0))
+
+  // With a pixel for each grain, a tone's height is just one pixel's.
+  [of_full, of_board] = [full, board].map(it => paint(Floor.of(it), water, lines, pool_height))
+    else panic("there are two")
+
+  var strays = 0
+  for x in 0..lines {
+    time = (2 * x + 1) * pool_width / (2 * lines)
+    on_board = tones_at(time, board, water)
+    for row, tone in tones_at(time, full, water) {
+      height = tone?.height else panic("a full floor has a gap")
+      pixel = (pool_height - 1 - height) * lines + x
+      is_heard = on_board[row] is not none
+      expect not is_heard or on_board[row] == tone
+
+      // The grout between two columns looks the same whatever is laid beside it.
+      if red_of(of_full[pixel]) <= 128 { continue }
+      expect (red_of(of_board[pixel]) > 128) == is_heard
+      if is_heard != ((time / grains_per_tile + row) % 2 == 0) { strays += 1 }
+    }
+  }
+
+  strays
+}
+
+test "a tile that's bent sideways onto the line is both seen and heard there" {
+  expect compare_on_chessboard(Water.at(0, [], 1.0)) == 0
+  expect compare_on_chessboard(Water.at(middle_of(32), [heavy_drip(32, 24, 20)], 1.0)) >= 10
+  pile = List.filled(12, heavy_drip(32, 24, 20))
+  expect compare_on_chessboard(Water.at(middle_of(32), pile, 1.0)) >= 10
+}
+
+type Drips = List<Drip> where it.size <= 12
+
+test "under any ripples, a row is heard just where it's painted lit" (drips: Drips, time: Across) {
+  set_time_limit(2m)
+  _ = compare_on_chessboard(Water.at(time, drips, 1.0))
 }
