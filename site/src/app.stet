@@ -3,18 +3,40 @@ import site
 import widgets/dialog
 import widgets/toasts
 import widgets/tooltips
+import ./rules/draft { Draft }
 import ./state/keys
+import ./state/library
+import ./state/offers
+import ./state/studio
+import ./state/tools
 import ./views/commands { Commands }
 import ./views/drip_panel { DripPanel }
 import ./views/help { Help }
 import ./views/note_panel { NotePanel }
 import ./views/note_strip { NoteStrip }
+import ./views/offer_form { OfferForm }
 import ./views/playback { Playback }
 import ./views/pool { Caption, PitchScale, Pool }
 import ./views/timeline { Timeline }
 import ./views/toolbox { Toolbox }
 
 const config = site.Config { wasm: ["site/src/rules/picture"] }
+
+// Only the tile tools, offers, Undo and Redo, and opening a piece may change the tiles. A Draft's
+// other methods are proved to leave them alone, so these are all the ways that there are.
+claim never uses Draft.adjust_tiles except [tools.lay, offers.accept, library.open]
+claim never uses Draft.step_back except [Commands, keys.press]
+claim never uses Draft.step_forward except [Commands, keys.press]
+claim never uses Draft.new except [studio.saved_draft]
+
+// And each of those is set off only by its own controls, a link or what's been saved.
+claim never uses tools.lay except [tools.move_to]
+claim never uses tools.move_to except [Pool]
+claim never uses offers.accept except [OfferForm]
+claim never uses library.open except [Commands, library.open_link]
+
+// Nothing else writes over the saved piece.
+claim never uses Storage.set except [studio.save]
 
 view Page() {
   <div class="app dark" on.keydown={keys.press(event)} on.pointerdown={keys.note_pointer()}>

@@ -26,7 +26,7 @@ pub action open(piece: Piece, title: Text) {
     if not is_sure { return }
   }
 
-  studio.change(it => it = piece)
+  studio.change_tiles(it => it = piece)
   transport.seek(0)
   overtones.show(0)
 }

@@ -32,6 +32,6 @@ pub fn set_outlined(is_on: Bool) { @is_outlined = is_on }
 pub fn accept() {
   (start, end) = @span
   chosen = @style
-  studio.change(piece => piece.take_offers(start, end, chosen))
+  studio.change_tiles(piece => piece.take_offers(start, end, chosen))
   overtones.examine(overtones.examined)
 }

@@ -1,6 +1,6 @@
 // The piece that's open, and its history. Every change comes through here, and is saved.
 import storage
-import extra/undo
+import ../rules/draft { Draft }
 import ../rules/examples { Example }
 import ../rules/piece { Piece }
 import ../rules/piece_code
@@ -8,9 +8,15 @@ import ../rules/piece_code
 live saved =
   storage.slot("piece", "", from_text: readable, to_text: as_is, on.outside_change: take_up_saved())
 
-pub var piece = saved_piece()
+var draft = saved_draft()
 
-fn saved_piece() -> Piece { piece_code.parse(@saved.value) else Example.koi.piece() }
+pub live piece = @draft.piece
+pub live can_undo = @draft.can_undo()
+pub live can_redo = @draft.can_redo()
+
+fn saved_draft() -> Draft {
+  Draft(piece_code.parse(@saved.value) else Example.koi.piece())
+}
 
 // The slot sets aside a text that this refuses, where it would otherwise save over it.
 fn readable(code: Str) -> Text? {
@@ -21,48 +27,36 @@ fn as_is(code: Text) -> Text { code }
 
 fn save() { @saved.set(piece_code.write(@piece)) }
 
-// Another tab has changed the piece. Undo would now erase that tab's work.
-fn take_up_saved() {
-  @piece = saved_piece()
-  @before_gesture = none
-  @history.clear()
-}
-
-var history = undo.History<Piece>.new(max_steps: 200)
-
-// The piece as it was before a gesture that's still under way.
-var before_gesture: Piece? = none
-
-pub live can_undo = @history.can_undo()
-pub live can_redo = @history.can_redo()
+// Another tab has changed the piece. Undo would now erase that tab's work, so the history goes.
+fn take_up_saved() { @draft = saved_draft() }
 
 // Makes one of a gesture's changes. Undo takes back all of them, up to `finish_gesture`, at once.
-pub fn adjust(make_change: fn(edit Piece)) {
-  if @before_gesture is none { @before_gesture = @piece }
-  make_change(edit @piece)
-}
+pub fn adjust(make_change: fn(edit Piece)) { @draft.adjust(make_change) }
+
+// The same, for a change that may touch the tiles.
+pub fn adjust_tiles(make_change: fn(edit Piece)) { @draft.adjust_tiles(make_change) }
 
 pub fn finish_gesture() {
-  before = @before_gesture.take() else return
-  if before != @piece {
-    @history.record(before)
-    save()
-  }
+  if @draft.finish_gesture() { save() }
 }
 
-// Makes a change that's a step by itself.
+// These two make a change that's a step by itself.
 pub fn change(make_change: fn(edit Piece)) {
   finish_gesture()
   adjust(make_change)
   finish_gesture()
 }
 
-pub fn step_back() {
+pub fn change_tiles(make_change: fn(edit Piece)) {
   finish_gesture()
-  if @history.undo(edit @piece) { save() }
+  adjust_tiles(make_change)
+  finish_gesture()
+}
+
+pub fn step_back() {
+  if @draft.step_back() { save() }
 }
 
 pub fn step_forward() {
-  finish_gesture()
-  if @history.redo(edit @piece) { save() }
+  if @draft.step_forward() { save() }
 }

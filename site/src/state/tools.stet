@@ -53,6 +53,9 @@ pub fn press(spot: Spot) {
 }
 
 pub fn move_to(spot: Spot) {
+  // The Drip tool never lays or lifts a tile.
+  claim if old @tool == :drip { lay never called }
+
   @cursor = spot
   if @tool != :drip { transport.settle() }
   last = @stroke else return
@@ -65,7 +68,7 @@ pub fn move_to(spot: Spot) {
 }
 
 fn lay(from: Spot, to: Spot, tile: Tile?) {
-  studio.adjust(piece => for spot in spots_between(from, to) { piece.mosaic.set(spot, tile) })
+  studio.adjust_tiles(piece => for spot in spots_between(from, to) { piece.mosaic.set(spot, tile) })
   @stroke = to
   @cursor = to
   overtones.examine(to.column)

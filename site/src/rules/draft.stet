@@ -1,0 +1,57 @@
+// The piece that's being worked on, and the steps that led to it.
+import extra/undo
+import ./piece { Piece }
+
+// `before_gesture` is the piece as it was before a gesture that's still under way.
+pub type Draft {
+  pub readonly piece: Piece,
+  history: undo.History<Piece>,
+  before_gesture: Piece? = none,
+}
+  // Nothing else changes a tile, whatever it's given to do. app.stet says who may call these three.
+  claim every method except [adjust_tiles, step_back, step_forward] {
+    identical(@piece.mosaic, old @piece.mosaic)
+  }
+
+pub fn Draft.new(take piece: Piece) -> Draft {
+  Draft { piece, history: undo.History<Piece>.new(max_steps: 200) }
+}
+
+pub fn Draft.can_undo(self) -> Bool { @history.can_undo() }
+
+pub fn Draft.can_redo(self) -> Bool { @history.can_redo() }
+
+// Makes one of a gesture's changes. Undo takes back all of them, up to `finish_gesture`, at once.
+pub fn Draft.adjust(edit self, make_change: fn(edit Piece)) {
+  @begin_gesture()
+  make_change(edit @piece)
+}
+
+// The same, for a change that may touch the tiles.
+pub fn Draft.adjust_tiles(edit self, make_change: fn(edit Piece)) {
+  @begin_gesture()
+  make_change(edit @piece)
+}
+
+fn Draft.begin_gesture(edit self) {
+  if @before_gesture is none { @before_gesture = @piece }
+}
+
+// Returns whether the gesture changed the piece.
+pub fn Draft.finish_gesture(edit self) -> Bool {
+  before = @before_gesture.take() else return false
+  if before == @piece { return false }
+  @history.record(before)
+  true
+}
+
+// These two finish any gesture first, and return whether there's anything new to save.
+pub fn Draft.step_back(edit self) -> Bool {
+  has_changed = @finish_gesture()
+  @history.undo(edit @piece) or has_changed
+}
+
+pub fn Draft.step_forward(edit self) -> Bool {
+  has_changed = @finish_gesture()
+  @history.redo(edit @piece) or has_changed
+}
