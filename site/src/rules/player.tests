@@ -68,3 +68,16 @@ test "a cue that's a little off is ignored, even across the end, but a jump is f
   player.follow(Cue { motion: :scanning, place: 266.0 })
   expect player.cue.place == 266.0
 }
+
+test "the samples are the same however they're asked for" (counts: List<u8>) {
+  var piece = piece_with([(0, 20), (1, 30), (1, 31)])
+  piece.add_drip(Drip { spot: Spot { column: 1, row: 25 }, falls_at: 60, weight: :heavy })
+  var in_parts = player_of(piece, Cue { motion: :scanning, place: 200.0 })
+  var at_once = copy in_parts
+  var samples = List<F32>()
+  for count in counts { samples.append(in_parts.next(count)) }
+
+  var whole = List.filled(samples.size, F32(0.0))
+  at_once.fill(edit whole)
+  expect samples == whole
+}

@@ -94,7 +94,21 @@ pub fn Sightline.height_of(self, row: Row) -> Up {
 pub data Tone { height: Up, brightness: Brightness }
 
 // In rows, so it's a whole number in still water.
-pub fn Tone.pitch(self) -> F64 { in_tiles(@height - middle_of(0)) }
+pub fn Tone.pitch(self) -> F64 {
+  claim every row: Row { if @height == middle_of(row) { identical(result, F64(row)) } } by {
+    whole_tiles_are_exact(row)
+  }
+
+  in_tiles(@height - middle_of(0))
+}
+
+proof fn whole_tiles_are_exact(row: Row) {
+  claim identical(in_tiles(row * grains_per_tile), F64(row))
+
+  prove in_tiles(row * grains_per_tile) == F64(row)
+  prove if row > 0 { F64(row) > 0.0 }
+  prove if row == 0 { identical(in_tiles(row * grains_per_tile), 0.0) and identical(F64(row), 0.0) }
+}
 
 // What a row sounds like on this line, or none if it's seen to be bare there.
 pub fn Sightline.tone_of(self, row: Row, mosaic: Mosaic) -> Tone? {

@@ -47,3 +47,34 @@ test "a tone starts and stops without a click, and leaves silence" {
   for i in 1..240 { expect (samples[i] - samples[i - 1]).abs() < 0.035 }
   expect samples.any(sample => sample > 0.1) and samples[160..].all(sample => sample == 0.0)
 }
+
+// The amplitudes are written out here, so that they don't come from the code.
+test "any column's samples have each lit row at its amplitude, and no other" (
+  lit: List<(Row, Brightness)>,
+) {
+  set_time_limit(2m)
+  var wanted = List.filled(row_count, 0.0)
+  for (row, brightness) in lit {
+    wanted[row] = [0.0075, 0.025, 0.0625, 0.125, 0.25][brightness - 1]
+  }
+
+  crowding = max(wanted.sum(), 1.0)
+
+  samples = steady(flat_tones(lit.map(((row, brightness)) => (Int(row), brightness))))
+  expect samples.all(sample => sample.abs() <= 1.0)
+  for row, amplitude in wanted {
+    heard = amplitude_at(samples, 174.614 * (2.0).pow(F64(row) / 12.0), rate)
+    least = if crowding > 1.0 { 0.95 * amplitude / crowding } else { amplitude }
+    expect least - 0.0002 < heard < amplitude / crowding + 0.0002
+  }
+}
+
+test "a crowded column doesn't clip as it glides into another" (from: Brightness, to: Brightness) {
+  var synth = Synth(rate), samples = List.filled(80, F32(0.0))
+  for block in 0..100 {
+    half = block % 2 * 24
+    level = if block % 2 == 0 { from } else { to }
+    synth.render(flat_tones(List.filled_by(24, i => (half + i, level))), edit samples)
+    expect samples.all(sample => sample.abs() <= 1.0)
+  }
+}
