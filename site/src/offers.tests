@@ -61,3 +61,47 @@ test "a column with no note is offered nothing, though the rest of the pool stil
   tab.click(css(".accept"))
   expect brightness_of(tab, 63, 24) == 3 and brightness_of(tab, 0, 24) == 0
 }
+
+// The letter of each spot in the saved piece, along each row from the bottom. A bare one is "z".
+fn spots_saved(tab: BrowserTab) -> List<u8> {
+  [_, _, tiles, _] =
+    (tab.stored(:local, "piece") else "").split('.').list() else panic("no piece is saved")
+
+  var spots = List<u8>(), at = 0
+  while at < tiles.size {
+    end = tiles.bytes.skip(at + 1, ascii_set("0123456789"))
+    spots.grow_by(tiles[at + 1..end].to_int() else 1, tiles[at])
+    at = end
+  }
+
+  spots
+}
+
+test "the button lays as many tiles as it says, and just where they were outlined" {
+  set_time_limit(2m)
+  (scope, style) = each(("Column", "Ah"), ("Whole note", "Oo"), ("Every note", "Eh"))
+
+  // A3 is in columns 1 and 2, and C4 in column 3. Column 2 has a dim tile on A3's third harmonic.
+  tab = open_page("/#1.8.z256e2z192ez1022az1598.")
+  tab.click("A3 in columns 1 to 2")
+  tab.click(scope)
+  tab.click(style)
+  wait(500ms)
+  var outlined = List<Int>()
+  for row in 0..48 {
+    for column in 0..4 {
+      if is_outlined(tab, column, row) { outlined.push(row * 64 + column) }
+    }
+  }
+
+  before = spots_saved(tab)
+  tab.click("Lay {outlined.size} suggested tiles")
+  after = spots_saved(tab)
+  expect List.filled_by(64 * 48, i => i).filter(i => after[i] != before[i]) == outlined
+  expect outlined.all(i => before[i] == 'z')
+  expect outlined.map(i => i % 64).max() == match scope {
+    "Column" => 0
+    "Whole note" => 1
+    else => 2
+  }
+}

@@ -14,9 +14,28 @@ pub data Face { color: Color, kind: Kind = :bare }
 // The face of every spot, a column at a time.
 pub data Floor { faces: List<Face> } where faces.size == column_count * row_count
 
+pub spec fn kind_at(spot: Spot, mosaic: Mosaic, outlines: [OfferedTile]) -> Kind {
+  if any it in outlines { it.spot == spot } {
+    :outlined
+  } else if mosaic.tile_at(spot) is none {
+    :bare
+  } else {
+    :lit
+  }
+}
+
 pub fn Floor.of(mosaic: Mosaic, outlines: [OfferedTile] = []) -> Floor {
+  // Just the offered spots are outlined, and any other is lit just if it has a tile.
+  claim every spot: Spot {
+    result.face_at(spot.column, spot.row).kind == kind_at(spot, mosaic, outlines)
+  }
+
   var faces = List.filled_by(column_count * row_count, i => face_of(mosaic, i))
-  for it in outlines {
+  for done, it in outlines {
+    invariant every spot: Spot {
+      faces[spot.column * row_count + spot.row].kind == kind_at(spot, mosaic, outlines[..done])
+    }
+
     color = color_of(Tile { ..it.tile, brightness: 4 })
     faces[it.spot.column * row_count + it.spot.row] = Face { color, kind: :outlined }
   }

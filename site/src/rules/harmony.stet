@@ -1,5 +1,5 @@
 // Finds the note whose overtones a column's lit rows line up as.
-import ./mosaic { Column, loudness_of }
+import ./mosaic { Column, lit_count, loudness_of }
 import ./pitch { Harmonic, Note, highest_harmonic, lowest_note, row_count, row_of }
 
 pub const harmonics: List<Harmonic> = List.filled_by(highest_harmonic, i => i + 1)
@@ -15,8 +15,6 @@ pub fn loudness_on(column: Column, note: Note, harmonic: Harmonic) -> Int {
 pub fn lit_harmonics(column: Column, note: Note) -> List<Harmonic> {
   harmonics.filter(harmonic => loudness_on(column, note, harmonic) > 0)
 }
-
-pub fn lit_count(column: Column) -> Int { column.count(tile => tile is not none) }
 
 fn total_loudness(column: Column) -> Int {
   column.sum(spot => if spot is some(tile) { loudness_of(tile.brightness) } else { 0 })

@@ -24,6 +24,8 @@ pub type Column = List<Tile?> where it.size == row_count
 
 pub fn bare_column() -> Column { List<Tile?>.filled(row_count, none) }
 
+pub fn lit_count(column: Column) -> Int { column.count(tile => tile is not none) }
+
 // A tone's amplitude, in hundredths of the loudest. Each step is at least 6 dB.
 pub table loudness_of(brightness: Brightness) -> Int {
   1    => 3
@@ -47,9 +49,7 @@ pub fn Mosaic.new() -> Mosaic { Mosaic { columns: List.filled(column_count, bare
 
 pub fn Mosaic.tile_at(self, spot: Spot) -> Tile? { @columns[spot.column][spot.row] }
 
-pub fn Mosaic.tile_count(self) -> Int {
-  @columns.sum(column => column.count(tile => tile is not none))
-}
+pub fn Mosaic.tile_count(self) -> Int { @columns.sum(lit_count) }
 
 // Lays a tile, or lifts the one that's there if given none.
 pub fn Mosaic.set(edit self, spot: Spot, tile: Tile?) {
@@ -62,6 +62,10 @@ pub fn Mosaic.set(edit self, spot: Spot, tile: Tile?) {
 }
 
 pub fn Mosaic.set_column(edit self, index: ColumnIndex, take column: Column) {
+  claim @columns == (old @columns).with_item_at(index, column)
+  claim @tile_count() - lit_count(column)
+    == (old self).tile_count() - lit_count((old @columns)[index])
+
   @columns[index] = column
 }
 

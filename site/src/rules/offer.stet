@@ -1,7 +1,7 @@
 // The extra tiles that would make a column's note fuller, or more like a voice.
-import ./harmony { harmonics, note_of }
-import ./mosaic { Brightness, Column, Mosaic, Spot, Tile, column_count }
-import ./pitch { Harmonic, Note, Row, frequency, is_nearest, row_count, row_of }
+import ./harmony { harmonics, lit_harmonics, note_of }
+import ./mosaic { Brightness, Column, Mosaic, Spot, Tile, column_count, lit_count }
+import ./pitch { Harmonic, Note, Row, frequency, is_nearest, row_count, row_of, rows_up_to }
 
 // A vowel is two bands of overtones that the mouth makes louder, which are called formants. These
 // are their middles in hertz, for a high voice.
@@ -47,7 +47,16 @@ fn dimming_of(note: Note, harmonic: Harmonic, style: Style) -> Int {
 }
 
 fn brightest_tile(column: Column, note: Note) -> Tile? {
+  claim if lit_harmonics(column, note).size >= 1 { result is not none }
+
   harmonics.filter_map(harmonic => column[try row_of(note, harmonic)]).max_by(it => it.brightness)
+}
+
+// So no two are on one row.
+pub spec fn is_rising(suggestions: [Suggestion]) -> Bool {
+  every later in 0..suggestions.size {
+    every earlier in 0..later { suggestions[earlier].row < suggestions[later].row }
+  }
 }
 
 // The tiles that a style asks for on bare rows, in the glaze of the note's brightest tile.
@@ -56,9 +65,33 @@ fn wanted_tiles(column: Column, note: Note, style: Style) -> List<Suggestion> {
     is_nearest(it.row - note, it.harmonic) and column[it.row] is none
   }
 
+  claim is_rising(result)
+
+  // Fuller asks for each of the first eight harmonics that's bare and in the pool.
+  claim if style == :fuller and note_of(column) == note {
+    every harmonic in 1..=8 {
+      if row_of(note, harmonic) is some(row) and column[row] is none {
+        any it in result { it.row == row }
+      }
+    }
+  }
+
   lead = brightest_tile(column, note) else return []
   var wanted = List<Suggestion>()
-  for harmonic in harmonics {
+  for done, harmonic in harmonics {
+    invariant is_rising(wanted)
+    invariant every it in wanted {
+      it.harmonic <= done and it.row == note + rows_up_to(it.harmonic)
+    }
+
+    invariant if style == :fuller {
+      every tried in 1..=min(done, 8) {
+        if row_of(note, tried) is some(row) and column[row] is none {
+          any it in wanted { it.row == row }
+        }
+      }
+    }
+
     row = row_of(note, harmonic) else continue
     dimming = dimming_of(note, harmonic, style)
     if column[row] is not none or dimming > most_dimming { continue }
@@ -74,9 +107,29 @@ pub fn with_tiles(column: Column, suggestions: [Suggestion]) -> Column {
     result[row] == column[row] or suggestions.any(it => it.row == row and result[row] == it.tile)
   }
 
+  claim if is_rising(suggestions) {
+    every it in suggestions { result[it.row] == it.tile }
+  }
+
+  claim if is_rising(suggestions) and every it in suggestions { column[it.row] is none } {
+    lit_count(result) == lit_count(column) + suggestions.size
+  }
+
   var filled = column
-  for suggestion in suggestions { filled[suggestion.row] = suggestion.tile }
+  for done, suggestion in suggestions {
+    invariant if is_rising(suggestions) and every it in suggestions { column[it.row] is none } {
+      lit_count(filled) == lit_count(column) + done
+        and every later in done..suggestions.size { filled[suggestions[later].row] is none }
+    }
+
+    filled[suggestion.row] = suggestion.tile
+  }
+
   filled
+}
+
+spec fn under(row: Row, suggestions: [Suggestion]) -> [Suggestion] {
+  suggestions.filter(it => it.row < row)
 }
 
 pub fn offer_for(column: Column, style: Style) -> List<Suggestion> {
@@ -88,10 +141,27 @@ pub fn offer_for(column: Column, style: Style) -> List<Suggestion> {
   // Taking an offer never covers a tile of the artist's, or turns the note into another.
   claim every it in result { column[it.row] is none }
   claim result.is_empty() or note_of(with_tiles(column, result)) == note_of(column)
+  claim is_rising(result)
+
+  // A tile that the style asks for is left out only if it would have changed the note.
+  claim if note_of(column) is some(note) {
+    every it in wanted_tiles(column, note, style) {
+      result.has(it) or note_of(with_tiles(column, under(it.row, result) + [it])) != note
+    }
+  }
 
   note = note_of(column) else return []
   var offer = List<Suggestion>()
-  for suggestion in wanted_tiles(column, note, style) {
+  wanted = wanted_tiles(column, note, style)
+  for done, suggestion in wanted {
+    invariant every it in offer {
+      every later in done..wanted.size { it.row < wanted[later].row }
+    }
+
+    invariant every it in wanted[..done] {
+      offer.has(it) or note_of(with_tiles(column, under(it.row, offer) + [it])) != note
+    }
+
     // Together with a stray tile, a new one could spell some other note.
     longer = offer + [suggestion]
     if note_of(with_tiles(column, longer)) == note { offer = longer }
@@ -105,6 +175,19 @@ pub data OfferedTile { spot: Spot, tile: Tile }
 // What's offered for the columns from `start` up to but not including `end`.
 pub fn offers_between(mosaic: Mosaic, start: Int, end: Int, style: Style) -> List<OfferedTile> {
   require 0 <= start <= end <= column_count
+  claim result.size == mosaic.columns[start..end].sum(column => offer_for(column, style).size)
+  claim every it in result {
+    start <= it.spot.column < end
+      and any suggestion in offer_for(mosaic.columns[it.spot.column], style) {
+        suggestion.row == it.spot.row and suggestion.tile == it.tile
+      }
+  }
+
+  claim every column in start..end {
+    every it in offer_for(mosaic.columns[column], style) {
+      result.has(OfferedTile { spot: Spot { column, row: it.row }, tile: it.tile })
+    }
+  }
 
   var offered = List<OfferedTile>()
   for column in start..end {

@@ -1,7 +1,7 @@
 // All that an artist makes: the tiles, the drips, and how fast the line moves.
 import ./harmony { note_of }
 import ./mosaic { Mosaic, Spot, Tile, column_count }
-import ./offer { Style, offer_for, with_tiles }
+import ./offer { Style, offer_for, offers_between, with_tiles }
 import ./water { Drip }
 
 pub const most_drips = 12
@@ -56,7 +56,24 @@ pub fn Piece.take_offers(edit self, start: Int, end: Int, style: Style) {
       == if start <= i < end { with_tiles(column, offer_for(column, style)) } else { column }
   }
 
+  // It lays just the tiles that were outlined, each on a bare spot, and as many as were counted.
+  spec offered = offers_between(old @mosaic, start, end, style)
+  claim every it in offered {
+    (old @mosaic).tile_at(it.spot) is none and @mosaic.tile_at(it.spot) == it.tile
+  }
+
+  claim every spot: Spot {
+    @mosaic.tile_at(spot) == (old @mosaic).tile_at(spot) or any it in offered { it.spot == spot }
+  }
+
+  claim @mosaic.tile_count() == (old @mosaic).tile_count() + offered.size
+  claim identical(self, Piece { ..old self, mosaic: @mosaic })
+
   for i in start..end {
+    invariant @mosaic.tile_count()
+      == (old @mosaic).tile_count()
+        + (old @mosaic).columns[start..i].sum(column => offer_for(column, style).size)
+
     column = @mosaic.columns[i]
     @mosaic.set_column(i, with_tiles(column, offer_for(column, style)))
   }

@@ -57,6 +57,9 @@ pub spec fn is_nearest(rows: Int, multiple: Int) -> Bool {
 // The row nearest a whole multiple of the note's frequency, or none if that's outside the pool.
 pub fn row_of(note: Note, harmonic: Harmonic) -> Row? {
   claim if result is some(row) { is_nearest(row - note, harmonic) }
+  claim if result is none {
+    every row: Row { not is_nearest(row - note, harmonic) }
+  }
 
   Row.of(note + rows_up_to(harmonic))
 }

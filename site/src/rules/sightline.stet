@@ -95,7 +95,9 @@ pub data Tone { height: Up, brightness: Brightness }
 
 // In rows, so it's a whole number in still water.
 pub fn Tone.pitch(self) -> F64 {
-  claim every row: Row { if @height == middle_of(row) { identical(result, F64(row)) } } by {
+  claim every row: Row {
+    if @height == middle_of(row) { identical(result, F64(row)) }
+  } by {
     whole_tiles_are_exact(row)
   }
 
@@ -107,7 +109,9 @@ proof fn whole_tiles_are_exact(row: Row) {
 
   prove in_tiles(row * grains_per_tile) == F64(row)
   prove if row > 0 { F64(row) > 0.0 }
-  prove if row == 0 { identical(in_tiles(row * grains_per_tile), 0.0) and identical(F64(row), 0.0) }
+  prove if row == 0 {
+    identical(in_tiles(row * grains_per_tile), 0.0) and identical(F64(row), 0.0)
+  }
 }
 
 // What a row sounds like on this line, or none if it's seen to be bare there.

@@ -1,7 +1,7 @@
 // What the examined column's rows add up to.
 import icons { Icon }
-import ../rules/harmony { harmonics, lit_count, lit_harmonics }
-import ../rules/mosaic { Column, column_count }
+import ../rules/harmony { harmonics, lit_harmonics }
+import ../rules/mosaic { Column, column_count, lit_count }
 import ../rules/pitch { Note, frequency, name_of, row_of }
 import ../state/offers
 import ../state/overtones
