@@ -59,6 +59,11 @@ tested, on drips at random spots and by the walls, and on recordings.
 - A column has a note when at least two tiles, with at least half of its loudness, lie on the
   note's first 16 harmonics. The note's own row has to be lit, or else its second and third
   harmonics. A lone tile is its own note. Notes are read from the stored tiles, not through water.
+- If several notes would do, the one with the best score is named, and in a tie the highest. A
+  note's score is the loudness of the tiles on those 16 harmonics, or three quarters of that if its
+  own row isn't lit.
+- The five brightnesses have a loudness of 3, 10, 25, 50 and 100, which is their amplitude in
+  hundredths of the brightest's.
 - A column with more than four of the brightest tiles' worth of sound is turned down as a whole.
 - A tile goes on the spot that would be under the pointer in still water. So paused water settles
   when you reach in to lay tiles, and comes back when you play, move the line or pick a drip.

@@ -1,8 +1,54 @@
 // Finds the note whose overtones a column's lit rows line up as.
 import ./mosaic { Column, lit_count, loudness_of }
-import ./pitch { Harmonic, Note, highest_harmonic, lowest_note, row_count, row_of }
+import ./pitch {
+  Harmonic, Note, Row, highest_harmonic, is_nearest, lowest_note, row_count, row_of, rows_up_to,
+}
+
+part proofs/harmony
 
 pub const harmonics: List<Harmonic> = List.filled_by(highest_harmonic, i => i + 1)
+
+// The rule in README.md, for the claims. It goes row by row, and shares no helper with the search.
+spec fn lies_on(row: Int, note: Note) -> Bool {
+  any multiple in 1..=16 { is_nearest(row - note, multiple) }
+}
+
+spec fn has_lit(column: Column, note: Note, multiple: Int) -> Bool {
+  any row in 0..row_count { column[row] is not none and is_nearest(row - note, multiple) }
+}
+
+spec fn loudness_at(column: Column, row: Int) -> Int {
+  if column.get(row) is some(some(tile)) { loudness_of(tile.brightness) } else { 0 }
+}
+
+spec fn whole_loudness(column: Column) -> Int {
+  range_list(0, row_count).sum(row => loudness_at(column, row))
+}
+
+spec fn tiles_on(column: Column, note: Note) -> Int {
+  range_list(0, row_count).sum(row => Int(lies_on(row, note) and loudness_at(column, row) > 0))
+}
+
+spec fn loudness_explained(column: Column, note: Note) -> Int {
+  range_list(0, row_count).sum(row => if lies_on(row, note) { loudness_at(column, row) } else { 0 })
+}
+
+spec fn is_lone_tile(column: Column, row: Int) -> Bool {
+  loudness_at(column, row) > 0
+    and every other in 0..row_count { other == row or column[other] is none }
+}
+
+pub spec fn could_be(column: Column, note: Note) -> Bool {
+  is_lone_tile(column, note)
+    or (tiles_on(column, note) >= 2
+      and 2 * loudness_explained(column, note) >= whole_loudness(column)
+      and (has_lit(column, note, 1) or (has_lit(column, note, 2) and has_lit(column, note, 3))))
+}
+
+// In quarters.
+pub spec fn score_of(column: Column, note: Note) -> Int {
+  loudness_explained(column, note) * (if has_lit(column, note, 1) { 4 } else { 3 })
+}
 
 // How loud the column is on one of a note's harmonics, which is 0 if that row is bare.
 pub fn loudness_on(column: Column, note: Note, harmonic: Harmonic) -> Int {
@@ -25,6 +71,14 @@ fn total_loudness(column: Column) -> Int {
 fn fit_of(column: Column, note: Note) -> Int {
   claim result >= 0
   claim if result > 0 { lit_harmonics(column, note).size >= 1 }
+  claim (result > 0) == could_be(column, note)
+  claim if result > 0 { result == score_of(column, note) }
+
+  proof {
+    harmonics_agree_with_rows(column, note)
+    tiles_agree(column, note)
+    loudness_agrees(column, note)
+  }
 
   has_root = loudness_on(column, note, 1) > 0
 
@@ -44,6 +98,17 @@ fn fit_of(column: Column, note: Note) -> Int {
 
 // The note that fits best, and the highest of them in a tie. A lone tile is its own note.
 pub fn note_of(column: Column) -> Note? {
+  claim (result is none) == every note: Note { not could_be(column, note) }
+  claim if result is some(best) {
+    could_be(column, best) and every note: Note {
+      if could_be(column, note) {
+        score_of(column, note) < score_of(column, best)
+          or (score_of(column, note) == score_of(column, best) and note <= best)
+      }
+    }
+  }
+
+  // The same again, in terms of the search's own measure.
   claim (result is none) == every note: Note { fit_of(column, note) == 0 }
   claim if result is some(best) {
     every note: Note {
@@ -75,12 +140,38 @@ pub fn note_of(column: Column) -> Note? {
   best
 }
 
+// However bright or dim they are, a tile's own overtones never turn it into another note. With no
+// overtones, that's a lone tile.
+pub proof fn overtones_keep_their_note(column: Column, root: Row) {
+  require column[root] is not none
+  require every row in 0..row_count { column[row] is none or lies_on(row, root) }
+  claim note_of(column) == root
+
+  root_explains_all(column, root)
+  if note_of(column) is some(best) { nothing_explains_more(column, best, root) }
+}
+
 // Neighboring columns that have the same note, from `start` up to but not including `end`.
 pub data Run { start: Int, end: Int, note: Note? }
 
 pub fn Run.has(self, column: Int) -> Bool { @start <= column < @end }
 
 pub fn runs_of(notes: [Note?]) -> List<Run> {
+  // The runs cover the columns in order, and each is as long as it can be.
+  claim result.is_empty() == notes.is_empty()
+  claim if not result.is_empty() {
+    result[0].start == 0 and result[result.size - 1].end == notes.size
+  }
+
+  claim every run in result {
+    0 <= run.start < run.end <= notes.size
+      and every i in run.start..run.end { notes[i] == run.note }
+  }
+
+  claim every i in 1..result.size {
+    result[i].start == result[i - 1].end and result[i].note != result[i - 1].note
+  }
+
   var runs = List<Run>(), start = 0
   for i, note in notes {
     if i + 1 == notes.size or notes[i + 1] != note {

@@ -51,3 +51,26 @@ test "neighbors with the same note make one run" {
     Run { start: 4, end: 5, note: 7 },
   ]
 }
+
+test "a note needs half of the loudness, and just half will do" {
+  expect note_of(column_of([(4, 4), (16, 4), (5, 5)])) == 4
+  expect note_of(column_of([(4, 4), (16, 4), (5, 5), (6, 1)])) is none
+}
+
+test "a missing note needs both its second and its third harmonic" {
+  expect note_of(bright_rows([16, 23])) == 4
+  expect note_of(bright_rows([23, 32])) is none
+}
+
+test "the sixteenth harmonic counts" {
+  // For row -1 it's on row 47. The note has half of the loudness only with that tile.
+  expect note_of(column_of([(11, 2), (18, 2), (27, 2), (47, 4), (12, 4), (13, 2)])) == -1
+}
+
+test "a missing note scores three quarters, and a tie goes to the higher note" {
+  expect note_of(bright_rows([4, 16, 5, 17])) == 5
+
+  // Row 16 scores 150, for itself and row 28. Row 4 scores three quarters of those and the rest.
+  expect note_of(column_of([(16, 5), (28, 4), (23, 4)])) == 16
+  expect note_of(column_of([(16, 5), (28, 4), (23, 4), (32, 1)])) == 4
+}
