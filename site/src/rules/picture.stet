@@ -53,13 +53,51 @@ fn color_seen(floor: Floor, line: Sightline, height: Up) -> Color {
 
 fn part_of(grains: Int) -> Int { grains % grains_per_tile / grains_per_part }
 
+// What's painted at a height depends on no tile but the one that's heard there.
+pub proof fn only_the_spot_seen_shows(a: Floor, b: Floor, line: Sightline, height: Up) {
+  spec spot = line.spot_at(height)
+
+  require a.face_at(spot.column, spot.row) == b.face_at(spot.column, spot.row)
+
+  claim color_seen(a, line, height) == color_seen(b, line, height)
+}
+
+spec fn pixel_at(floor: Floor, water: Water, x: Int, y: Int, width: Size, height: Size) -> u32 {
+  require 0 <= x < width, 0 <= y < height
+
+  line = Sightline.through(water, middle_of_pixel(x, width, pool_width))
+  for_canvas(color_seen(floor, line, middle_of_pixel(height - 1 - y, height, pool_height)))
+}
+
 // The pixels in rows from the top, as a canvas stores them.
 export fn paint(floor: Floor, water: Water, width: Size, height: Size) -> List<u32> {
+  // Each column of pixels is painted from the sightline that the sound would use there.
+  claim result.size == width * height
+  claim every x in 0..width {
+    every y in 0..height {
+      result[y * width + x] == pixel_at(floor, water, x, y, width, height)
+    }
+  }
+
   heights = List.filled_by(height, y => middle_of_pixel(height - 1 - y, height, pool_height))
   var pixels = List.filled(width * height, u32(0))
   for x in 0..width {
+    invariant every done in 0..x {
+      every y in 0..height {
+        pixels[y * width + done] == pixel_at(floor, water, done, y, width, height)
+      }
+    }
+
     line = Sightline.through(water, middle_of_pixel(x, width, pool_width))
     for y, seen_at in heights {
+      invariant every left in 0..=x {
+        every top in 0..height {
+          if left < x or top < y {
+            pixels[top * width + left] == pixel_at(floor, water, left, top, width, height)
+          }
+        }
+      }
+
       pixels[y * width + x] = for_canvas(color_seen(floor, line, seen_at))
     }
   }
@@ -68,6 +106,11 @@ export fn paint(floor: Floor, water: Water, width: Size, height: Size) -> List<u
 }
 
 fn middle_of_pixel(pixel: Int, pixels: Int, grains: Int) -> Int {
+  claim if 0 <= pixel < pixels and grains > 0 {
+    0 <= result < grains
+      and 2 * pixels * result <= (2 * pixel + 1) * grains < 2 * pixels * (result + 1)
+  }
+
   (2 * pixel + 1) * grains / (2 * pixels)
 }
 

@@ -90,6 +90,24 @@ pub fn Sightline.height_of(self, row: Row) -> Up {
   above
 }
 
+// So two tones never meet or cross.
+pub proof fn higher_rows_are_seen_higher(line: Sightline, lower: Row, higher: Row) {
+  require lower < higher
+  claim line.height_of(lower) < line.height_of(higher)
+
+  if line.height_of(higher) <= line.height_of(lower) {
+    floor_rises(line, line.height_of(higher), line.height_of(lower))
+  }
+}
+
+proof fn floor_rises(line: Sightline, low: Up, high: Up) {
+  require low <= high
+  decreases high - low
+  claim line.floor_up(low) <= line.floor_up(high)
+
+  if low < high { floor_rises(line, low, high - 1) }
+}
+
 // A pure tone, whose pitch is the height at which its tile is seen.
 pub data Tone { height: Up, brightness: Brightness }
 
