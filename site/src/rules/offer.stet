@@ -133,6 +133,8 @@ spec fn under(row: Row, suggestions: [Suggestion]) -> [Suggestion] {
 }
 
 pub fn offer_for(column: Column, style: Style) -> List<Suggestion> {
+  claim never panics
+
   // Suggested tiles lie on the rows nearest whole multiples of the detected note.
   claim every it in result {
     note_of(column) is some(note) and is_nearest(it.row - note, it.harmonic)

@@ -36,6 +36,7 @@ pub fn Piece.add_drip(edit self, drip: Drip) -> ignorable Bool {
 
 pub fn Piece.replace_drip(edit self, index: Int, drip: Drip) {
   require 0 <= index < @drips.size
+  claim @drips == (old @drips).with_item_at(index, drip)
   claim identical(@mosaic, old @mosaic)
 
   @drips[index] = drip
@@ -43,6 +44,7 @@ pub fn Piece.replace_drip(edit self, index: Int, drip: Drip) {
 
 pub fn Piece.remove_drip(edit self, index: Int) {
   require 0 <= index < @drips.size
+  claim @drips == (old @drips).without(index)
   claim identical(@mosaic, old @mosaic)
 
   _ = @drips.remove(index)

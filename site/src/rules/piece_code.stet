@@ -40,6 +40,8 @@ fn letter_of(spot: Tile?) -> u8 {
 
 // Returns none for anything but a whole piece, as when a link has been cut short.
 pub fn parse(code: Str) -> Piece? {
+  claim never panics
+
   ["1", speed, tiles, drips] = code.split('.').list() else return none
   var piece = Piece()
   piece.speed = try Speed.of(try speed.to_int())

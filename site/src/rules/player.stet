@@ -74,6 +74,7 @@ pub fn Player.follow(edit self, cue: Cue) {
 }
 
 pub fn Player.fill(edit self, edit samples: [F32]) {
+  claim never panics
   claim identical(@piece, old @piece)
 
   // The samples go on from where the last call left off, and end with the newest block's.
