@@ -26,6 +26,13 @@ function installEar() {
   }
   window.rowsHeard = () => pitchesHeard().map(Math.round)
 
+  window.beadPitch = () => 47.5 - document.querySelector(".scanner circle").getAttribute("cy")
+  window.lineSlider = () => document.querySelector(".timeline input")
+  window.moveLine = column => {
+    lineSlider().value = column
+    lineSlider().dispatchEvent(new Event("input", { bubbles: true }))
+  }
+
   window.press = label => {
     const button = [...document.querySelectorAll("button, label")]
       .find(it => (it.ariaLabel ?? it.textContent.trim()) === label)
@@ -42,6 +49,12 @@ async function until(run, expression, wanted) {
     await sleep(100)
   }
   throw Error(`${expression} gave ${got}, and not ${JSON.stringify(wanted)}`)
+}
+
+// Waits for something to be true five times in a row.
+async function untilSteady(run, expression) {
+  await run("window.times = 0")
+  await until(run, `(window.times = (${expression}) ? window.times + 1 : 0) >= 5`, true)
 }
 
 // Rows 4 and 16, which are A3 and A4, are lit all the way across.
@@ -73,4 +86,27 @@ await withPage(process.env.SITE, ripples, `(${installEar})()`, async run => {
   // The water takes a moment to settle, and from then on the tone is flat.
   const isFlat = `!${isBent} && rowsHeard().includes(40)`
   await until(run, `(window.flatTimes = ${isFlat} ? (window.flatTimes ?? 0) + 1 : 0) >= 20`, true)
+})
+
+// A6 is held, and a heavy drip lands on it. It's flat in column 24, and sharp in column 25.
+const dripped = "/#1.8.z2560e64z448.24-40-20-heavy"
+const isBeadHeard = "Math.abs(beadPitch() - 40) > 0.4 && Math.abs(pitchesHeard()[0] - beadPitch()) < 0.06"
+
+await withPage(process.env.SITE, dripped, `(${installEar})()`, async run => {
+  await until(run, `press("A6 in columns 1 to 64")`, true)
+
+  // A line that's moved by hand is heard for a moment, so each try moves it to the same place again.
+  for (const column of [24, 25]) await untilSteady(run, `moveLine(${column}), ${isBeadHeard}`)
+})
+
+// A scale climbs a row in each of the first 48 columns, from the bottom.
+const scale = `/#1.4.${Array(48).fill("e").join("z64")}z16.`
+
+// What's heard is a sixth of a second long, so it may still have the column before.
+const isInStep = "[1, 2].some(back => rowsHeard().includes(lineSlider().value - back))"
+
+await withPage(process.env.SITE, scale, `(${installEar})()`, async run => {
+  await until(run, `press("F3 in column 1")`, true)
+  await until(run, `press("Play")`, true)
+  await untilSteady(run, isInStep)
 })

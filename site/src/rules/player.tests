@@ -69,6 +69,23 @@ test "a cue that's a little off is ignored, even across the end, but a jump is f
   expect player.cue.place == 266.0
 }
 
+test "a jump of one column is followed at any speed" (speed: Speed) {
+  var piece = Piece()
+  piece.speed = speed
+  var player = player_of(piece, Cue { motion: :scanning, place: 10.0 })
+  player.follow(Cue { motion: :scanning, place: 266.0 })
+  expect player.cue.place == 266.0
+}
+
+test "a tone fades in over 8 ms, and out over as many" {
+  var player = player_of(piece_with([(0, 47)]), Cue { motion: :holding })
+  rising = player.next(128)
+  player.follow(Cue { motion: :silent })
+  falling = player.next(128)
+  expect rising[..32].all(it => it.abs() < 0.125) and rising[56..64].any(it => it.abs() > 0.2)
+  expect falling[56..64].any(it => it != 0.0) and falling[64..].all(it => it == 0.0)
+}
+
 test "the samples are the same however they're asked for" (counts: List<u8>) {
   var piece = piece_with([(0, 20), (1, 30), (1, 31)])
   piece.add_drip(Drip { spot: Spot { column: 1, row: 25 }, falls_at: 60, weight: :heavy })

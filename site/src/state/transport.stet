@@ -109,6 +109,14 @@ task ease_swell {
 // What to start playing now, if it will take `delay` seconds to reach the ear. This goes by the
 // clock, since a hidden tab has no frames.
 pub fn cue(delay: F64) -> Cue {
+  // The sound is told the same place and the same height of water as the picture has.
+  claim identical(result.swell, @swell)
+  claim if @is_playing {
+    identical(result.place, moved_on(@place, studio.piece.speed, delay))
+  } else {
+    time_at(result.place) == @time
+  }
+
   catch_up()
   ahead = if @is_playing { moved_on(@place, studio.piece.speed, delay) } else { @place }
   Cue { motion: @motion, place: ahead, swell: @swell }
