@@ -22,6 +22,7 @@ test "offered tiles are outlined but silent, until they're laid" {
   expect [23, 24, 28, 31, 34, 36].map(row => is_outlined(tab, 0, row))
     == [false, true, true, true, true, true]
   expect not is_outlined(tab, 1, 24) and tab.count(css(".ladder .offered")) == 5
+  expect tab.texts(css(".rung:has(.offered)")) == ["4", "5", "6", "7", "8"]
   expect pitches_on_line(tab) == [0.0, 12.0, 19.0]
 
   tab.click("Lay 5 suggested tiles")

@@ -9,6 +9,8 @@ test "a tile can be laid, replaced and lifted" {
   expect mosaic == Mosaic()
 }
 
+expect List.filled_by(brightest, i => loudness_of(i + 1)) == [3, 10, 25, 50, 100]
+
 test "a line of spots joins its ends without a gap" (from: Spot, to: Spot) {
   spots = spots_between(from, to)
   expect spots.first() == from and spots.last() == to

@@ -1,4 +1,5 @@
 import ./columns { bright_rows, column_of }
+import ./mosaic { Glaze }
 
 fn offered(column: Column, style: Style) -> List<(Int, Int)> {
   offer_for(column, style).map(it => (Int(it.row), Int(it.tile.brightness)))
@@ -42,4 +43,20 @@ test "any lone tile with room for an overtone is offered one, and only once" (
   offer = offer_for(column, style)
   expect not offer.is_empty() and offer.all(it => it.tile.brightness <= brightness)
   expect offer_for(with_tiles(column, offer), style).is_empty()
+}
+
+test "every vowel has its own rows" {
+  // The harmonics of A3 that are nearest their formants are 3 and 9, 2 and 4, and 1, 2 and 3.
+  expect offered(bright_rows([4]), :eh) == [(16, 4), (23, 5), (28, 2), (40, 2), (42, 4), (44, 2)]
+  expect offered(bright_rows([4]), :oh) == [(16, 5), (23, 4), (28, 4), (32, 2)]
+  expect offered(bright_rows([4]), :oo) == [(16, 5), (23, 4), (28, 2)]
+}
+
+test "an offer takes after the note's brightest tile, and not a stray one" (glaze: Glaze) {
+  var column = column_of([(4, 3), (23, 3)])
+  column[16] = Tile { brightness: 4, glaze }
+  column[10] = Tile { brightness: 5, glaze: :lilac }
+  offer = offer_for(column, :fuller)
+  expect offer.map(it => Int(it.tile.brightness)) == [2, 2, 1, 1, 1]
+  expect offer.all(it => it.tile.glaze == glaze)
 }
