@@ -1,5 +1,5 @@
 // What's heard and seen when a drip lands on a flat tone.
-import test_tabs { BrowserTab, open_tab, wait }
+import test_tabs { BrowserTab, css, open_tab, wait }
 import ./rules/ear { warble_heard }
 import ./visitor {
   brightness_seen, download_samples, drag_through, line_slider, open_example, open_page,
@@ -60,6 +60,29 @@ test "the stripe waves up and down under the line, and the bead rides on it" {
   }
 
   // A straight stripe reaches less than half a row each way.
+  expect pitches.any(pitch => pitch > 16.5) and pitches.any(pitch => pitch < 15.5)
+}
+
+// How far across the pool the line is drawn, in tiles.
+fn place_of_line(tab: BrowserTab) -> F64 {
+  transform = tab.attribute(css(".scanner"), "transform") else panic("the line has a place")
+  transform.strip_prefix("translate(")?.strip_suffix(" 0)")?.to_float() else panic("it's a number")
+}
+
+test "the bead rides on the stripe during play too" {
+  set_time_limit(2m)
+  tab = open_page("/#{dripped_on}-heavy")
+  tab.type(line_slider, "24")
+  tab.click("Play")
+  var pitches = List<F64>()
+  for _ in 0..12 {
+    wait(100ms)
+    [pitch] = pitches_on_line(tab) else panic("there's one bead")
+    across = place_of_line(tab)
+    expect [0.0, -0.2, 0.2].any(aside => brightness_seen(tab, across + aside, pitch + 0.5) == 5)
+    pitches.push(pitch)
+  }
+
   expect pitches.any(pitch => pitch > 16.5) and pitches.any(pitch => pitch < 15.5)
 }
 
