@@ -31,11 +31,7 @@ pub fn Floor.of(mosaic: Mosaic, outlines: [OfferedTile] = []) -> Floor {
   }
 
   var faces = List.filled_by(column_count * row_count, i => face_of(mosaic, i))
-  for done, it in outlines {
-    invariant every spot: Spot {
-      faces[spot.column * row_count + spot.row].kind == kind_at(spot, mosaic, outlines[..done])
-    }
-
+  for it in outlines {
     color = color_of(Tile { ..it.tile, brightness: 4 })
     faces[it.spot.column * row_count + it.spot.row] = Face { color, kind: :outlined }
   }

@@ -8,7 +8,8 @@ part proofs/harmony
 
 pub const harmonics: List<Harmonic> = List.filled_by(highest_harmonic, i => i + 1)
 
-// The rule in README.md, for the claims. It goes row by row, and shares no helper with the search.
+// The rule in README.md, for the claims. It goes row by row, and shares only the table of
+// loudnesses with the search below.
 spec fn lies_on(row: Int, note: Note) -> Bool {
   any multiple in 1..=16 { is_nearest(row - note, multiple) }
 }

@@ -79,7 +79,6 @@ fn wanted_tiles(column: Column, note: Note, style: Style) -> List<Suggestion> {
   lead = brightest_tile(column, note) else return []
   var wanted = List<Suggestion>()
   for done, harmonic in harmonics {
-    invariant is_rising(wanted)
     invariant every it in wanted {
       it.harmonic <= done and it.row == note + rows_up_to(it.harmonic)
     }
@@ -166,6 +165,10 @@ pub fn offer_for(column: Column, style: Style) -> List<Suggestion> {
 
     // Together with a stray tile, a new one could spell some other note.
     longer = offer + [suggestion]
+
+    // It's above all that came before, so what's under those stays the same.
+    prove under(suggestion.row, offer) == offer
+    prove every it in wanted[..done] { under(it.row, longer) == under(it.row, offer) }
     if note_of(with_tiles(column, longer)) == note { offer = longer }
   }
 

@@ -82,12 +82,6 @@ export fn paint(floor: Floor, water: Water, width: Size, height: Size) -> List<u
   heights = List.filled_by(height, y => middle_of_pixel(height - 1 - y, height, pool_height))
   var pixels = List.filled(width * height, u32(0))
   for x in 0..width {
-    invariant every done in 0..x {
-      every y in 0..height {
-        pixels[y * width + done] == pixel_at(floor, water, done, y, width, height)
-      }
-    }
-
     line = Sightline.through(water, middle_of_pixel(x, width, pool_width))
     for y, seen_at in heights {
       invariant every left in 0..=x {

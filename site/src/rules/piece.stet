@@ -79,4 +79,12 @@ pub fn Piece.take_offers(edit self, start: Int, end: Int, style: Style) {
     column = @mosaic.columns[i]
     @mosaic.set_column(i, with_tiles(column, offer_for(column, style)))
   }
+
+  // A spot that changed was suggested for its column, and so it's among those offered.
+  prove every spot: Spot {
+    if @mosaic.tile_at(spot) != (old @mosaic).tile_at(spot) {
+      start <= spot.column < end
+        and any it in offer_for((old @mosaic).columns[spot.column], style) { it.row == spot.row }
+    }
+  }
 }

@@ -91,11 +91,7 @@ pub fn Player.fill(edit self, edit samples: [F32]) {
 
   for i in 0..samples.size {
     invariant if i <= left { identical(self, Player { ..old self, used: old @used + i }) }
-    invariant every j in 0..min(i, left) { identical(samples[j], (old @block)[old @used + j]) }
-    invariant every back in 1..=min(i, @used) { identical(samples[i - back], @block[@used - back]) }
-    invariant identical(@piece, old @piece)
     invariant if old @cue.motion != :scanning { identical(@cue, old @cue) }
-    invariant if i > left and old @cue.motion != :scanning { @synth.is_playing((old self).tones()) }
 
     if @used == @block.size { @render_block() }
     samples[i] = @block[@used]

@@ -124,12 +124,6 @@ pub fn Tone.pitch(self) -> F64 {
 
 proof fn whole_tiles_are_exact(row: Row) {
   claim identical(in_tiles(row * grains_per_tile), F64(row))
-
-  prove in_tiles(row * grains_per_tile) == F64(row)
-  prove if row > 0 { F64(row) > 0.0 }
-  prove if row == 0 {
-    identical(in_tiles(row * grains_per_tile), 0.0) and identical(F64(row), 0.0)
-  }
 }
 
 // What a row sounds like on this line, or none if it's seen to be bare there.

@@ -32,7 +32,6 @@ proof fn loudness_agrees(column: Column, note: Note) {
 
   levels = range_list(0, row_count).map(row => loudness_at(column, row))
   sum_over_rows(note, levels)
-  prove every it in harmonics { weight_on(levels, note, it) == loudness_on(column, note, it) }
   filter_sum(
     harmonics,
     it => loudness_on(column, note, it) > 0,
@@ -51,7 +50,6 @@ proof fn sum_over_rows(note: Note, weights: [Int]) {
     == range_list(0, row_count).sum(row => if lies_on(row, note) { weights[row] } else { 0 })
 
   sum_over_harmonics(note, highest_harmonic, weights)
-  prove harmonics[..highest_harmonic] == harmonics
   prove every row in 0..row_count {
     lies_on(row, note) == is_among(row - note, highest_harmonic)
   } by {
@@ -108,12 +106,9 @@ proof fn root_explains_all(column: Column, root: Row) {
   require every row in 0..row_count { column[row] is none or lies_on(row, root) }
   claim could_be(column, root) and score_of(column, root) == 4 * whole_loudness(column)
 
-  prove is_nearest(root - root, 1)
   prove has_lit(column, root, 1)
   prove loudness_explained(column, root) == whole_loudness(column)
   prove tiles_on(column, root) == lit_count(column)
-
-  harmonics_agree_with_rows(column, root)
 }
 
 // A lower note can at best tie with the root, and a higher one leaves the root's own tile out.
@@ -121,9 +116,6 @@ proof fn nothing_explains_more(column: Column, note: Note, root: Row) {
   require column[root] is not none
   claim score_of(column, note) <= 4 * whole_loudness(column)
   claim if note > root { score_of(column, note) < 4 * whole_loudness(column) }
-
-  prove 0 <= loudness_explained(column, note) <= whole_loudness(column)
-  prove if note > root { not lies_on(root, note) }
 
   if note > root {
     rows = range_list(0, row_count)
