@@ -21,17 +21,56 @@ needs https or localhost, and it has to be served at the top of its site.
 
 ## The rules that it keeps
 
-| Rule | Proved | Only tested |
-|-|-|-|
-| With still water, each column sounds exactly its lit rows. | The tones under the line are the column's tiles, each at its own row and brightness. Just those rows get an amplitude above zero. | Turning tones into samples, and getting those to the speakers. Tones fade in and out over 8 ms, so that they don't click. |
-| Ripples never alter the stored tiles. | Adding, changing or removing a drip leaves the tiles as they were, and so does making the sound. | That the page's handlers and saving leave them alone too. |
-| The picture and the sound share the same distortion. | Each tone has the height and the brightness of a tile that's seen along the line, and a row is silent only if it's seen to be bare. However ripples pile up, the rows stay in the pool and in order. | That the pixels are painted from those same sightlines, and that the speakers follow the line and the water. |
-| Suggested tiles lie on the rows nearest whole multiples of the detected note. | Each one does, with "nearest" measured in pitch, and none covers a tile. | That it's also the nearest row in hertz. Which tiles are offered, and that any are. That the outlines match what's laid. |
+**With still water, each column sounds exactly its lit rows.**
+- Proved: at each reading of the line, the player has a sine wave on each lit row of that column,
+  at the row's own pitch, and the others are off. Once they've faded, a bare column is silence.
+- Proved, with or without ripples: each wave's amplitude is in proportion to its tile's loudness, so
+  a brighter tile is always louder. Together they never pass full scale, and a crowded column is
+  turned down to no less than 95% of it.
+- Only tested: a row's frequency in hertz, adding the waves up into samples, and getting those to
+  the speakers or a file. Tones fade in and out over 8 ms, so that they don't click.
 
-It's also proved that the note that's named scores best, and has a lit tile on one of its
-harmonics, and that the tones' amplitudes never add up to more than full scale. Whether the score
-picks the note that a listener would is only tested. That an offer never changes its column's note
-is checked on every call. Undo, saving, links and all that the page draws are only tested.
+**Ripples never alter the stored tiles.**
+- Proved for the whole page, including handlers that are added later: only the tile tools, laying an
+  offer, Undo, Redo and opening a piece change the tiles. Opening covers an example, a link, and the
+  saved piece, as when another tab has changed it. The Drip tool never lays or lifts a tile, and nor
+  does timing a drip, changing the speed or making the sound. Only one function writes the saved
+  piece.
+- That proof stops at two small files. It wouldn't notice state/studio.stet putting back an earlier
+  copy of the whole draft, or a function in rules/draft.stet that isn't a method. Neither has one.
+- Only tested: which button or key does which of those things, that Undo and Redo bring back the
+  right version, and that a saved piece or a link reads back as it was.
+
+**The picture and the sound share the same distortion.**
+- Proved: each column of pixels is painted from the sightline that the sound uses at that place, and
+  a pixel shows no tile but the one that's seen there. Each sine wave has the height and the
+  brightness of a tile that's seen along the line, and a row is silent only if it's seen to be bare.
+  However ripples pile up, the rows stay in the pool, and two tones never meet or cross.
+- Proved: the cue that the page makes for the player has the picture's height of water and its
+  place, plus the speakers' delay during play.
+- Only tested: the shape of the ripples, a tile's shape and color, that the page paints with the
+  water of that moment, and that the speakers and a recording keep time with the line. The tests
+  compare painted pixels with pitches beside drips, under sideways bends and where ripples pile up.
+
+**Suggested tiles lie on the rows nearest whole multiples of the detected note.**
+- Proved: each one does, with "nearest" measured in pitch, and none covers a tile. Fuller offers each
+  of the first eight harmonics that's bare and in the pool, unless that tile would change the note.
+- Proved: for the same columns and style, laying an offer changes just the spots that are marked for
+  an outline, each to the tile that was offered, and adds as many tiles as were counted.
+- Checked on every call: an offer never changes its column's note.
+- Only tested: that it's also the nearest row in hertz, which tiles a vowel asks for, an offered
+  tile's brightness and glaze, and that the button and the outlines use the same columns and style.
+
+**A column's note is the one that "What the brief left open" describes.**
+- Proved: a column has a note just when that rule says so, and the one that's named has the best
+  score, or is the highest in a tie. A tile under nothing but its own overtones is always the note.
+  The runs of notes cover every column, and each is as long as it can be.
+- Only tested: the five loudnesses, the notes' names, and that the score picks the note that a
+  listener would in a few examples.
+
+It's also proved that the player's filling of samples, finding a column's note and offer, and
+reading a link never panic. Every other proof is about calls that return, and those about the page
+rely on Stet's experimental model of one. What the views show is only tested.
 
 The tests measure frequencies and levels, but no person has judged the sound by ear.
 
@@ -72,8 +111,10 @@ tested, on drips at random spots and by the walls, and on recordings.
 
 - site/src/rules has the rules, as plain functions with their claims. Start with sightline.stet,
   which is the one place where the water meets the floor. picture.stet runs as Wasm, and
-  player.stet on the audio thread.
+  player.stet on the audio thread. Every change to the piece goes through draft.stet, and the claims
+  at the top of site/src/app.stet say who may change its tiles.
 - site/src/state has what the page knows, and site/src/views what it shows.
+- site/src/rules/proofs has lemmas, and proofs/found has proofs that took Stet a long search.
 - The page tests are in site/src. test/listen.mjs listens to the built page in a real Chromium.
 
 To check it, run `stet prove --thorough` and then `stet test --thorough --scripts`.
