@@ -37,7 +37,7 @@ needs https or localhost, and it has to be served at the top of its site.
   does timing a drip, changing the speed or making the sound. Only one function writes the saved
   piece.
 - That proof stops at two small files. It wouldn't notice state/studio.stet putting back an earlier
-  copy of the whole draft, or a function in rules/draft.stet that isn't a method. Neither has one.
+  copy of the whole draft, or a new function in rules/draft.stet that isn't a method.
 - Only tested: which button or key does which of those things, that Undo and Redo bring back the
   right version, and that a saved piece or a link reads back as it was.
 
@@ -53,8 +53,8 @@ needs https or localhost, and it has to be served at the top of its site.
   compare painted pixels with pitches beside drips, under sideways bends and where ripples pile up.
 
 **Suggested tiles lie on the rows nearest whole multiples of the detected note.**
-- Proved: each one does, with "nearest" measured in pitch, and none covers a tile. Fuller offers each
-  of the first eight harmonics that's bare and in the pool, unless that tile would change the note.
+- Proved: each one does, with "nearest" measured in pitch, and none covers a tile. Fuller offers
+  each of the first eight harmonics that's bare and in the pool, unless it would change the note.
 - Proved: for the same columns and style, laying an offer changes just the spots that are marked for
   an outline, each to the tile that was offered, and adds as many tiles as were counted.
 - Checked on every call: an offer never changes its column's note.
