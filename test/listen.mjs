@@ -1,8 +1,7 @@
 #!/usr/bin/env node
 // Listens to the built page in a real browser. A page test has no audio thread, so only this
 // shows that what the page plays reaches the speakers.
-import { setTimeout as sleep } from "node:timers/promises"
-import { withPage } from "./support/chromium.mjs"
+import { until, withPage } from "./support/chromium.mjs"
 
 // This runs in the page. It taps whatever is sent to the speakers, and gives the rows that it hears.
 function installEar() {
@@ -32,23 +31,6 @@ function installEar() {
     lineSlider().value = column
     lineSlider().dispatchEvent(new Event("input", { bubbles: true }))
   }
-
-  window.press = label => {
-    const button = [...document.querySelectorAll("button, label")]
-      .find(it => (it.ariaLabel ?? it.textContent.trim()) === label)
-    button?.click()
-    return button !== undefined
-  }
-}
-
-async function until(run, expression, wanted) {
-  let got
-  for (let tries = 0; tries < 400; tries++) {
-    got = JSON.stringify(await run(expression))
-    if (got === JSON.stringify(wanted)) return
-    await sleep(100)
-  }
-  throw Error(`${expression} gave ${got}, and not ${JSON.stringify(wanted)}`)
 }
 
 // Waits for something to be true five times in a row.

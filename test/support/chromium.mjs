@@ -5,6 +5,7 @@ import { createServer } from "node:http"
 import { once } from "node:events"
 import { tmpdir } from "node:os"
 import { extname, join } from "node:path"
+import { setTimeout as sleep } from "node:timers/promises"
 
 const types = { ".html": "text/html", ".js": "text/javascript", ".wasm": "application/wasm" }
 
@@ -39,30 +40,64 @@ function connect(chromium) {
   })
 }
 
-// `prelude` is a script that runs before the page's own.
-export async function withPage(folder, address, prelude, use) {
-  const server = await serve(folder)
-  const profile = mkdtempSync(join(tmpdir(), "mosaic-"))
+// This runs in the page. It clicks the control that has a label, and says whether there was one.
+function press(label) {
+  const button = [...document.querySelectorAll("button, label")]
+    .find(it => (it.ariaLabel ?? it.textContent.trim()) === label)
+  button?.click()
+  return button !== undefined
+}
+
+// Starts Chromium, and ends it after `use`. A crash ends all of its processes with no warning.
+async function visit(profile, url, use, { prelude = "", endsInCrash = false } = {}) {
   const flags = ["--headless", "--no-sandbox", "--remote-debugging-pipe", `--user-data-dir=${profile}`]
   const chromium = spawn(process.env.CHROME_PATH ?? "chromium", flags, {
     stdio: ["ignore", "ignore", "ignore", "pipe", "pipe"],
     timeout: 120_000,
+    detached: endsInCrash,
   })
   const send = connect(chromium)
   try {
     const { targetId } = await send("Target.createTarget", { url: "about:blank" })
     const { sessionId } = await send("Target.attachToTarget", { targetId, flatten: true })
     await send("Page.enable", {}, sessionId)
-    await send("Page.addScriptToEvaluateOnNewDocument", { source: prelude }, sessionId)
-    await send("Page.navigate", { url: `http://127.0.0.1:${server.address().port}${address}` }, sessionId)
+    await send("Page.addScriptToEvaluateOnNewDocument", { source: `${press}\n${prelude}` }, sessionId)
+    await send("Page.navigate", { url }, sessionId)
     await use(async expression => {
       const options = { expression, userGesture: true, returnByValue: true }
       return (await send("Runtime.evaluate", options, sessionId)).result.value
     })
   } finally {
-    send("Browser.close")
+    if (endsInCrash) process.kill(-chromium.pid, "SIGKILL")
+    else send("Browser.close")
     await once(chromium, "exit")
+  }
+}
+
+// Gives `use` a way to visit the site several times, with what the browser keeps in between.
+export async function withSite(folder, use) {
+  const server = await serve(folder)
+  const profile = mkdtempSync(join(tmpdir(), "mosaic-"))
+  const origin = `http://127.0.0.1:${server.address().port}`
+  try {
+    await use((address, usePage, options) => visit(profile, origin + address, usePage, options))
+  } finally {
     server.close()
     rmSync(profile, { recursive: true, force: true, maxRetries: 5 })
   }
+}
+
+// `prelude` is a script that runs before the page's own.
+export function withPage(folder, address, prelude, use) {
+  return withSite(folder, visit => visit(address, use, { prelude }))
+}
+
+export async function until(run, expression, wanted) {
+  let got
+  for (let tries = 0; tries < 400; tries++) {
+    got = JSON.stringify(await run(expression))
+    if (got === JSON.stringify(wanted)) return
+    await sleep(100)
+  }
+  throw Error(`${expression} gave ${got}, and not ${JSON.stringify(wanted)}`)
 }
