@@ -66,7 +66,7 @@ test "a column with no note is offered nothing, though the rest of the pool stil
 // The letter of each spot in the saved piece, along each row from the bottom. A bare one is "z".
 fn spots_saved(tab: BrowserTab) -> List<u8> {
   [_, _, tiles, _] =
-    (tab.stored(:local, "piece") else "").split('.').list() else panic("no piece is saved")
+    (tab.stored(:unsent, "piece") else "").split('.').list() else panic("no piece is saved")
 
   var spots = List<u8>(), at = 0
   while at < tiles.size {

@@ -21,7 +21,7 @@ test "ripples never alter the stored tiles" {
   tab = open_page()
   tab.type("Speed", "16")
   drag_through(tab, [(1, 10)])
-  tiles = tab.stored(:local, "piece")?.split('.').list()
+  tiles = tab.stored(:unsent, "piece")?.split('.').list()
   tab.set_frame_rate(4)
   tab.click("Play")
   wait(4s)
@@ -30,7 +30,7 @@ test "ripples never alter the stored tiles" {
   tab.type(line_slider, "40")
   tab.type("When the drip falls", "30")
   expect tiles is some([_, _, before, old_drips])
-    and tab.stored(:local, "piece")?.split('.').list() is some([_, _, after, new_drips])
+    and tab.stored(:unsent, "piece")?.split('.').list() is some([_, _, after, new_drips])
     and after == before
     and new_drips != old_drips
 }
@@ -47,9 +47,19 @@ test "two tabs work on one piece, and Undo in one can't erase the other's tiles"
 
 test "a saved piece that can't be read is set aside, and not lost" {
   tab = open_page()
-  tab.store(:local, "piece", "2.from a later version")
+  tab.store(:unsent, "piece", "2.from a later version")
   tab.reload()
   drag_through(tab, [(1, 10)])
   expect brightness_of(tab, 0, 0) == 5
-  expect tab.stored(:local, "piece.unread") == "2.from a later version"
+  expect tab.stored(:unsent, "piece.unread") == "2.from a later version"
+}
+
+test "a piece that an earlier version of the page saved is opened, until there's a newer one" {
+  tab = open_page()
+  tab.store(:local, "piece", "1.5.z1024e3z2045.")
+  tab.reload()
+  expect tab.is_visible("A4 in columns 1 to 3")
+  drag_through(tab, [(3, 16)])
+  tab.reload()
+  expect tab.is_visible("A4 in columns 1 to 4")
 }

@@ -5,8 +5,9 @@ import ../rules/examples { Example }
 import ../rules/piece { Piece }
 import ../rules/piece_code
 
+// This is the area that outlasts a crash of the browser.
 live saved =
-  storage.slot("piece", "", from_text: readable, to_text: as_is, on.outside_change: take_up_saved())
+  storage.slot("piece", "", from_text: readable, to_text: as_is, area: :unsent, on.outside_change: take_up_saved())
 
 var draft = saved_draft()
 
@@ -15,7 +16,9 @@ pub live can_undo = @draft.can_undo()
 pub live can_redo = @draft.can_redo()
 
 fn saved_draft() -> Draft {
-  Draft(piece_code.parse(@saved.value) else Example.koi.piece())
+  // Earlier versions of the page saved the piece in another area.
+  code = @saved.found else Storage.get(:local, "piece") else ""
+  Draft(piece_code.parse(code) else Example.koi.piece())
 }
 
 // The slot sets aside a text that this refuses, where it would otherwise save over it.
