@@ -63,3 +63,11 @@ test "a piece that an earlier version of the page saved is opened, until there's
   tab.reload()
   expect tab.is_visible("A4 in columns 1 to 4")
 }
+
+test "the open piece stays when the browser's data is cleared, and the next change saves it" {
+  tab = open_page("/#1.5.z1024e3z2045.")
+  tab.store(:unsent, "piece", none)
+  expect tab.is_visible("A4 in columns 1 to 3")
+  drag_through(tab, [(3, 16)])
+  expect tab.stored(:unsent, "piece") == "1.5.z1024e4z2044."
+}

@@ -1,5 +1,5 @@
 // The examples, links and recordings.
-import test_tabs { css, open_tab }
+import test_tabs { BrowserTab, css, open_tab }
 import ./rules/ear { hertz_heard, rows_heard }
 import ./visitor { brightness_of, download_samples, drag_through, open_example, open_page }
 
@@ -79,4 +79,20 @@ test "the recording is one lap, and warbles unless the water is stilled" {
   tab.click("Still water")
   still = download_samples(tab)
   expect still[44_100..88_000].chunks(500).all(it => hertz_heard(it, 22_050.0).is_near(440.0, 0.5))
+}
+
+// Does what the page offers for getting back a piece that another was opened over.
+fn bring_back(tab: BrowserTab) {
+  while tab.is_enabled("Undo") { tab.click("Undo") }
+}
+
+test "work that was replaced can be brought back, even after a change in another tab" {
+  set_time_limit(2m)
+  first = open_page(link)
+  second = open_page()
+  open_example(second, "Empty pool")
+  second.click("Replace")
+  first.type("Speed", "9")
+  bring_back(second)
+  expect second.is_visible("A4 in columns 1 to 3")
 }
