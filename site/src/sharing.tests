@@ -83,7 +83,7 @@ test "the recording is one lap, and warbles unless the water is stilled" {
 
 // Does what the page offers for getting back a piece that another was opened over.
 fn bring_back(tab: BrowserTab) {
-  while tab.is_enabled("Undo") { tab.click("Undo") }
+  while tab.is_enabled("Undo") and not tab.is_visible("A4 in columns 1 to 3") { tab.click("Undo") }
 }
 
 test "work that was replaced can be brought back, even after a change in another tab" {
@@ -95,4 +95,35 @@ test "work that was replaced can be brought back, even after a change in another
   first.type("Speed", "9")
   bring_back(second)
   expect second.is_visible("A4 in columns 1 to 3")
+}
+
+type Meanwhile = other_tab | long_session | another_piece | undo_and_redraw | cleared_data
+
+test "and so it can whatever else happens before the page is left" {
+  set_time_limit(3m)
+  meanwhile = each(
+    Meanwhile.other_tab, Meanwhile.long_session, Meanwhile.another_piece, Meanwhile.undo_and_redraw,
+    Meanwhile.cleared_data,
+  )
+  tab = open_page(link)
+  open_example(tab, "Empty pool")
+  tab.click("Replace")
+  match meanwhile {
+    :other_tab => tab.store(:unsent, "piece", "1.8.e64z3008.")
+    :long_session => for step in 0..200 { tab.type("Speed", "{3 + step % 2}") }
+    :another_piece => {
+      drag_through(tab, [(1, 10)])
+      open_example(tab, "Bare tune")
+      tab.click("Replace")
+    }
+    :undo_and_redraw => {
+      tab.click("Undo")
+      tab.click("Undo")
+      drag_through(tab, [(1, 10)])
+    }
+    :cleared_data => tab.store(:unsent, "piece", none)
+  }
+
+  bring_back(tab)
+  expect tab.stored(:unsent, "piece") == "1.5.z1024e3z2045."
 }
