@@ -81,9 +81,10 @@ test "the recording is one lap, and warbles unless the water is stilled" {
   expect still[44_100..88_000].chunks(500).all(it => hertz_heard(it, 22_050.0).is_near(440.0, 0.5))
 }
 
-// Does what the page offers for getting back a piece that another was opened over.
+// Opens the first piece that another was opened over.
 fn bring_back(tab: BrowserTab) {
-  while tab.is_enabled("Undo") and not tab.is_visible("A4 in columns 1 to 3") { tab.click("Undo") }
+  open_example(tab, "Your mosaic 1")
+  if tab.is_visible("Replace") { tab.click("Replace") }
 }
 
 test "work that was replaced can be brought back, even after a change in another tab" {
@@ -126,4 +127,17 @@ test "and so it can whatever else happens before the page is left" {
 
   bring_back(tab)
   expect tab.stored(:unsent, "piece") == "1.5.z1024e3z2045."
+}
+
+test "only the artist's own pieces are kept under Open, and each just once" {
+  set_time_limit(2m)
+  tab = open_page(link)
+  for _ in 0..2 {
+    open_example(tab, "Bare tune")
+    tab.click("Replace")
+    bring_back(tab)
+  }
+
+  tab.click("Open")
+  expect tab.texts(css("[role=menuitem] small"))[5..] == ["3 tiles, kept until you leave"]
 }

@@ -14,16 +14,21 @@ import ./transport
 
 fn is_own_work(piece: Piece) -> Bool { Example.all.all(example => example.piece() != piece) }
 
+// The artist's pieces that others were opened over, oldest first. Undo can't be relied on for
+// these, since it forgets old steps, and all of them when another tab changes the piece.
+pub var replaced: List<Piece> = []
+
 pub action open(piece: Piece, title: Text) {
   restart if running
 
   if piece != studio.piece and is_own_work(studio.piece) {
     is_sure = await dialog.confirm(
       "Replace your mosaic with {title}?",
-      detail: "Undo brings yours back until you leave this page. To keep it for good, copy its link first.",
+      detail: "Yours stays under Open until you leave this page. To keep it for good, copy its link first.",
       accept: "Replace",
     )
     if not is_sure { return }
+    if not @replaced.has(studio.piece) { @replaced.push(studio.piece) }
   }
 
   studio.change_tiles(it => it = piece)

@@ -31,7 +31,10 @@ fn as_is(code: Text) -> Text { code }
 fn save() { @saved.set(piece_code.write(@piece)) }
 
 // Another tab has changed the piece. Undo would now erase that tab's work, so the history goes.
-fn take_up_saved() { @draft = saved_draft() }
+fn take_up_saved() {
+  // If the browser's data has been cleared, the open piece may be the only copy.
+  if @saved.found is not none { @draft = saved_draft() }
+}
 
 // Makes one of a gesture's changes. Undo takes back all of them, up to `finish_gesture`, at once.
 pub fn adjust(make_change: fn(edit Piece)) { @draft.adjust(make_change) }

@@ -35,6 +35,15 @@ pub view Commands() {
           <span class="example"><b>{example.title}</b> <small>{example.about}</small></span>
         </menus.MenuItem>
       }
+      for index, piece in library.replaced key index {
+        title = "Your mosaic {index + 1}"
+        <menus.MenuItem on.click={library.open(piece, "“{title}”")}>
+          <span class="example">
+            <b>{title}</b>
+            <small>"{piece.mosaic.tile_count().with_noun("tile", "tiles")}, kept until you leave"</small>
+          </span>
+        </menus.MenuItem>
+      }
     </menus.Menu>
     <menus.Menu class="ghost" aria-label="Share" popup_label="Share">
       view label() {
