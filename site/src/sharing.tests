@@ -1,7 +1,9 @@
 // The examples, links and recordings.
 import test_tabs { BrowserTab, css, open_tab }
 import ./rules/ear { hertz_heard, rows_heard }
-import ./visitor { brightness_of, download_samples, drag_through, open_example, open_page }
+import ./visitor {
+  brightness_of, copied_code, download_samples, drag_through, open_example, open_page,
+}
 
 with test_tabs
 
@@ -140,4 +142,17 @@ test "only the artist's own pieces are kept under Open, and each just once" {
 
   tab.click("Open")
   expect tab.texts(css("[role=menuitem] small"))[5..] == ["3 tiles, kept until you leave"]
+}
+
+test "a link works when a chat app takes any punctuation at its end for the sentence's" {
+  var code = copied_code(open_page(link))
+  while code.ends_with(".") { code.truncate(code.size - 1) }
+  friend = open_tab("/#{code}", browser: "friend")
+  expect friend.is_visible("A4 in columns 1 to 3")
+}
+
+test "a link that has lost as many letters as one drip takes is refused too" {
+  code = copied_code(open_page("{link}1-16-0-light_2-16-9-heavy"))
+  friend = open_tab("/#{code[..code.size - "_2-16-9-heavy".size]}", browser: "friend")
+  expect friend.is_visible("This link's mosaic can't be read. It may have been cut short.")
 }

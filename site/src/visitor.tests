@@ -72,6 +72,13 @@ pub fn open_example(tab: BrowserTab, title: Str) {
   tab.click(css("[role=menuitem]", showing: title))
 }
 
+pub fn copied_code(tab: BrowserTab) -> Text {
+  tab.click("Share")
+  tab.click("Copy a link")
+  (_, code) = (tab.copied() else "").cut('#')
+  code else ""
+}
+
 pub fn download_samples(tab: BrowserTab) -> List<F32> {
   tab.click("Share")
   tab.click("Download the sound")

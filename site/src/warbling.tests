@@ -2,7 +2,7 @@
 import test_tabs { BrowserTab, css, open_tab, wait }
 import ./rules/ear { warble_heard }
 import ./visitor {
-  brightness_seen, download_samples, drag_through, line_slider, open_example, open_page,
+  brightness_seen, copied_code, download_samples, drag_through, line_slider, open_example, open_page,
   pitches_on_line,
 }
 
@@ -14,13 +14,6 @@ const samples_a_lap = 8 * 22_050
 // A4 in every column, and a drip that lands on it in column 25 and falls at column 21.
 const held_a4 = "1.8.z1024e64z1984."
 const dripped_on = "{held_a4}24-16-20"
-
-fn copied_code(tab: BrowserTab) -> Text {
-  tab.click("Share")
-  tab.click("Copy a link")
-  (_, code) = (tab.copied() else "").cut('#')
-  code else ""
-}
 
 test "a click on a held tone makes it warble, once the drip has fallen" {
   set_time_limit(2m)
