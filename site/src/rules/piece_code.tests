@@ -10,17 +10,33 @@ test "a code names each tile and drip" {
   expect write(piece) == "1.12.z65e2uz3004.3-47-63-heavy_0-0-0-light"
 }
 
+fn piece_of(example: Example, tiles: [(Spot, Tile?)], drips: [Drip]) -> Piece {
+  var piece = example.piece()
+  for (spot, tile) in tiles { piece.mosaic.set(spot, tile) }
+  for drip in drips { piece.add_drip(drip) }
+  piece
+}
+
 test "a piece reads back as it was" (
   example: Example,
   tiles: List<(Spot, Tile?)>,
   drips: List<Drip>,
   speed: Speed,
 ) {
-  var piece = example.piece()
+  var piece = piece_of(example, tiles, drips)
   piece.speed = speed
-  for (spot, tile) in tiles { piece.mosaic.set(spot, tile) }
-  for drip in drips { piece.add_drip(drip) }
   expect parse(write(piece)) == piece
+}
+
+test "a link ends in a letter or a digit, and is refused wherever it's cut" (
+  example: Example,
+  tiles: List<(Spot, Tile?)>,
+  drips: List<Drip>,
+) {
+  set_time_limit(2m)
+  code = write(piece_of(example, tiles, drips))
+  for size in 0..code.size { expect parse(code[..size]) is none }
+  expect code[code.size - 1] is 'a'..='z' | '0'..='9'
 }
 
 test "a damaged code is refused" {
