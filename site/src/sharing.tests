@@ -62,7 +62,7 @@ test "a copied link brings the piece to a friend" {
   tab.click("Share")
   tab.click("Copy a link")
   (_, code) = (tab.copied() else "").cut('#')
-  expect code == "1.5.z1024e4z2044."
+  expect code == "2.5..z1024e4z2044"
   friend = open_tab("/#{code else ""}", browser: "friend")
   expect friend.is_visible("A4 in columns 1 to 4")
 }

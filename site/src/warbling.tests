@@ -2,8 +2,8 @@
 import test_tabs { BrowserTab, css, open_tab, wait }
 import ./rules/ear { warble_heard }
 import ./visitor {
-  brightness_seen, copied_code, download_samples, drag_through, line_slider, open_example, open_page,
-  pitches_on_line,
+  brightness_seen, copied_code, download_samples, drag_through, line_slider, open_example,
+  open_page, pitches_on_line,
 }
 
 with test_tabs
@@ -14,6 +14,7 @@ const samples_a_lap = 8 * 22_050
 // A4 in every column, and a drip that lands on it in column 25 and falls at column 21.
 const held_a4 = "1.8.z1024e64z1984."
 const dripped_on = "{held_a4}24-16-20"
+const medium_drip_link = "2.8.24-16-20-medium.z1024e64z1984"
 
 test "a click on a held tone makes it warble, once the drip has fallen" {
   set_time_limit(2m)
@@ -23,7 +24,7 @@ test "a click on a held tone makes it warble, once the drip has fallen" {
   drag_through(tab, [(0, 16), (63, 16)])
   tab.click("Drip")
   drag_through(tab, [(24, 16)])
-  expect copied_code(tab) == "{dripped_on}-medium"
+  expect copied_code(tab) == medium_drip_link
 
   samples = download_samples(tab)
   fall = samples_a_lap * 20 / 64
@@ -86,5 +87,5 @@ test "with still water, a drip on a tone changes neither the recording nor the l
   tab.click("Still water")
   wait(500ms)
   expect download_samples(tab) == with_no_drip
-  expect copied_code(tab) == "{dripped_on}-medium"
+  expect copied_code(tab) == medium_drip_link
 }

@@ -1,8 +1,9 @@
 // A piece as a short text, to keep in the browser or put in a link.
 //
-// It's "1.SPEED.TILES.DRIPS". TILES goes along each row from the bottom, with a letter for each run
-// of like spots, and the run's length after it if that's over 1. DRIPS has "COLUMN-ROW-TIME-WEIGHT"
-// for each drip, with "_" between them.
+// A saved piece is "1.SPEED.TILES.DRIPS", as older links are, and a link is "2.SPEED.DRIPS.TILES".
+// TILES goes along each row from the bottom, with a letter for each run of like spots, and the
+// run's length after it if that's over 1. DRIPS has "COLUMN-ROW-TIME-WEIGHT" for each drip, with
+// "_" between them.
 import ./mosaic { ColumnIndex, Glaze, Mosaic, Spot, Tile, brightest, column_count }
 import ./piece { Piece, Speed }
 import ./pitch { Row, row_count }
@@ -16,8 +17,17 @@ fn spot_numbered(number: Int) -> Spot {
 }
 
 pub fn write(piece: Piece) -> Text {
-  drips = piece.drips.map(it => "{it.spot.column}-{it.spot.row}-{it.falls_at}-{it.weight.name}")
-  "1.{piece.speed}.{write_tiles(piece.mosaic)}.{drips.join("_")}"
+  "1.{piece.speed}.{write_tiles(piece.mosaic)}.{write_drips(piece.drips)}"
+}
+
+// The tiles come last, since they have to fill the pool and so show any cut. They also never end in
+// a full stop, which a chat app would leave out of the link.
+pub fn write_link(piece: Piece) -> Text {
+  "2.{piece.speed}.{write_drips(piece.drips)}.{write_tiles(piece.mosaic)}"
+}
+
+fn write_drips(drips: [Drip]) -> Text {
+  drips.map(it => "{it.spot.column}-{it.spot.row}-{it.falls_at}-{it.weight.name}").join("_")
 }
 
 fn write_tiles(mosaic: Mosaic) -> Text {
@@ -42,7 +52,14 @@ fn letter_of(spot: Tile?) -> u8 {
 pub fn parse(code: Str) -> Piece? {
   claim never panics
 
-  ["1", speed, tiles, drips] = code.split('.').list() else return none
+  match code.split('.').list() {
+    ["1", speed, tiles, drips] => parse_parts(speed, tiles, drips)
+    ["2", speed, drips, tiles] => parse_parts(speed, tiles, drips)
+    else => none
+  }
+}
+
+fn parse_parts(speed: Str, tiles: Str, drips: Str) -> Piece? {
   var piece = Piece()
   piece.speed = try Speed.of(try speed.to_int())
   piece.mosaic = try parse_tiles(tiles)

@@ -8,6 +8,7 @@ test "a code names each tile and drip" {
   expect piece.mosaic.tile_at(Spot { column: 3, row: 1 }) == Tile { brightness: 1, glaze: :jade }
   expect piece.drips[0] == Drip { spot: Spot { column: 3, row: 47 }, falls_at: 63, weight: :heavy }
   expect write(piece) == "1.12.z65e2uz3004.3-47-63-heavy_0-0-0-light"
+  expect write_link(piece) == "2.12.3-47-63-heavy_0-0-0-light.z65e2uz3004"
 }
 
 fn piece_of(example: Example, tiles: [(Spot, Tile?)], drips: [Drip]) -> Piece {
@@ -26,6 +27,7 @@ test "a piece reads back as it was" (
   var piece = piece_of(example, tiles, drips)
   piece.speed = speed
   expect parse(write(piece)) == piece
+  expect parse(write_link(piece)) == piece
 }
 
 test "a link ends in a letter or a digit, and is refused wherever it's cut" (
@@ -34,7 +36,7 @@ test "a link ends in a letter or a digit, and is refused wherever it's cut" (
   drips: List<Drip>,
 ) {
   set_time_limit(2m)
-  code = write(piece_of(example, tiles, drips))
+  code = write_link(piece_of(example, tiles, drips))
   for size in 0..code.size { expect parse(code[..size]) is none }
   expect code[code.size - 1] is 'a'..='z' | '0'..='9'
 }
@@ -43,6 +45,7 @@ test "a damaged code is refused" {
   code = each(
     "",
     "2.8.z3072.",
+    "3.8..z3072",
     "1.8.z3071.",
     "1.8.z3073.",
     "1.8.z3072",

@@ -55,7 +55,7 @@ task open_link {
 pub action copy_link() {
   skip if running
 
-  if await Clipboard.write("{window.location.origin}/#{piece_code.write(studio.piece)}") {
+  if await Clipboard.write("{window.location.origin}/#{piece_code.write_link(studio.piece)}") {
     toasts.show("Link copied. It holds the whole mosaic and its drips.", kind: :success)
   } else {
     toasts.show("This browser wouldn't copy the link.", kind: :error)
