@@ -92,3 +92,13 @@ await withPage(process.env.SITE, scale, `(${installEar})()`, async run => {
   await until(run, `press("Play")`, true)
   await untilSteady(run, isInStep)
 })
+
+// Not every browser says how long its speakers take.
+for (const missing of ["outputLatency", "baseLatency"]) {
+  const prelude = `(${installEar})(); delete AudioContext.prototype.${missing}`
+  await withPage(process.env.SITE, chord, prelude, async run => {
+    await until(run, `press("A3 in columns 1 to 64")`, true)
+    await until(run, `press("Play")`, true)
+    await until(run, "rowsHeard()", [4, 16])
+  })
+}
