@@ -6,8 +6,14 @@ import ../rules/piece { Piece }
 import ../rules/piece_code
 
 // This is the area that outlasts a crash of the browser.
-live saved =
-  storage.slot("piece", "", from_text: readable, to_text: as_is, area: :unsent, on.outside_change: take_up_saved())
+live saved = storage.slot(
+  "piece",
+  "",
+  from_text: readable,
+  to_text: as_is,
+  area: :unsent,
+  on.outside_change: take_up_saved(),
+)
 
 var draft = saved_draft()
 

@@ -40,7 +40,9 @@ pub view Commands() {
         <menus.MenuItem on.click={library.open(piece, "“{title}”")}>
           <span class="example">
             <b>{title}</b>
-            <small>"{piece.mosaic.tile_count().with_noun("tile", "tiles")}, kept until you leave"</small>
+            <small>
+              "{piece.mosaic.tile_count().with_noun("tile", "tiles")}, kept until you leave"
+            </small>
           </span>
         </menus.MenuItem>
       }
