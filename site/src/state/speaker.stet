@@ -50,11 +50,18 @@ task speak {
       loaded = piece
     }
 
-    cue = transport.cue(context.base_latency + context.output_latency)
+    cue = transport.cue(delay_of(context))
     await player.run((edit it) => it.follow(cue))
     amplifier.gain.set_target_at_time((F64(@volume) / 100.0).powi(2), context.current_time, 0.01)
     await until @news != told or loaded != studio.piece
   }
+}
+
+// How many seconds a sample takes to reach the ear, as far as this browser says.
+fn delay_of(context: AudioContext) -> F64 {
+  in_browser = if context.supports("baseLatency") { context.base_latency } else { 0.0 }
+  in_speakers = if context.supports("outputLatency") { context.output_latency } else { 0.0 }
+  in_browser + in_speakers
 }
 
 // A phone suspends the sound for a call, and so does a browser that didn't count the first press.
