@@ -9,11 +9,12 @@ import { setTimeout as sleep } from "node:timers/promises"
 
 const types = { ".html": "text/html", ".js": "text/javascript", ".wasm": "application/wasm" }
 
+// The page's policy allows only its own scripts, so the tests' tap is served as one of them.
 async function serve(folder) {
   const server = createServer((request, response) => {
     const path = new URL(request.url, "http://localhost").pathname.replace(/\/$/, "/index.html")
     try {
-      const body = readFileSync(join(folder, path))
+      const body = readFileSync(join(path === "/tap.js" ? import.meta.dirname : folder, path))
       response.writeHead(200, { "content-type": types[extname(path)] ?? "text/plain" }).end(body)
     } catch {
       response.writeHead(404).end()
