@@ -36,8 +36,20 @@ function installTap(delay) {
 // A scale climbs from row 24 in the first eight columns, and the rest of the pool is bare.
 const scaleAt = speed => `/#1.${speed}.z1536${Array(8).fill("e").join("z64")}z1080.`
 
+async function expectFirstColumnAfter(run, ...labels) {
+  const count = await run(`firstRows.length`)
+  await until(run, `${JSON.stringify(labels)}.every(press)`, true)
+  await until(run, `firstRows[${count}]`, 24)
+  await until(run, "lineColumn() > 10", true)
+}
+
 // Wireless headphones take about a fifth of a second.
-await withPage(process.env.SITE, scaleAt(8), `(${installTap})(0.2)`, async run => {
-  await until(run, `lineColumn() === 1 && press("Play")`, true)
-  await until(run, "firstRows[0]", 24)
-})
+for (const [speed, delay] of [[8, 0.2], [16, 0.2], [16, 0.04], [16, 0]]) {
+  await withPage(process.env.SITE, scaleAt(speed), `(${installTap})(${delay})`, async run => {
+    await until(run, "lineColumn()", 1)
+    await expectFirstColumnAfter(run, "Play")
+    await expectFirstColumnAfter(run, "Back to the start")
+    await until(run, `press("Pause")`, true)
+    await expectFirstColumnAfter(run, "Back to the start", "Play")
+  })
+}
