@@ -93,6 +93,16 @@ await withPage(process.env.SITE, scale, `(${installEar})()`, async run => {
   await untilSteady(run, isInStep)
 })
 
+// Speakers that take a second are sent each tone four columns before the line gets to it.
+const slowSpeakers = `Object.defineProperty(AudioContext.prototype, "outputLatency", { get: () => 1 })`
+const isAhead = "[3, 2].some(ahead => rowsHeard().includes(Number(lineSlider().value) + ahead))"
+
+await withPage(process.env.SITE, scale, `(${installEar})(); ${slowSpeakers}`, async run => {
+  await until(run, `press("F3 in column 1")`, true)
+  await until(run, `press("Play")`, true)
+  await untilSteady(run, `lineSlider().value > 4 && ${isAhead}`)
+})
+
 // Not every browser says how long its speakers take.
 for (const missing of ["outputLatency", "baseLatency"]) {
   const prelude = `(${installEar})(); delete AudioContext.prototype.${missing}`

@@ -50,9 +50,10 @@ task speak {
       loaded = piece
     }
 
+    // The volume goes up first, or a busy page would mute the first tones.
+    amplifier.gain.set_target_at_time((F64(@volume) / 100.0).powi(2), context.current_time, 0.01)
     cue = transport.cue(delay_of(context))
     await player.run((edit it) => it.follow(cue))
-    amplifier.gain.set_target_at_time((F64(@volume) / 100.0).powi(2), context.current_time, 0.01)
     await until @news != told or loaded != studio.piece
   }
 }

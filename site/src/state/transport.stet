@@ -13,8 +13,15 @@ var placed_at = Clock.monotonic()
 pub live time = time_at(@place)
 pub live column = @time / grains_per_tile
 
+// Where the line was last set going from, until the sound has been told to begin there.
+var unheard_start: F64? = none
+
+// How much longer the line has to wait at its start, for that sound to reach the ear.
+var seconds_to_wait = 0.0
+
 pub fn toggle() {
   catch_up()
+  @unheard_start = @place
   @is_playing = not @is_playing
   unsettle()
   sound_briefly.stop()
@@ -26,6 +33,7 @@ pub var seeks = 0
 pub fn seek(to: ColumnIndex) {
   catch_up()
   @place = F64(middle_of(to))
+  @unheard_start = @place
   @seeks += 1
   unsettle()
 }
@@ -41,7 +49,10 @@ pub fn audition(heard: ColumnIndex) {
 fn catch_up() {
   now = Clock.monotonic()
   if @is_playing {
-    @place = moved_on(@place, studio.piece.speed, (now - @placed_at).float_seconds())
+    seconds = (now - @placed_at).float_seconds()
+    waited = min(seconds, @seconds_to_wait)
+    @seconds_to_wait -= waited
+    @place = moved_on(@place, studio.piece.speed, seconds - waited)
   }
 
   @placed_at = now
@@ -111,13 +122,29 @@ task ease_swell {
 pub fn cue(delay: F64) -> Cue {
   // The sound is told the same place and the same height of water as the picture has.
   claim identical(result.swell, @swell)
+  claim if not @is_playing { time_at(result.place) == @time }
+
+  // Play is heard from where the line started, and from then on the sound is `delay` ahead of it.
   claim if @is_playing {
-    identical(result.place, moved_on(@place, studio.piece.speed, delay))
-  } else {
-    time_at(result.place) == @time
+    if old @unheard_start is some(start) {
+      identical(result.place, start)
+        and identical(@place, start)
+        and identical(@seconds_to_wait, delay)
+    } else {
+      identical(result.place, moved_on(@place, studio.piece.speed, delay - @seconds_to_wait))
+    }
   }
 
   catch_up()
-  ahead = if @is_playing { moved_on(@place, studio.piece.speed, delay) } else { @place }
-  Cue { motion: @motion, place: ahead, swell: @swell }
+  here = Cue { motion: @motion, place: @place, swell: @swell }
+  if not @is_playing { return here }
+  start = @unheard_start.take() else return Cue {
+    ..here,
+    place: moved_on(@place, studio.piece.speed, delay - @seconds_to_wait),
+  }
+
+  // The line goes back over any way that it went while the sound was being set up.
+  @place = start
+  @seconds_to_wait = delay
+  Cue { ..here, place: start }
 }
