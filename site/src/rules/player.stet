@@ -26,7 +26,7 @@ pub fn time_at(place: F64) -> Across {
 const readings_a_second = 125.0
 
 // Cues come a little early or late, and to follow each one exactly would make the rhythm limp.
-// This is less than the shortest column lasts, so a move by hand is always followed.
+// This is less than the shortest column lasts, so the sound is never left a column from the line.
 const seconds_of_slack = 0.05
 
 // `block` has the samples since the last reading, of which `used` have been played.
@@ -66,6 +66,12 @@ pub fn Player.follow(edit self, cue: Cue) {
     or (cue.motion == :scanning
       and old @cue.motion == :scanning
       and identical(@cue, Cue { ..cue, place: old @cue.place }))
+
+  // Even then, it follows a line that's a column or more away, whichever way round.
+  spec apart = (cue.place - old @cue.place).abs()
+  claim if F64(grains_per_tile) <= apart <= F64(pool_width - grains_per_tile) {
+    identical(@cue, cue)
+  }
 
   gap = (cue.place - @cue.place).abs()
   is_close = min(gap, F64(pool_width) - gap) < moved_on(0.0, @piece.speed, seconds_of_slack)
