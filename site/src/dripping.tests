@@ -96,3 +96,19 @@ test "a drip's weight is kept, and Undo can take away the drip that's chosen" {
   tab.click("Undo")
   expect count_shown(tab) == "3 of 12" and schedule(tab) == ""
 }
+
+test "a drip that's dragged with the keys goes over another, and leaves that one where it was" {
+  // The arrow keys start on the first drip.
+  tab = open_page("/#1.8.z3072.32-24-1-light_35-24-2-heavy")
+  tab.click("Drip")
+  tab.focus(css(".pool"))
+  for _ in 0..8 { tab.press("shift+right") }
+  expect tab.stored(:unsent, "piece") == "1.8.z3072.40-24-1-light_35-24-2-heavy"
+}
+
+test "a press on the middle of a marker chooses that drip, and not its neighbor" {
+  tab = open_page("/#1.8.z3072.32-24-1-light_33-25-2-heavy")
+  tab.click("Drip 2")
+  drag_through(tab, [(32, 24)])
+  expect schedule(tab) == "Lands on F5 in column 33, as the line reaches column 2."
+}
