@@ -16,8 +16,26 @@ pub type Piece { pub mosaic: Mosaic, pub readonly drips: List<Drip>, pub speed: 
 
 pub fn Piece.new() -> Piece { Piece { mosaic: Mosaic(), drips: [], speed: 8 } }
 
-// Which drip's marker is at a spot, if any. A marker reaches a tile each way.
-pub fn Piece.drip_near(self, spot: Spot) -> Int? {
+// A marker reaches a tile each way.
+spec fn reaches(drip: Drip, spot: Spot) -> Bool {
+  -1 <= drip.spot.column - spot.column <= 1 and -1 <= drip.spot.row - spot.row <= 1
+}
+
+// Which drip's marker is at a spot, if any. `chosen` is the one that's being worked on.
+pub fn Piece.drip_near(self, spot: Spot, chosen: Int) -> Int? {
+  claim if result is some(index) {
+    0 <= index < @drips.size and reaches(@drips[index], spot)
+  } else {
+    every drip in @drips { not reaches(drip, spot) }
+  }
+
+  // A drip that's right on the spot never loses to a neighbor, nor the chosen one to any other.
+  claim if any drip in @drips { drip.spot == spot } {
+    result is some(index) and @drips[index].spot == spot
+  }
+
+  claim if @drips.get(chosen)?.spot == spot { result == chosen }
+
   @drips.find_last_where(
     drip => (drip.spot.column - spot.column).abs() <= 1 and (drip.spot.row - spot.row).abs() <= 1
   )

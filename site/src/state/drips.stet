@@ -32,7 +32,7 @@ fn show_ripple() {
 
 // Chooses the drip at a spot, or adds one there. Returns false if there's no room for another.
 pub fn choose_or_add(spot: Spot) -> Bool {
-  if studio.piece.drip_near(spot) is some(index) {
+  if studio.piece.drip_near(spot, @chosen_index) is some(index) {
     choose(index)
     return true
   }
