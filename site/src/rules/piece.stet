@@ -36,6 +36,8 @@ pub fn Piece.drip_near(self, spot: Spot, chosen: Int) -> Int? {
 
   claim if @drips.get(chosen)?.spot == spot { result == chosen }
 
+  if @drips.get(chosen)?.spot == spot { return chosen }
+  if @drips.find_last_where(drip => drip.spot == spot) is some(index) { return index }
   @drips.find_last_where(
     drip => (drip.spot.column - spot.column).abs() <= 1 and (drip.spot.row - spot.row).abs() <= 1
   )
