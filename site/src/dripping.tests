@@ -112,3 +112,19 @@ test "a press on the middle of a marker chooses that drip, and not its neighbor"
   drag_through(tab, [(32, 24)])
   expect schedule(tab) == "Lands on F5 in column 33, as the line reaches column 2."
 }
+
+// Where a column is on the strip over the pool.
+fn along_strip(tab: BrowserTab, column: Int) -> F64 {
+  (F64(column) + 0.5) * tab.bounding_box(css(".lane")).width / 64.0
+}
+
+test "a drag along the strip ends when the focus leaves, as its release may never come" {
+  tab = open_page("/#1.8.z3072.32-24-10-light")
+  tab.point_at(css(".lane"), along_strip(tab, 10), 15.0)
+  tab.pointer_down()
+  tab.point_at(css(".lane"), along_strip(tab, 20), 15.0)
+  tab.focus("Play")
+  tab.point_at(css(".lane"), along_strip(tab, 30), 15.0)
+  expect tab.is_visible("Drip 1 falls at column 21")
+  expect tab.stored(:unsent, "piece") == "1.8.z3072.32-24-20-light"
+}
