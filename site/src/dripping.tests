@@ -1,7 +1,7 @@
 // Scheduling drips. The piece that the page opens with has three.
 import test_tabs { BrowserTab, css, wait }
 import ./visitor {
-  brightness_of, drag_through, line_slider, open_page, pitches_on_line, point_at_spot,
+  brightness_of, drag_through, line_slider, open_page, pitches_on_line, pixel_of, point_at_spot,
 }
 
 with test_tabs
@@ -127,4 +127,58 @@ test "a drag along the strip ends when the focus leaves, as its release may neve
   tab.point_at(css(".lane"), along_strip(tab, 30), 15.0)
   expect tab.is_visible("Drip 1 falls at column 21")
   expect tab.stored(:unsent, "piece") == "1.8.z3072.32-24-20-light"
+}
+
+type Surface = strip | pool
+type Interruption = lost_focus | second_finger | canceled_touch
+
+test "wherever a drip is dragged, it stays where its own pointer left it, and is saved" {
+  set_time_limit(2m)
+  surface = each(Surface.strip, Surface.pool)
+  interruption =
+    each(Interruption.lost_focus, Interruption.second_finger, Interruption.canceled_touch)
+
+  // The drag is from column 10 to column 20, and begins with the focus on another drip.
+  tab = open_page("/#1.8.z3072.10-24-10-light_50-5-50-heavy")
+  tab.click("Drip 2 falls at column 51")
+  (target, y) = match surface {
+    :strip => (css(".lane"), 15.0)
+    :pool => (css(".pool"), pixel_of(tab, 0.0, 24.5).1)
+  }
+
+  [from, to, beyond] = [10, 20, 30].map(it => along_strip(tab, it)) else panic("there are three")
+  if interruption == :lost_focus {
+    tab.point_at(target, from, y)
+    tab.pointer_down()
+    tab.point_at(target, to, y)
+    tab.focus("Play")
+    tab.point_at(target, beyond, y)
+  } else {
+    tab.finger_down(target, from, y)
+    if interruption == :second_finger {
+      tab.finger_down(target, along_strip(tab, 50), y, finger: 2)
+      tab.finger_move(target, beyond, y, finger: 2)
+      tab.finger_up(finger: 2)
+    }
+
+    tab.finger_move(target, to, y)
+    if interruption == :canceled_touch { tab.cancel_touch() } else { tab.finger_up() }
+  }
+
+  dragged = if surface == :strip { "10-24-20" } else { "20-24-10" }
+  expect tab.stored(:unsent, "piece") == "1.8.z3072.{dragged}-light_50-5-50-heavy"
+}
+
+test "a drag along the strip doesn't pass to another drip when Undo takes its own away" {
+  tab = open_page("/#1.8.z3072.32-24-10-light")
+  tab.click("Drip")
+  drag_through(tab, [(44, 5)])
+  tab.point_at(css(".lane"), along_strip(tab, 40), 15.0)
+  tab.pointer_down()
+  tab.press("ctrl+z")
+  point_at_spot(tab, 40, 40)
+  tab.pointer_up()
+  tab.click("Drip 1")
+  tab.point_at(css(".lane"), along_strip(tab, 30), 15.0)
+  expect tab.count(css(".drop")) == 1 and tab.is_visible("Drip 1 falls at column 11")
 }
