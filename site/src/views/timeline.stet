@@ -1,5 +1,6 @@
 // The strip over the pool, where drips are timed and the scanning line is moved by hand.
 import ../rules/mosaic { column_count }
+import ../rules/water { Drip }
 import ../state/drips
 import ../state/overtones
 import ../state/studio
@@ -21,20 +22,35 @@ pub view Timeline() {
   </div>
 }
 
+// Which pointer holds which drip, and where they both were when the drag began.
+data Grip { pointer: Int, index: Int, from: F64, falls_at: Int }
+
 // Each drip hangs over the column where the line sets it off.
 view DripLane() {
-  // The drag's start, and the column that the drip fell at then.
-  var grip: (F64, Int)? = none
+  var grip: Grip? = none
 
   fn choose(index: Int) {
     tools.choose(:drip)
     drips.choose(index)
   }
 
+  fn press(event: PointerEvent, index: Int, drip: Drip) {
+    if @grip is not none { return }
+    choose(index)
+    if is_plain_press(event) {
+      @grip = Grip { pointer: event.id, index, from: event.client_x, falls_at: drip.falls_at }
+    }
+  }
+
   fn drag(event: PointerEvent) {
-    (from, falls_at) = @grip else return
-    columns = (event.client_x - from) / event.width * F64(column_count)
-    drips.fall_at((F64(falls_at) + columns).round().to_int_clamped(0, column_count - 1))
+    held = @grip else return
+    if held.pointer != event.id { return }
+    columns = (event.client_x - held.from) / event.width * F64(column_count)
+    drips.fall_at((F64(held.falls_at) + columns).round().to_int_clamped(0, column_count - 1))
+  }
+
+  fn release(event: PointerEvent) {
+    if @grip?.pointer == event.id { let_go() }
   }
 
   fn let_go() {
@@ -42,11 +58,13 @@ view DripLane() {
     studio.finish_gesture()
   }
 
+  // A held marker keeps its pointer, so that leaves the lane only if Undo takes the marker away.
   <div
     class="lane"
     on.pointermove={drag(event)}
-    on.pointerup={let_go()}
-    on.pointercancel={let_go()}
+    on.pointerup={release(event)}
+    on.pointercancel={release(event)}
+    on.pointerleave={release(event)}
   >
     for index, drip in studio.piece.drips key index {
       <button
@@ -55,11 +73,9 @@ view DripLane() {
         aria-label="Drip {index + 1} falls at column {drip.falls_at + 1}"
         aria-pressed={index == drips.chosen_index}
         on.click={choose(index)}
-        on.pointerdown={
-          choose(index)
-          if is_plain_press(event) { @grip = (event.client_x, drip.falls_at) }
-        }
+        on.pointerdown={press(event, index, drip)}
         on.pointermove={}
+        on.blur={if @grip?.index == index { let_go() }}
       >
         "{index + 1}"
       </button>
