@@ -55,6 +55,15 @@ test "the line follows the speed, and keeps time while the tab is hidden" {
   expect tab.value(line_slider) == "31"
 }
 
+test "the water is stilled even if the tab is hidden at once" {
+  tab = open_page()
+  tab.type(line_slider, "42")
+  tab.click("Still water")
+  tab.hide()
+  wait(1s)
+  expect pitches_on_line(tab)[..3] == [2.0, 14.0, 21.0]
+}
+
 test "random clicks and keys don't break the page" {
   set_time_limit(5m)
   tab = open_page()
