@@ -64,6 +64,31 @@ test "the water is stilled even if the tab is hidden at once" {
   expect pitches_on_line(tab)[..3] == [2.0, 14.0, 21.0]
 }
 
+test "a tab that's hidden as the water changes ends up with the tones of one that's seen" {
+  set_time_limit(2m)
+  (before, change) = each(
+    ("Tile", "Still water"),
+    ("Still water", "Still water"),
+    ("Next column", "Drip"),
+    ("Drip", "Next column"),
+  )
+  var pitches = List<List<F64>>()
+  for is_hidden in [false, true] {
+    tab = open_page()
+    tab.click(before)
+    wait(1s)
+    at_first = pitches_on_line(tab)
+    tab.click(change)
+    if is_hidden { tab.hide() }
+    wait(1s)
+    pitches.push(pitches_on_line(tab))
+    expect is_hidden or pitches[0] != at_first
+    tab.close()
+  }
+
+  expect pitches[1] == pitches[0]
+}
+
 test "random clicks and keys don't break the page" {
   set_time_limit(5m)
   tab = open_page()
