@@ -117,6 +117,15 @@ task ease_swell {
   }
 }
 
+// A hidden tab has no frames to ease the water by, but it's still heard.
+task finish_swell {
+  run while @swell != @wanted_swell
+  restart on @wanted_swell
+
+  await sleep(500ms)
+  @swell = @wanted_swell
+}
+
 // What to start playing now, if it will take `delay` seconds to reach the ear. This goes by the
 // clock, since a hidden tab has no frames.
 pub fn cue(delay: F64) -> Cue {
