@@ -1,3 +1,4 @@
+import ./colors { luminance_of }
 import ./mosaic { Mosaic, Spot, Tile, column_count }
 import ./pitch { row_count }
 import ./sightline { tones_at }
@@ -168,4 +169,18 @@ type Drips = List<Drip> where it.size <= 12
 test "under any ripples, a row is heard just where it's painted lit" (drips: Drips, time: Across) {
   set_time_limit(2m)
   _ = compare_on_chessboard(Water.at(time, drips, 1.0))
+}
+
+// Turning a color round for the canvas twice gives it back.
+fn brightest_on_bare_floor(water: Water) -> F64 {
+  pixels = paint(Floor.of(Mosaic()), water, 3 * column_count, 3 * row_count)
+  pixels.map(it => luminance_of(for_canvas(it & 0xffffff))).max() else panic("there are pixels")
+}
+
+// The dimmest tiles give off 0.075, and the darkest that come out of the kiln a little over this.
+const dimmest_tile = 0.063
+
+test "where two ripples cross, the bare floor is still darker than any tile" {
+  water = Water.at(middle_of(32), [heavy_drip(24, 20, 20), heavy_drip(40, 30, 24)], 1.0)
+  expect brightest_on_bare_floor(water) < dimmest_tile
 }
