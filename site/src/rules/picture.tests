@@ -1,5 +1,5 @@
 import ./colors { luminance_of }
-import ./mosaic { Mosaic, Spot, Tile, column_count }
+import ./mosaic { Glaze, Mosaic, Spot, Tile, column_count }
 import ./pitch { row_count }
 import ./sightline { tones_at }
 import ./water { Across, Drip, Ripple, middle_of }
@@ -183,4 +183,17 @@ const dimmest_tile = 0.063
 test "where two ripples cross, the bare floor is still darker than any tile" {
   water = Water.at(middle_of(32), [heavy_drip(24, 20, 20), heavy_drip(40, 30, 24)], 1.0)
   expect brightest_on_bare_floor(water) < dimmest_tile
+}
+
+test "and so it is under any ripples, for a tile of any glaze, anywhere" (
+  drips: Drips,
+  time: Across,
+  spot: Spot,
+  glaze: Glaze,
+) {
+  set_time_limit(2m)
+  var mosaic = Mosaic()
+  mosaic.set(spot, Tile { brightness: 1, glaze })
+  tile = luminance_of(Floor.of(mosaic).face_at(spot.column, spot.row).color)
+  expect brightest_on_bare_floor(Water.at(time, drips, 1.0)) < dimmest_tile < tile
 }
