@@ -38,7 +38,7 @@ test "a press beside a marker chooses its drip without moving it, and a drag mov
   drag_through(tab, [(42, 22), (30, 10), (20, 4)])
   expect schedule(tab) == "Lands on A3 in column 21, as the line reaches column 31."
 
-  // A sunlit crest over a bare spot is as bright as the dimmest tile.
+  // `brightness_of` could take a sunlit crest for the dimmest tile.
   tab.click("Still water")
   wait(500ms)
   expect count_shown(tab) == "3 of 12" and brightness_of(tab, 30, 10) == 0

@@ -29,9 +29,12 @@ const grout_color: Color = 0x020c15
 // A crest gathers the sunlight into a bright band, and a trough casts a faint shadow.
 const sunlight: Color = 0x2a7486
 
+// A bare spot is silent, so no crest may make it as bright as the dimmest tile.
+const most_sunlight = 0.46
+
 const sunlight_by_crest: List<u8> = List.filled_by(256, crest => {
   height = F64(crest - level_crest) / F64(level_crest)
-  to_byte(0.1 + 0.22 * height + 0.6 * max(height, 0.0).powi(2))
+  to_byte(min(0.1 + 0.22 * height + 0.6 * max(height, 0.0).powi(2), most_sunlight))
 })
 
 fn to_byte(fraction: F64) -> u8 { u8((fraction * 255.0).to_int_clamped(0, 255)) }
