@@ -31,7 +31,7 @@ claim never uses Draft.new except [studio.saved_draft]
 
 // And each of those is set off only by its own controls, a link or what's been saved.
 claim never uses tools.lay except [tools.move_to]
-claim never uses tools.move_to except [Pool]
+claim never uses tools.move_to except [pool.press_tool, pool.move_tool, pool.use_key]
 claim never uses offers.accept except [OfferForm]
 claim never uses library.open except [Commands, library.open_link]
 

@@ -43,7 +43,11 @@ fn take_up_saved() {
 }
 
 // Makes one of a gesture's changes. Undo takes back all of them, up to `finish_gesture`, at once.
-pub fn adjust(make_change: fn(edit Piece)) { @draft.adjust(make_change) }
+pub fn adjust(make_change: fn(edit Piece)) {
+  claim identical(@draft.piece.mosaic, old @draft.piece.mosaic)
+
+  @draft.adjust(make_change)
+}
 
 // The same, for a change that may touch the tiles.
 pub fn adjust_tiles(make_change: fn(edit Piece)) { @draft.adjust_tiles(make_change) }

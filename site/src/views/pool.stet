@@ -17,11 +17,11 @@ pub view Pool() {
   fn press(event: PointerEvent) {
     if not is_plain_press(event) or @held_pointer is not none { return }
     @held_pointer = event.id
-    tools.press(spot_under(event))
+    press_tool(event)
   }
 
   fn move(event: PointerEvent) {
-    if @held_pointer is none or @held_pointer == event.id { tools.move_to(spot_under(event)) }
+    if @held_pointer is none or @held_pointer == event.id { move_tool(event) }
   }
 
   fn release(event: PointerEvent) {
@@ -57,6 +57,11 @@ pub view Pool() {
     </svg>
   </div>
 }
+
+// Only these two and `use_key` may use a tool, so that the views which draw the ripples can't.
+fn press_tool(event: PointerEvent) { tools.press(spot_under(event)) }
+
+fn move_tool(event: PointerEvent) { tools.move_to(spot_under(event)) }
 
 fn spot_under(event: PointerEvent) -> Spot {
   across = (event.x / event.width * F64(column_count)).floor()
