@@ -9,6 +9,18 @@ picture and its sound together.
 It's written in Stet, whose pages are experimental. It has been tried only in Chromium. Its sound
 needs https or localhost, and it has to be served at the top of its site.
 
+## Questions for the owner
+
+- **Should a crowded column be turned down?** It is, so that it can't clip. But then brightness is
+  loudness only within a column: each tile of a full column of the brightest is quieter than a lone
+  tile of loudness 2. One level for the whole piece would mend that, and make sparse columns quieter.
+- **Should higher overtones alone name a note?** Harmonics 3, 4 and 5 of A3 get "No note", since a
+  missing note needs its second and third. A looser rule would name notes in more clusters.
+- **May a vowel change tiles that are there?** Offers only fill bare rows, so once A3 has been made
+  fuller, Ah, Oh and Oo have nothing to add. They'd have to brighten and dim the artist's tiles.
+- **Should the browser keep more than one piece?** It keeps the latest. One that was replaced lasts
+  only until the page is left, unless its link was copied.
+
 ## Using it
 
 - **Play**, and draw with **Tile**, or with **Hold** for a flat tone. A glaze is only a color.
@@ -16,8 +28,9 @@ needs https or localhost, and it has to be served at the top of its site.
   change when it falls. **Still water** lets you compare.
 - The strip under the pool names each column's note. Pick one, and the page outlines tiles that
   would make it fuller or sing a vowel, for you to lay or leave.
-- Your piece is kept in the browser. **Open** has examples, **Share** gives a link or a WAV file,
-  and **?** lists the keys.
+- Your piece is kept in the browser, even through a crash. **Open** has examples, and any pieces of
+  yours that you've replaced since the page was opened. **Share** gives a link or a WAV file, and
+  **?** lists the keys.
 
 ## The rules that it keeps
 
@@ -25,8 +38,8 @@ needs https or localhost, and it has to be served at the top of its site.
 - Proved: at each reading of the line, the player has a sine wave on each lit row of that column,
   at the row's own pitch, and the others are off. Once they've faded, a bare column is silence.
 - Proved, with or without ripples: each wave's amplitude is in proportion to its tile's loudness, so
-  a brighter tile is always louder. Together they never pass full scale, and a crowded column is
-  turned down to no less than 95% of it.
+  of two tiles that sound together the brighter is louder. Together they never pass full scale, and
+  a crowded column is turned down to no less than 95% of it.
 - Only tested: a row's frequency in hertz, adding the waves up into samples, and getting those to
   the speakers or a file. Tones fade in and out over 8 ms, so that they don't click.
 
@@ -36,10 +49,12 @@ needs https or localhost, and it has to be served at the top of its site.
   saved piece, as when another tab has changed it. The Drip tool never lays or lifts a tile, and nor
   does timing a drip, changing the speed or making the sound. Only one function writes the saved
   piece.
-- That proof stops at two small files. It wouldn't notice state/studio.stet putting back an earlier
-  copy of the whole draft, or a new function in rules/draft.stet that isn't a method.
+- That proof stops at state/studio.stet. It covers `adjust`, which makes every change to a drip or
+  the speed. It wouldn't notice another function there putting back an earlier copy of the whole
+  draft, or calling a new function of rules/draft.stet that isn't a method.
 - Only tested: which button or key does which of those things, that Undo and Redo bring back the
-  right version, and that a saved piece or a link reads back as it was.
+  right version, that a saved piece or a link reads back as it was, and that a copied link is
+  refused wherever it's cut. An older link, which begins "#1.", can lose whole drips unnoticed.
 
 **The picture and the sound share the same distortion.**
 - Proved: each column of pixels is painted from the sightline that the sound uses at that place, and
@@ -47,10 +62,12 @@ needs https or localhost, and it has to be served at the top of its site.
   brightness of a tile that's seen along the line, and a row is silent only if it's seen to be bare.
   However ripples pile up, the rows stay in the pool, and two tones never meet or cross.
 - Proved: the cue that the page makes for the player has the picture's height of water and its
-  place, plus the speakers' delay during play.
-- Only tested: the shape of the ripples, a tile's shape and color, that the page paints with the
-  water of that moment, and that the speakers and a recording keep time with the line. The tests
-  compare painted pixels with pitches beside drips, under sideways bends and where ripples pile up.
+  place. During play it's ahead by the speakers' delay, less any time that the line has yet to wait
+  at its start. The player takes up any cue that's a column or more from where it is.
+- Only tested: the shape of the ripples, a tile's shape and color, that bare floor is darker than any
+  tile, that the page paints with the water of that moment, that play is heard from the column where
+  the line starts, and that the speakers and a recording keep time with the line. The tests compare
+  painted pixels with pitches beside drips, under sideways bends and where ripples pile up.
 
 **Suggested tiles lie on the rows nearest whole multiples of the detected note.**
 - Proved: each one does, with "nearest" measured in pitch, and none covers a tile. Fuller offers
@@ -68,9 +85,11 @@ needs https or localhost, and it has to be served at the top of its site.
 - Only tested: the five loudnesses, the notes' names, and that the score picks the note that a
   listener would in a few examples.
 
-It's also proved that the player's filling of samples, finding a column's note and offer, and
-reading a link never panic. Every other proof is about calls that return, and those about the page
-rely on Stet's experimental model of one. What the views show is only tested.
+It's proved that, of several drips, the Drip tool finds one that's right on its spot before a
+neighbor, and of those the chosen one. It's also proved that the player's filling of samples, finding a
+column's note and offer, and reading a link never panic. Every other proof is about calls that
+return, and those about the page rely on Stet's experimental model of one. What the views show is
+only tested.
 
 The tests measure frequencies and levels, but no person has judged the sound by ear.
 
@@ -95,6 +114,7 @@ tested, on drips at random spots and by the walls, and on recordings.
 - The pool has 64 columns and 48 rows, a semitone apart from F3 to E7, and up to 12 drips.
 - The piece is a loop, so a late drip's ripple carries over into the start. Speed moves the water
   as well as the line.
+- After Play, or a move during play, the line waits for as long as the speakers take to sound.
 - A column has a note when at least two tiles, with at least half of its loudness, lie on the
   note's first 16 harmonics. The note's own row has to be lit, or else its second and third
   harmonics. A lone tile is its own note. Notes are read from the stored tiles, not through water.
@@ -115,7 +135,8 @@ tested, on drips at random spots and by the walls, and on recordings.
   at the top of site/src/app.stet say who may change its tiles.
 - site/src/state has what the page knows, and site/src/views what it shows.
 - site/src/rules/proofs has lemmas, and proofs/found has proofs that took Stet a long search.
-- The page tests are in site/src. test/listen.mjs listens to the built page in a real Chromium.
+- The page tests are in site/src. The scripts in test/ use a real Chromium, to listen to the built
+  page and to crash it.
 
 To check it, run `stet prove --thorough` and then `stet test --thorough --scripts`.
 
