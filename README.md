@@ -13,7 +13,7 @@ needs https or localhost, and it has to be served at the top of its site.
 
 - **Should a crowded column be turned down?** It is, so that it can't clip. But then brightness is
   loudness only within a column: each tile of a full column of the brightest is quieter than a lone
-  tile of loudness 2. One level for the whole piece would mend that, and make sparse columns quieter.
+  tile of loudness 2. One level for the whole piece would mend that, but quieten sparse columns.
 - **Should higher overtones alone name a note?** Harmonics 3, 4 and 5 of A3 get "No note", since a
   missing note needs its second and third. A looser rule would name notes in more clusters.
 - **May a vowel change tiles that are there?** Offers only fill bare rows, so once A3 has been made
@@ -64,10 +64,10 @@ needs https or localhost, and it has to be served at the top of its site.
 - Proved: the cue that the page makes for the player has the picture's height of water and its
   place. During play it's ahead by the speakers' delay, less any time that the line has yet to wait
   at its start. The player takes up any cue that's a column or more from where it is.
-- Only tested: the shape of the ripples, a tile's shape and color, that bare floor is darker than any
-  tile, that the page paints with the water of that moment, that play is heard from the column where
-  the line starts, and that the speakers and a recording keep time with the line. The tests compare
-  painted pixels with pitches beside drips, under sideways bends and where ripples pile up.
+- Only tested: the shape of the ripples, a tile's shape and color, that bare floor is darker than
+  any tile, that the page paints with the water of that moment, that play is heard from the column
+  where the line starts, and that the speakers and a recording keep time with the line. The tests
+  compare painted pixels with pitches beside drips, under sideways bends and where ripples pile up.
 
 **Suggested tiles lie on the rows nearest whole multiples of the detected note.**
 - Proved: each one does, with "nearest" measured in pitch, and none covers a tile. Fuller offers
@@ -85,11 +85,10 @@ needs https or localhost, and it has to be served at the top of its site.
 - Only tested: the five loudnesses, the notes' names, and that the score picks the note that a
   listener would in a few examples.
 
-It's proved that, of several drips, the Drip tool finds one that's right on its spot before a
-neighbor, and of those the chosen one. It's also proved that the player's filling of samples, finding a
-column's note and offer, and reading a link never panic. Every other proof is about calls that
-return, and those about the page rely on Stet's experimental model of one. What the views show is
-only tested.
+It's proved that looking for a drip at a spot finds one that's right on it before a neighbor, and of
+those the chosen one. It's also proved that the player's filling of samples, finding a column's note
+and offer, and reading a link never panic. Every other proof is about calls that return, and those
+about the page rely on Stet's experimental model of one. What the views show is only tested.
 
 The tests measure frequencies and levels, but no person has judged the sound by ear.
 
