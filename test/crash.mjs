@@ -2,17 +2,38 @@
 // Kills a real browser just after some work, and opens the page again.
 import { setTimeout as sleep } from "node:timers/promises"
 import { until, withSite } from "./support/chromium.mjs"
+import { click, dragThrough, expectPiece, linkA, linkB, question } from "./support/visitor.mjs"
 
 const litHarmonics = `document.querySelector(".ladder")?.ariaLabel`
 
-await withSite(process.env.SITE, async visit => {
-  // A3 is held all the way across.
-  await visit("/#1.8.z256e64z2752.", run => until(run, litHarmonics, "Lit harmonics: 1"))
-
-  await visit("/", async run => {
-    await until(run, `press("Lay 448 suggested tiles")`, true)
+function crashAfter(visit, address, work) {
+  return visit(address, async (run, command) => {
+    await work(run, command)
     await sleep(3000)
   }, { endsInCrash: true })
+}
 
+await withSite(process.env.SITE, async visit => {
+  await visit(linkA, run => until(run, litHarmonics, "Lit harmonics: 1"))
+  await crashAfter(visit, "/", run => click(run, "Lay 448 suggested tiles"))
   await visit("/", run => until(run, litHarmonics, "Lit harmonics: 1, 2, 3, 4, 5, 6, 7, 8"))
 })
+
+// A link is the first visit after the crash.
+const withC5 = "/#2.8..z256e64z896e10z1846"
+for (const [answer, piece] of [["Replace", linkB], ["Cancel", withC5]]) {
+  await withSite(process.env.SITE, async visit => {
+    await crashAfter(visit, linkA, async (run, command) => {
+      await until(run, litHarmonics, "Lit harmonics: 1")
+      await click(run, "Hold")
+      await dragThrough(run, command, [[0, 19], [9, 19]])
+      await expectPiece(run, withC5)
+    })
+
+    await visit(linkB, async run => {
+      await until(run, question, "Replace your mosaic with the one in this link?")
+      await click(run, answer)
+      await expectPiece(run, piece)
+    })
+  })
+}

@@ -49,7 +49,8 @@ function press(label) {
   return button !== undefined
 }
 
-// Starts Chromium, and ends it after `use`. A crash ends all of its processes with no warning.
+// Starts Chromium, and ends it after `use`, which can run an expression in the page or send it a
+// command. A crash ends all of the browser's processes with no warning.
 async function visit(profile, url, use, { prelude = "", endsInCrash = false } = {}) {
   const flags = ["--headless", "--no-sandbox", "--remote-debugging-pipe", `--user-data-dir=${profile}`]
   const chromium = spawn(process.env.CHROME_PATH ?? "chromium", flags, {
@@ -64,10 +65,11 @@ async function visit(profile, url, use, { prelude = "", endsInCrash = false } = 
     await send("Page.enable", {}, sessionId)
     await send("Page.addScriptToEvaluateOnNewDocument", { source: `${press}\n${prelude}` }, sessionId)
     await send("Page.navigate", { url }, sessionId)
+    const command = (method, params) => send(method, params, sessionId)
     await use(async expression => {
       const options = { expression, userGesture: true, returnByValue: true }
-      return (await send("Runtime.evaluate", options, sessionId)).result.value
-    })
+      return (await command("Runtime.evaluate", options)).result.value
+    }, command)
   } finally {
     if (endsInCrash) process.kill(-chromium.pid, "SIGKILL")
     else send("Browser.close")
