@@ -1,17 +1,11 @@
 #!/usr/bin/env node
 // Kills a real browser just after some work, and opens the page again.
-import { setTimeout as sleep } from "node:timers/promises"
 import { until, withSite } from "./support/chromium.mjs"
-import { click, dragThrough, expectPiece, linkA, linkB, question } from "./support/visitor.mjs"
+import {
+  click, crashAfter, dragThrough, expectPiece, linkA, linkB, question,
+} from "./support/visitor.mjs"
 
 const litHarmonics = `document.querySelector(".ladder")?.ariaLabel`
-
-function crashAfter(visit, address, work) {
-  return visit(address, async (run, command) => {
-    await work(run, command)
-    await sleep(3000)
-  }, { endsInCrash: true })
-}
 
 await withSite(process.env.SITE, async visit => {
   await visit(linkA, run => until(run, litHarmonics, "Lit harmonics: 1"))

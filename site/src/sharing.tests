@@ -156,3 +156,12 @@ test "a link that has lost as many letters as one drip takes is refused too" {
   friend = open_tab("/#{code[..code.size - "_2-16-9-heavy".size]}", browser: "friend")
   expect friend.is_visible("This link's mosaic can't be read. It may have been cut short.")
 }
+
+test "a tab that has missed another's work asks before it replaces that, and Undo brings it back" {
+  tab = open_page()
+  tab.store(:unsent, "piece", "1.5.z1024e3z2045.", is_heard: false)
+  open_example(tab, "Empty pool")
+  tab.click("Replace")
+  tab.click("Undo")
+  expect tab.is_visible("A4 in columns 1 to 3")
+}

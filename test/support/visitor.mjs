@@ -1,4 +1,5 @@
 // Helpers that use the page, and read it, as a person would.
+import { setTimeout as sleep } from "node:timers/promises"
 import { until } from "./chromium.mjs"
 
 // A3 is held all the way across.
@@ -11,6 +12,24 @@ export const question = `document.querySelector("dialog[open]")?.innerText.split
 
 export const click = (run, label) => until(run, `press(${JSON.stringify(label)})`, true)
 
+async function dragMouse(command, points) {
+  const mouse = (type, point) =>
+    command("Input.dispatchMouseEvent", { type, ...point, button: "left", clickCount: 1 })
+  await mouse("mousePressed", points[0])
+  for (const point of points.slice(1)) await mouse("mouseMoved", point)
+  await mouse("mouseReleased", points.at(-1))
+}
+
+// Picks a piece from under Open. That takes a real click, or the page withdraws its question.
+export async function pick(run, command, title) {
+  const item = `[...document.querySelectorAll("[role=menuitem] b")]
+    .find(it => it.textContent === ${JSON.stringify(title)})`
+  await click(run, "Open")
+  await until(run, `${item}?.checkVisibility({ visibilityProperty: true })`, true)
+  const box = await run(`${item}.getBoundingClientRect().toJSON()`)
+  await dragMouse(command, [{ x: box.x + box.width / 2, y: box.y + box.height / 2 }])
+}
+
 // Drags through some columns and rows.
 export async function dragThrough(run, command, spots) {
   const pool = await run(`{
@@ -18,16 +37,10 @@ export async function dragThrough(run, command, spots) {
     pool.scrollIntoView({ block: "center" })
     pool.getBoundingClientRect().toJSON()
   }`)
-  const mouse = (type, [column, row]) => command("Input.dispatchMouseEvent", {
-    type,
+  await dragMouse(command, spots.map(([column, row]) => ({
     x: pool.left + (column + 0.5) / 64 * pool.width,
     y: pool.bottom - (row + 0.5) / 48 * pool.height,
-    button: "left",
-    clickCount: 1,
-  })
-  await mouse("mousePressed", spots[0])
-  for (const spot of spots) await mouse("mouseMoved", spot)
-  await mouse("mouseReleased", spots.at(-1))
+  })))
 }
 
 // Waits until the pool has the piece that `link` holds, by copying links to the open piece.
@@ -35,4 +48,12 @@ export async function expectPiece(run, link) {
   await run(`navigator.clipboard.writeText = async text => { window.copied = text }`)
   await run(`window.copied = ""`)
   await until(run, `press("Copy a link") || press("Share"), copied.split("#")[1]`, link.slice(2))
+}
+
+// Kills the browser three seconds after some work.
+export function crashAfter(visit, address, work) {
+  return visit(address, async (run, command) => {
+    await work(run, command)
+    await sleep(3000)
+  }, { endsInCrash: true })
 }
