@@ -3,9 +3,7 @@
 // a moment later. However a piece is opened in that moment, it's the latest work that's replaced,
 // and only once the artist has agreed.
 import { until, withSite } from "./support/chromium.mjs"
-import {
-  click, crashAfter, expectPiece, linkA, linkB, pick, question,
-} from "./support/visitor.mjs"
+import { click, crashAfter, expectPiece, linkB, pick, question } from "./support/visitor.mjs"
 
 // This runs in the page. It has the first database take a second to open, as on a busy disk.
 function slowDisk() {
@@ -24,11 +22,12 @@ function slowDisk() {
 const byLink = { address: linkB, title: "the one in this link", piece: linkB }
 const byMenu = { address: "/", title: "“Empty pool”", piece: "/#2.8..z3072" }
 
-// A5 is in the first three columns.
+// A5 is in the first two columns, and later in three.
+const earlier = "/#2.8..z1792e2z1278"
 const latest = "/#2.8..z1792e3z1277"
 
 // The page starts with the koi, with older work, or with the very piece that's being opened.
-for (const [older, way] of [[null, byLink], [null, byMenu], [linkA, byLink], [linkB, byLink]]) {
+for (const [older, way] of [[null, byLink], [null, byMenu], [earlier, byLink], [linkB, byLink]]) {
   await withSite(process.env.SITE, async visit => {
     if (older) await visit(older, run => expectPiece(run, older))
     await crashAfter(visit, latest, async run => {

@@ -21,6 +21,7 @@ pub var replaced: List<Piece> = []
 pub action open(piece: Piece, title: Text) {
   restart if running
 
+  await studio.catch_up()
   if piece != studio.piece and is_own_work(studio.piece) {
     is_sure = await dialog.confirm(
       "Replace your mosaic with {title}?",

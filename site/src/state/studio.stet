@@ -42,6 +42,16 @@ fn take_up_saved() {
   if @saved.found is not none { @draft = saved_draft() }
 }
 
+// Waits until the open piece is the latest that was saved, by any tab or before a crash.
+pub fn catch_up() {
+  // Nothing says when a crash has taken nothing. But files are read in turn, after what it took has
+  // been put back, so any file will do to wait on. test/recovery.mjs checks that.
+  _ = await Storage.get_file("piece")
+
+  // A tab that was frozen hasn't heard the others.
+  @saved.read_again()
+}
+
 // Makes one of a gesture's changes. Undo takes back all of them, up to `finish_gesture`, at once.
 pub fn adjust(make_change: fn(edit Piece)) {
   claim identical(@draft.piece.mosaic, old @draft.piece.mosaic)
