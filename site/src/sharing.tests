@@ -165,3 +165,16 @@ test "a tab that has missed another's work asks before it replaces that, and Und
   tab.click("Undo")
   expect tab.is_visible("A4 in columns 1 to 3")
 }
+
+const link_question = "Replace your mosaic with the one in this link?"
+
+test "a link stays in the address until it's answered, so a reload asks again" {
+  (answer, note) = each(("Replace", "A4 in columns 1 to 8"), ("Cancel", "A4 in columns 1 to 3"))
+  tab = open_page(link)
+  tab.visit("/#2.8..z1024j8z2040")
+  expect tab.is_visible(link_question) and tab.address() == "/#2.8..z1024j8z2040"
+  tab.reload()
+  expect tab.is_visible(link_question)
+  tab.click(answer)
+  expect tab.address() == "/" and tab.is_visible(note)
+}
