@@ -178,3 +178,32 @@ test "a link stays in the address until it's answered, so a reload asks again" {
   tab.click(answer)
   expect tab.address() == "/" and tab.is_visible(note)
 }
+
+type Interruption = reload | other_tab | other_link | unreadable_link
+
+test "whatever interrupts a link's question, the link can still be opened" {
+  set_time_limit(2m)
+  interruption = each(
+    Interruption.reload, Interruption.other_tab, Interruption.other_link,
+    Interruption.unreadable_link,
+  )
+  tab = open_page(link)
+  tab.visit("/#2.8..z1024j8z2040")
+  match interruption {
+    :reload => tab.reload()
+    :other_tab => tab.store(:unsent, "piece", "1.8.e64z3008.")
+    :other_link => {
+      tab.visit("/#2.8..e64z3008")
+      tab.click("Cancel")
+      tab.back()
+    }
+    :unreadable_link => {
+      tab.visit("/#2.8..e64z")
+      tab.back()
+    }
+  }
+
+  expect tab.is_visible(link_question)
+  tab.click("Replace")
+  expect tab.is_visible("A4 in columns 1 to 8") and tab.address() == "/"
+}
