@@ -19,7 +19,7 @@ fn is_own_work(piece: Piece) -> Bool { Example.all.all(example => example.piece(
 pub var replaced: List<Piece> = []
 
 pub action open(piece: Piece, title: Text) {
-  restart if running
+  queue if running
 
   await studio.catch_up()
   if piece != studio.piece and is_own_work(studio.piece) {
@@ -45,11 +45,12 @@ task open_link {
   if code.is_empty() { return }
   if piece_code.parse(code) is some(piece) {
     open(piece, "the one in this link")
+    await until not open.running
   } else {
     toasts.show("This link's mosaic can't be read. It may have been cut short.", kind: :error)
   }
 
-  // Otherwise a reload would open it again, over any changes.
+  // Until now a reload had to ask again. From now on it would open the link over any changes.
   router.replace("/")
 }
 
