@@ -7,19 +7,7 @@ picture and its sound together.
     stet run --watch    # serves it at http://127.0.0.1:8080
 
 It's written in Stet, whose pages are experimental. It has been tried only in Chromium. Its sound
-needs https or localhost, and it has to be served at the top of its site.
-
-## Questions for the owner
-
-- **Should a crowded column be turned down?** It is, so that it can't clip. But then brightness is
-  loudness only within a column: each tile of a full column of the brightest is quieter than a lone
-  tile of loudness 2. One level for the whole piece would mend that, but quieten sparse columns.
-- **Should higher overtones alone name a note?** Harmonics 3, 4 and 5 of A3 get "No note", since a
-  missing note needs its second and third. A looser rule would name notes in more clusters.
-- **May a vowel change tiles that are there?** Offers only fill bare rows, so once A3 has been made
-  fuller, Ah, Oh and Oo have nothing to add. They'd have to brighten and dim the artist's tiles.
-- **Should the browser keep more than one piece?** It keeps the latest. One that was replaced lasts
-  only until the page is left, unless its link was copied.
+needs https or localhost. It works only at the top of its site, and needn't work anywhere else.
 
 ## Using it
 
@@ -28,9 +16,22 @@ needs https or localhost, and it has to be served at the top of its site.
   change when it falls. **Still water** lets you compare.
 - The strip under the pool names each column's note. Pick one, and the page outlines tiles that
   would make it fuller or sing a vowel, for you to lay or leave.
-- Your piece is kept in the browser, even through a crash. **Open** has examples, and any pieces of
-  yours that you've replaced since the page was opened. **Share** gives a link or a WAV file, and
-  **?** lists the keys.
+- Your piece is kept in the browser, even through a crash. **Open** has examples, and the pieces of
+  yours that you've replaced. **Share** gives a link or a WAV file, and **?** lists the keys.
+
+## The pieces under Open
+
+- The page asks before it replaces your piece, and then keeps that under Open until you delete it.
+  The list outlasts a reload, closing the browser and a crash, and is the same in every tab.
+- If the browser won't store your piece, the page says so, and replaces it only if you agree to that.
+- An untouched example isn't listed, and no piece is listed twice. Two pieces are the same if they
+  have the same tiles, glazes included, the same speed, and the same drips under the same numbers.
+- The most recently replaced comes first, after the examples, even if the clock has been set back.
+  Each shows its count of tiles, and the date and time when it was last replaced.
+- Opening a listed piece leaves it on the list, and changes to the open piece don't touch it.
+- The page asks before it deletes one, and that never changes the open piece.
+- The page drops none to make room. But they're only in this browser, and go if its data is cleared.
+- A link stays in the address bar until you've answered its question, so a reload asks again.
 
 ## The rules that it keeps
 
@@ -116,13 +117,18 @@ tested, on drips at random spots and by the walls, and on recordings.
 - After Play, or a move during play, the line waits for as long as the speakers take to sound.
 - A column has a note when at least two tiles, with at least half of its loudness, lie on the
   note's first 16 harmonics. The note's own row has to be lit, or else its second and third
-  harmonics. A lone tile is its own note. Notes are read from the stored tiles, not through water.
+  harmonics. So harmonics 3, 4 and 5 alone name no note. A lone tile is its own note. Notes are read
+  from the stored tiles, not through water.
 - If several notes would do, the one with the best score is named, and in a tie the highest. A
   note's score is the loudness of the tiles on those 16 harmonics, or three quarters of that if its
   own row isn't lit.
 - The five brightnesses have a loudness of 3, 10, 25, 50 and 100, which is their amplitude in
   hundredths of the brightest's.
-- A column with more than four of the brightest tiles' worth of sound is turned down as a whole.
+- A column with more than four of the brightest tiles' worth of sound is turned down as a whole, and
+  by itself, so one tall stroke doesn't quieten the piece. Brightness is therefore loudness only
+  within a column.
+- An offer only fills bare rows, whatever the vowel. So once A3 has been made fuller, Ah, Oh and Oo
+  have nothing to add.
 - A tile goes on the spot that would be under the pointer in still water. So paused water settles
   when you reach in to lay tiles, and comes back when you play, move the line or pick a drip.
 
