@@ -7,6 +7,7 @@ import ./rules/draft { Draft }
 import ./state/keys
 import ./state/library
 import ./state/offers
+import ./state/shelf
 import ./state/studio
 import ./state/tools
 import ./views/commands { Commands }
@@ -35,8 +36,9 @@ claim never uses tools.move_to except [pool.press_tool, pool.move_tool, pool.use
 claim never uses offers.accept except [OfferForm]
 claim never uses library.open except [Commands, library.open_link]
 
-// Nothing else writes over the saved piece.
-claim never uses Storage.set except [studio.save]
+// Nothing else writes over the saved piece, or the files of those that are kept.
+claim never uses Storage.set except [studio.save, Storage.set_file]
+claim never uses Storage.set_file except [shelf.keep]
 
 view Page() {
   <div class="app dark" on.keydown={keys.press(event)} on.pointerdown={keys.note_pointer()}>

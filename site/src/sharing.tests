@@ -2,7 +2,7 @@
 import test_tabs { BrowserTab, css, open_tab }
 import ./rules/ear { hertz_heard, rows_heard }
 import ./visitor {
-  brightness_of, copied_code, download_samples, drag_through, open_example, open_page,
+  brightness_of, copied_code, download_samples, drag_through, listed, open_example, open_page,
 }
 
 with test_tabs
@@ -83,9 +83,9 @@ test "the recording is one lap, and warbles unless the water is stilled" {
   expect still[44_100..88_000].chunks(500).all(it => hertz_heard(it, 22_050.0).is_near(440.0, 0.5))
 }
 
-// Opens the first piece that another was opened over.
+// Opens the link's piece from among those that are kept.
 fn bring_back(tab: BrowserTab) {
-  open_example(tab, "Your mosaic 1")
+  open_example(tab, "Mosaic of 3 tiles")
   if tab.is_visible("Replace") { tab.click("Replace") }
 }
 
@@ -140,8 +140,7 @@ test "only the artist's own pieces are kept under Open, and each just once" {
     bring_back(tab)
   }
 
-  tab.click("Open")
-  expect tab.texts(css("[role=menuitem] small"))[5..] == ["3 tiles, kept until you leave"]
+  expect listed(tab) == ["Mosaic of 3 tiles"]
 }
 
 test "a link works when a chat app takes any punctuation at its end for the sentence's" {

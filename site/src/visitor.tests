@@ -72,6 +72,14 @@ pub fn open_example(tab: BrowserTab, title: Str) {
   tab.click(css("[role=menuitem]", showing: title))
 }
 
+// The titles of the pieces that are under Open, after the five examples.
+pub fn listed(tab: BrowserTab) -> List<Text> {
+  tab.click("Open")
+  titles = tab.texts(css("[role=menuitem] b"))
+  tab.press("escape")
+  titles[5..]
+}
+
 pub fn copied_code(tab: BrowserTab) -> Text {
   tab.click("Share")
   tab.click("Copy a link")

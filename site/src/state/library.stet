@@ -5,18 +5,16 @@ import worker
 import widgets/dialog
 import widgets/toasts
 import ../rules/examples { Example }
+import ../rules/kept { Kept }
 import ../rules/piece { Piece }
 import ../rules/piece_code
 import ../rules/recording
 import ./overtones
+import ./shelf
 import ./studio
 import ./transport
 
 fn is_own_work(piece: Piece) -> Bool { Example.all.all(example => example.piece() != piece) }
-
-// The artist's pieces that others were opened over, oldest first. Undo can't be relied on for
-// these, since it forgets old steps, and all of them when another tab changes the piece.
-pub var replaced: List<Piece> = []
 
 pub action open(piece: Piece, title: Text) {
   queue if running
@@ -25,16 +23,21 @@ pub action open(piece: Piece, title: Text) {
   if piece != studio.piece and is_own_work(studio.piece) {
     is_sure = await dialog.confirm(
       "Replace your mosaic with {title}?",
-      detail: "Yours stays under Open until you leave this page. To keep it for good, copy its link first.",
+      detail: "Yours will be kept under Open, in this browser, until you delete it.",
       accept: "Replace",
     )
-    if not is_sure { return }
-    if not @replaced.has(studio.piece) { @replaced.push(studio.piece) }
+    if not is_sure or not await shelf.keep(studio.piece) { return }
   }
 
   studio.change_tiles(it => it = piece)
   transport.seek(0)
   overtones.show(0)
+}
+
+pub fn open_kept(entry: Kept) {
+  piece = piece_code.parse(entry.code)
+    else return toasts.show("This mosaic can't be read.", kind: :error)
+  open(piece, "the one of {entry.tile_count.with_noun("tile", "tiles")}")
 }
 
 // A link has its piece after the "#", which a browser never sends to the server.

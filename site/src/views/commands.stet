@@ -1,9 +1,12 @@
 // The buttons that act on the whole piece.
 import icons { Icon }
+import locale
 import widgets/menus
 import ../rules/examples { Example }
+import ../rules/kept { Kept }
 import ../state/keys
 import ../state/library
+import ../state/shelf
 import ../state/studio
 
 pub view Commands() {
@@ -35,17 +38,7 @@ pub view Commands() {
           <span class="example"><b>{example.title}</b> <small>{example.about}</small></span>
         </menus.MenuItem>
       }
-      for index, piece in library.replaced key index {
-        title = "Your mosaic {index + 1}"
-        <menus.MenuItem on.click={library.open(piece, "“{title}”")}>
-          <span class="example">
-            <b>{title}</b>
-            <small>
-              "{piece.mosaic.tile_count().with_noun("tile", "tiles")}, kept until you leave"
-            </small>
-          </span>
-        </menus.MenuItem>
-      }
+      for entry in shelf.pieces key entry.code { <KeptPiece entry={entry}/> }
     </menus.Menu>
     <menus.Menu class="ghost" aria-label="Share" popup_label="Share">
       view label() {
@@ -66,5 +59,16 @@ pub view Commands() {
     >
       <Icon name={icons.circle_help}/>
     </button>
+  </div>
+}
+
+view KeptPiece(entry: Kept) {
+  <div class="kept">
+    <menus.MenuItem on.click={library.open_kept(entry)}>
+      <span class="example">
+        <b>"Mosaic of {entry.tile_count.with_noun("tile", "tiles")}"</b>
+        <small>"Replaced {locale.date_time(entry.replaced_at, time_style: :medium)}"</small>
+      </span>
+    </menus.MenuItem>
   </div>
 }

@@ -1,0 +1,95 @@
+// The pieces that are kept under Open.
+import test_tabs { BrowserTab, css, open_blank_tab, wait }
+import ./visitor { copied_code, drag_through, listed, open_example, open_page }
+
+with test_tabs
+
+// A3 across the pool, and A4 in the first eight columns.
+const link_a = "/#1.8.z256e64z2752."
+const link_b = "/#2.8..z1024j8z2040"
+
+const piece_a = "Mosaic of 64 tiles"
+const piece_b = "Mosaic of 8 tiles"
+
+fn replace_with(tab: BrowserTab, link: Str) {
+  tab.visit(link)
+  tab.click("Replace")
+}
+
+fn bring_back(tab: BrowserTab, title: Str) {
+  open_example(tab, title)
+  tab.click("Replace")
+}
+
+test "hearing a link in a second tab leaves the artist's work under Open in the first" {
+  set_time_limit(2m)
+  first = open_page(link_a)
+  expect listed(first).is_empty()
+  second = open_page(link_b)
+  expect second.is_visible("Yours will be kept under Open, in this browser, until you delete it.")
+  second.click("Replace")
+  second.close()
+  expect first.is_visible("A4 in columns 1 to 8") and listed(first) == [piece_a]
+  bring_back(first, piece_a)
+  expect first.is_visible("A3 in columns 1 to 64")
+}
+
+test "nothing is listed if the artist cancels" {
+  tab = open_page(link_a)
+  tab.visit(link_b)
+  tab.click("Cancel")
+  expect listed(tab).is_empty() and tab.is_visible("A3 in columns 1 to 64")
+}
+
+test "a kept piece outlasts its tab, with its tiles, drips and speed" {
+  set_time_limit(2m)
+  tab = open_page(link_a)
+  tab.click("Drip")
+  drag_through(tab, [(20, 9)])
+  tab.click("Heavy")
+  tab.type("Speed", "16")
+  replace_with(tab, link_b)
+  tab.close()
+  later = open_page()
+  expect later.is_visible("A4 in columns 1 to 8") and listed(later) == [piece_a]
+  bring_back(later, piece_a)
+  expect copied_code(later) == "2.16.20-9-16-heavy.z256e64z2752"
+}
+
+test "each piece is listed once, the latest first, and changes to the open one don't touch it" {
+  set_time_limit(2m)
+  tab = open_page(link_a)
+  for link in [link_b, link_a, link_b] { replace_with(tab, link) }
+  expect listed(tab) == [piece_a, piece_b]
+  tab.click("Erase")
+  drag_through(tab, [(7, 16)])
+  expect tab.is_visible("A4 in columns 1 to 7") and listed(tab) == [piece_a, piece_b]
+  bring_back(tab, piece_b)
+  expect tab.is_visible("A4 in columns 1 to 8")
+  expect listed(tab) == ["Mosaic of 7 tiles", piece_a, piece_b]
+}
+
+test "pieces that differ only in a glaze, a drip or the speed are each kept" {
+  set_time_limit(2m)
+  tab = open_page(link_b)
+  for code in ["8..z1024e8z2040", "8.1-1-1-light.z1024j8z2040", "9..z1024j8z2040", "8..z3072"] {
+    replace_with(tab, "/#2.{code}")
+  }
+
+  expect listed(tab) == [piece_b, piece_b, piece_b, piece_b]
+}
+
+test "each shows when it was last replaced, by the artist's own clock" {
+  set_time_limit(2m)
+  tab = open_blank_tab()
+  tab.set_time_zone("Asia/Tokyo")
+  tab.visit(link_a)
+  for link in [link_b, link_a, link_b] {
+    wait(12h)
+    replace_with(tab, link)
+  }
+
+  tab.click("Open")
+  expect tab.texts(css(".kept small"))
+    == ["Replaced Mar 3, 2027, 6:00:00 AM", "Replaced Mar 2, 2027, 6:00:00 PM"]
+}
