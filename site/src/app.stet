@@ -25,7 +25,7 @@ const config = site.Config { wasm: ["site/src/rules/picture"] }
 
 // Only the tile tools, offers, Undo and Redo, and opening a piece may change the tiles. A Draft's
 // other methods are proved to leave them alone, so these are all the ways that there are.
-claim never uses Draft.adjust_tiles except [tools.lay, offers.accept, library.open]
+claim never uses Draft.adjust_tiles except [tools.lay, offers.accept, studio.open_over]
 claim never uses Draft.step_back except [Commands, keys.press]
 claim never uses Draft.step_forward except [Commands, keys.press]
 claim never uses Draft.new except [studio.saved_draft]
@@ -34,11 +34,12 @@ claim never uses Draft.new except [studio.saved_draft]
 claim never uses tools.lay except [tools.move_to]
 claim never uses tools.move_to except [pool.press_tool, pool.move_tool, pool.use_key]
 claim never uses offers.accept except [OfferForm]
+claim never uses studio.open_over except [library.open]
 claim never uses library.open except [Commands, library.open_link]
 
 // Nothing else writes over the saved piece, or the files of those that are kept.
 claim never uses Storage.set except [studio.save, Storage.set_file]
-claim never uses Storage.set_file except [shelf.keep]
+claim never uses Storage.set_file except [shelf.keep, shelf.can_keep]
 
 view Page() {
   <div class="app dark" on.keydown={keys.press(event)} on.pointerdown={keys.note_pointer()}>

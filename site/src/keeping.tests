@@ -93,3 +93,69 @@ test "each shows when it was last replaced, by the artist's own clock" {
   expect tab.texts(css(".kept small"))
     == ["Replaced Mar 3, 2027, 6:00:00 AM", "Replaced Mar 2, 2027, 6:00:00 PM"]
 }
+
+const cannot_keep = "Your mosaic can't be kept. Replace it with the one in this link anyway?"
+
+test "if the browser won't store the piece, it's replaced only if the artist agrees to that" {
+  set_time_limit(2m)
+  (answer, note) =
+    each(("Cancel", "A3 in columns 1 to 64"), ("Replace anyway", "A4 in columns 1 to 8"))
+  tab = open_page(link_a)
+  tab.set_storage_full(true)
+  tab.visit(link_b)
+  expect tab.is_visible(cannot_keep)
+  tab.click(answer)
+  expect tab.is_visible(note) and listed(tab).is_empty()
+}
+
+test "and so it is if the browser fills up while the page is asking" {
+  tab = open_page(link_a)
+  tab.visit(link_b)
+  tab.set_storage_full(true)
+  tab.click("Replace")
+  expect tab.is_visible(cannot_keep)
+  tab.click("Cancel")
+  expect tab.is_visible("A3 in columns 1 to 64") and listed(tab).is_empty()
+}
+
+test "changes that the browser wouldn't save are still there after a Cancel" {
+  tab = open_page(link_b)
+  tab.set_storage_full(true)
+  drag_through(tab, [(8, 16)])
+  open_example(tab, "Empty pool")
+  expect tab.has_text(css("dialog"), "you'd lose your 9 tiles")
+  tab.click("Cancel")
+  expect tab.is_visible("A4 in columns 1 to 9")
+}
+
+test "a piece that's listed already is safe, however full the browser is" {
+  set_time_limit(2m)
+  tab = open_page(link_a)
+  for link in [link_b, link_a] { replace_with(tab, link) }
+  tab.set_storage_full(true)
+  bring_back(tab, piece_b)
+  expect tab.is_visible("A4 in columns 1 to 8") and listed(tab) == [piece_b, piece_a]
+}
+
+test "what another tab adds while the page is asking is kept too, even if this one missed it" {
+  set_time_limit(2m)
+  is_heard = each(true, false)
+  tab = open_page(link_a)
+  tab.visit(link_b)
+  tab.store(:unsent, "piece", "1.8.z256e65z2751.", is_heard)
+  tab.click("Replace")
+  if not is_heard { tab.click("Replace") }
+  expect tab.is_visible("A4 in columns 1 to 8") and listed(tab)[0] == "Mosaic of 65 tiles"
+}
+
+test "when two tabs are both asking, each keeps the piece that it replaces" {
+  set_time_limit(2m)
+  first = open_page(link_a)
+  second = open_page(link_b)
+  first.visit("/#2.8..e3z3069")
+  second.click("Replace")
+  first.click("Replace")
+  for tab in [first, second] {
+    expect tab.is_visible("F3 in columns 1 to 3") and listed(tab) == [piece_b, piece_a]
+  }
+}

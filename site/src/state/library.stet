@@ -16,28 +16,71 @@ import ./transport
 
 fn is_own_work(piece: Piece) -> Bool { Example.all.all(example => example.piece() != piece) }
 
+pub fn tiles(count: Int) -> Text { count.with_noun("tile", "tiles") }
+
+fn needs_keeping(mine: Piece, other: Piece) -> Bool { mine != other and is_own_work(mine) }
+
+fn agrees_to_replace(title: Str) -> Bool {
+  claim if result { dialog.confirm returned true }
+
+  await dialog.confirm(
+    "Replace your mosaic with {title}?",
+    detail: "Yours will be kept under Open, in this browser, until you delete it.",
+    accept: "Replace",
+  )
+}
+
+fn agrees_to_lose(mine: Piece, title: Str) -> Bool {
+  claim if result { dialog.confirm returned true }
+
+  await dialog.confirm(
+    "Your mosaic can't be kept. Replace it with {title} anyway?",
+    detail: "This browser won't store it, so you'd lose your {tiles(mine.mosaic.tile_count())} and any drips. To keep it, cancel and copy its link under Share.",
+    accept: "Replace anyway",
+    is_destructive: true,
+  )
+}
+
+// Sees that the open piece is safe or given up, and returns it. Gives none if the artist declines.
+fn make_way_for(piece: Piece, title: Str) -> Piece? {
+  // The artist's work is never lost, unless they were told that it would be and agreed.
+  claim if result is some(replaced) {
+    replaced == piece
+      or (any example: Example { example.piece() == replaced })
+      or (agrees_to_replace returned true and shelf.keep(replaced) returned true)
+      or agrees_to_lose(replaced) returned true
+  }
+
+  var mine = studio.piece
+  if not needs_keeping(mine, piece) { return mine }
+  if await shelf.can_keep(mine) {
+    if not await agrees_to_replace(title) { return none }
+
+    // Another tab may have changed it while the question was up.
+    mine = studio.piece
+    if not needs_keeping(mine, piece) or await shelf.keep(mine) { return mine }
+  }
+
+  if await agrees_to_lose(mine, title) { mine } else { none }
+}
+
 pub action open(piece: Piece, title: Text) {
   queue if running
 
   await studio.catch_up()
-  if piece != studio.piece and is_own_work(studio.piece) {
-    is_sure = await dialog.confirm(
-      "Replace your mosaic with {title}?",
-      detail: "Yours will be kept under Open, in this browser, until you delete it.",
-      accept: "Replace",
-    )
-    if not is_sure or not await shelf.keep(studio.piece) { return }
+  loop {
+    mine = await make_way_for(piece, title) else return
+    if studio.open_over(mine, piece) { break }
   }
 
-  studio.change_tiles(it => it = piece)
   transport.seek(0)
   overtones.show(0)
 }
 
 pub fn open_kept(entry: Kept) {
-  piece = piece_code.parse(entry.code)
-    else return toasts.show("This mosaic can't be read.", kind: :error)
-  open(piece, "the one of {entry.tile_count.with_noun("tile", "tiles")}")
+  piece =
+    piece_code.parse(entry.code) else return toasts.show("This mosaic can't be read.", kind: :error)
+  open(piece, "the one of {tiles(entry.tile_count)}")
 }
 
 // A link has its piece after the "#", which a browser never sends to the server.

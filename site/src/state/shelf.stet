@@ -5,6 +5,7 @@ import json
 import storage
 import ../rules/kept { Kept, latest_first }
 import ../rules/piece { Piece }
+import ../rules/piece_code
 
 const folder = "kept/"
 
@@ -28,11 +29,37 @@ action read_again() {
 
 fn read_kept(file: File) -> Kept? { json.try_decode<Kept>(try await Files.read_text(file)) }
 
-// Returns true once the piece is on disk.
-pub fn keep(piece: Piece) -> Bool {
+fn key_of(entry: Kept) -> Text { "{folder}{entry.code}" }
+
+fn file_of(entry: Kept) -> File {
+  Files.from_bytes("kept.json", "application/json", json.encode(entry))
+}
+
+fn is_on_disk(entry: Kept) -> Bool {
+  :found(file) = await Storage.get_file(key_of(entry)) else return false
+  (await read_kept(file))?.code == entry.code
+}
+
+// Whether `keep` would work just now. Only trying can tell, so this stores a file and removes it.
+pub fn can_keep(piece: Piece) -> Bool {
   entry = Kept(piece, Clock.now(), @pieces)
-  file = Files.from_bytes("kept.json", "application/json", json.encode(entry))
-  is_stored = await Storage.set_file("{folder}{entry.code}", file)
+  has_room = await Storage.set_file("trial", file_of(entry))
+  _ = await Storage.set_file("trial", none)
+  has_room or await is_on_disk(entry)
+}
+
+// Returns true once the piece is on disk. One that's there already is safe without its new time.
+pub fn keep(piece: Piece) -> Bool {
+  claim if result {
+    any file_of(entry) returned written {
+      entry.code == piece_code.write(piece)
+        and (Storage.set_file(key_of(entry), some(written)) returned true
+          or is_on_disk(entry) returned true)
+    }
+  }
+
+  entry = Kept(piece, Clock.now(), @pieces)
+  is_stored = await Storage.set_file(key_of(entry), file_of(entry))
   read_again()
-  is_stored
+  is_stored or await is_on_disk(entry)
 }

@@ -79,6 +79,14 @@ pub fn change_tiles(make_change: fn(edit Piece)) {
   finish_gesture()
 }
 
+// Opens another piece in place of `mine`. If that has changed since, this returns false instead.
+pub fn open_over(mine: Piece, other: Piece) -> Bool {
+  @saved.read_again()
+  if @piece != mine { return false }
+  change_tiles(it => it = other)
+  true
+}
+
 pub fn step_back() {
   if @draft.step_back() { save() }
 }

@@ -66,7 +66,7 @@ view KeptPiece(entry: Kept) {
   <div class="kept">
     <menus.MenuItem on.click={library.open_kept(entry)}>
       <span class="example">
-        <b>"Mosaic of {entry.tile_count.with_noun("tile", "tiles")}"</b>
+        <b>"Mosaic of {library.tiles(entry.tile_count)}"</b>
         <small>"Replaced {locale.date_time(entry.replaced_at, time_style: :medium)}"</small>
       </span>
     </menus.MenuItem>
