@@ -39,7 +39,8 @@ claim never uses library.open except [Commands, library.open_link]
 
 // Nothing else writes over the saved piece, or the files of those that are kept.
 claim never uses Storage.set except [studio.save, Storage.set_file]
-claim never uses Storage.set_file except [shelf.keep, shelf.can_keep]
+claim never uses Storage.set_file except [shelf.keep, shelf.can_keep, shelf.remove]
+claim never uses shelf.remove except [library.delete]
 
 view Page() {
   <div class="app dark" on.keydown={keys.press(event)} on.pointerdown={keys.note_pointer()}>

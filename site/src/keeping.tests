@@ -159,3 +159,72 @@ test "when two tabs are both asking, each keeps the piece that it replaces" {
     expect tab.is_visible("F3 in columns 1 to 3") and listed(tab) == [piece_b, piece_a]
   }
 }
+
+fn press_delete_on_last(tab: BrowserTab) {
+  tab.press_in("Open", "enter")
+  tab.press("end")
+  tab.press("enter")
+  expect tab.is_visible("Delete the mosaic of 8 tiles?") and tab.is_focused("Cancel")
+}
+
+test "a piece is deleted by keys alone, once that's agreed, in every tab and for good" {
+  set_time_limit(2m)
+  tab = open_page(link_a)
+  for link in [link_b, link_a, link_b] { replace_with(tab, link) }
+  tab.click("Erase")
+  drag_through(tab, [(7, 16)])
+  second = open_page()
+  press_delete_on_last(tab)
+  tab.press("enter")
+  expect tab.is_focused("Open") and listed(tab) == [piece_a, piece_b]
+  press_delete_on_last(tab)
+  tab.press("tab")
+  tab.press("enter")
+  expect listed(tab) == [piece_a] and listed(second) == [piece_a]
+  tab.reload()
+  expect listed(tab) == [piece_a] and tab.is_visible("A4 in columns 1 to 7")
+}
+
+fn delete(tab: BrowserTab, tiles: Str) {
+  tab.click("Open")
+  tab.click(css("[aria-label^='Delete the mosaic of {tiles}']"))
+  tab.click("Delete")
+}
+
+test "deleting the open piece's copy leaves the pool alone, even if the browser is full" {
+  set_time_limit(2m)
+  tab = open_page(link_a)
+  for link in [link_b, link_a] { replace_with(tab, link) }
+  tab.set_storage_full(true)
+  delete(tab, "64 tiles")
+  expect listed(tab) == [piece_b] and tab.is_visible("A3 in columns 1 to 64")
+}
+
+// People's browsers hold files like this one, so it has to go on being read.
+fn store_piece_of(tab: BrowserTab, count: Int) {
+  code = "1.8.e{count}z{3072 - count}."
+  tab.store_file(
+    "kept/{code}",
+    """
+      \{"code":"{code}","tile_count":{count},"replaced_at":"2027-01-01T00:00:00Z","rank":{count}}
+      """,
+  )
+}
+
+test "with 30 pieces listed, the last can be reached, opened and deleted" {
+  set_time_limit(3m)
+  (width, height) = each((390, 844), (1280, 650))
+  tab = open_page()
+  tab.resize(width, height)
+  for count in 2..=31 { store_piece_of(tab, count) }
+  expect listed(tab) == List.filled_by(30, i => "Mosaic of {31 - i} tiles")
+  tab.click("Open")
+  tab.scroll_by(css("[role=menu]"), 0.0, 5000.0)
+  last = tab.bounding_box(css(".kept:last-child"))
+  expect last.x >= 0.0 and last.x + last.width <= F64(width)
+  expect last.y >= 0.0 and last.y + last.height <= F64(height)
+  tab.click(css("[role=menuitem]", showing: "Mosaic of 2 tiles"))
+  expect copied_code(tab) == "2.8..e2z3070"
+  delete(tab, "2 tiles")
+  expect listed(tab) == List.filled_by(29, i => "Mosaic of {31 - i} tiles")
+}

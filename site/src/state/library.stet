@@ -1,5 +1,6 @@
 // Opening another piece, and passing this one on.
 import browser
+import locale
 import router
 import worker
 import widgets/dialog
@@ -81,6 +82,24 @@ pub fn open_kept(entry: Kept) {
   piece =
     piece_code.parse(entry.code) else return toasts.show("This mosaic can't be read.", kind: :error)
   open(piece, "the one of {tiles(entry.tile_count)}")
+}
+
+pub fn replaced_when(entry: Kept) -> Text {
+  locale.date_time(entry.replaced_at, time_style: :medium)
+}
+
+pub action delete(entry: Kept) {
+  queue if running
+
+  is_sure = await dialog.confirm(
+    "Delete the mosaic of {tiles(entry.tile_count)}?",
+    detail: "It was replaced {replaced_when(entry)}. Deleting it can't be undone, and doesn't change the pool.",
+    accept: "Delete",
+    is_destructive: true,
+  )
+  if is_sure and not await shelf.remove(entry) {
+    toasts.show("This browser wouldn't delete the mosaic.", kind: :error)
+  }
 }
 
 // A link has its piece after the "#", which a browser never sends to the server.

@@ -63,3 +63,10 @@ pub fn keep(piece: Piece) -> Bool {
   read_again()
   is_stored or await is_on_disk(entry)
 }
+
+// Returns false if the browser refuses.
+pub fn remove(entry: Kept) -> Bool {
+  is_removed = await Storage.set_file(key_of(entry), none)
+  read_again()
+  is_removed
+}

@@ -1,6 +1,5 @@
 // The buttons that act on the whole piece.
 import icons { Icon }
-import locale
 import widgets/menus
 import ../rules/examples { Example }
 import ../rules/kept { Kept }
@@ -62,13 +61,20 @@ pub view Commands() {
   </div>
 }
 
+// Delete is an item of the menu too, so that the arrow keys reach it.
 view KeptPiece(entry: Kept) {
-  <div class="kept">
+  tiles = library.tiles(entry.tile_count)
+  when = library.replaced_when(entry)
+
+  <div class="kept" role="none">
     <menus.MenuItem on.click={library.open_kept(entry)}>
-      <span class="example">
-        <b>"Mosaic of {library.tiles(entry.tile_count)}"</b>
-        <small>"Replaced {locale.date_time(entry.replaced_at, time_style: :medium)}"</small>
-      </span>
+      <span class="example"><b>"Mosaic of {tiles}"</b> <small>"Replaced {when}"</small></span>
+    </menus.MenuItem>
+    <menus.MenuItem
+      aria-label="Delete the mosaic of {tiles}, replaced {when}"
+      on.click={library.delete(entry)}
+    >
+      <Icon name={icons.trash_2}/>
     </menus.MenuItem>
   </div>
 }
