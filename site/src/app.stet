@@ -35,7 +35,7 @@ claim never uses tools.lay except [tools.move_to]
 claim never uses tools.move_to except [pool.press_tool, pool.move_tool, pool.use_key]
 claim never uses offers.accept except [OfferForm]
 claim never uses studio.open_over except [library.open]
-claim never uses library.open except [Commands, library.open_link]
+claim never uses library.open except [Commands, library.open_link, library.rescue]
 
 // Nothing else writes over the saved piece, or the files of those that are kept.
 claim never uses Storage.set except [studio.save, Storage.set_file]

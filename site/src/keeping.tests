@@ -228,3 +228,55 @@ test "with 30 pieces listed, the last can be reached, opened and deleted" {
   delete(tab, "2 tiles")
   expect listed(tab) == List.filled_by(29, i => "Mosaic of {31 - i} tiles")
 }
+
+test "after the browser's data is cleared, a link in another tab doesn't cost this one its piece" {
+  set_time_limit(2m)
+  first = open_page(link_b)
+  first.store(:unsent, "piece", none)
+  second = open_page(link_a)
+  expect first.is_visible("A3 in columns 1 to 64") and listed(second) == [piece_b]
+}
+
+test "and if the browser won't keep that piece, the artist can have it back" {
+  tab = open_page(link_b)
+  tab.store(:unsent, "piece", none)
+  tab.set_storage_full(true)
+  tab.store(:unsent, "piece", "1.8.z3072.")
+  expect tab.is_visible(
+    "Your mosaic can't be kept. Replace it with the one from another tab anyway?"
+  )
+  tab.click("Cancel")
+  expect tab.is_visible("A4 in columns 1 to 8")
+}
+
+test "when a refused save has left two tabs with different pieces, an opening keeps both" {
+  set_time_limit(2m)
+  first = open_page(link_b)
+  first.set_storage_full(true)
+  drag_through(first, [(8, 16)])
+  first.set_storage_full(false)
+  second = open_page(link_a)
+  second.click("Replace")
+  expect first.is_visible("A4 in columns 1 to 9")
+  bring_back(first, "Empty pool")
+  expect listed(second) == [piece_a, "Mosaic of 9 tiles", piece_b]
+}
+
+test "but in one tab, the older piece that a refused save left behind isn't listed" {
+  tab = open_page(link_b)
+  tab.set_storage_full(true)
+  drag_through(tab, [(8, 16)])
+  tab.set_storage_full(false)
+  bring_back(tab, "Empty pool")
+  expect listed(tab) == ["Mosaic of 9 tiles"]
+}
+
+test "work that's shared between tabs isn't listed, once it's being saved again" {
+  set_time_limit(2m)
+  first = open_page(link_b)
+  first.store(:unsent, "piece", none)
+  drag_through(first, [(8, 16)])
+  second = open_page()
+  drag_through(second, [(9, 16)])
+  expect first.is_visible("A4 in columns 1 to 10") and listed(first).is_empty()
+}

@@ -71,11 +71,27 @@ pub action open(piece: Piece, title: Text) {
   await studio.catch_up()
   loop {
     mine = await make_way_for(piece, title) else return
+    if studio.unseen_piece() is some(theirs) and needs_keeping(theirs, piece) {
+      if not await shelf.keep(theirs) and not await agrees_to_lose(theirs, title) { return }
+    }
+
     if studio.open_over(mine, piece) { break }
   }
 
   transport.seek(0)
   overtones.show(0)
+}
+
+// Another tab's piece has taken the place of one that it couldn't see, and so couldn't keep.
+pub action rescue(mine: Piece) {
+  queue if running
+
+  if not needs_keeping(mine, studio.piece) { return }
+  if await shelf.keep(mine) {
+    toasts.show("Another tab has changed the mosaic. The one that was here is under Open.")
+  } else if not await agrees_to_lose(mine, "the one from another tab") {
+    open(mine, "the one that was here")
+  }
 }
 
 pub fn open_kept(entry: Kept) {

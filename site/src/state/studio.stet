@@ -4,6 +4,7 @@ import ../rules/draft { Draft }
 import ../rules/examples { Example }
 import ../rules/piece { Piece }
 import ../rules/piece_code
+import ./library
 
 // This is the area that outlasts a crash of the browser.
 live saved = storage.slot(
@@ -34,12 +35,35 @@ fn readable(code: Str) -> Text? {
 
 fn as_is(code: Text) -> Text { code }
 
-fn save() { @saved.set(piece_code.write(@piece)) }
+// The code that this tab last knew the browser to hold.
+var last_stored = @saved.found
+
+// Once the browser's data has been cleared, the open piece is the only copy.
+var is_cleared = false
+
+fn save() {
+  @saved.set(piece_code.write(@piece))
+  if not @saved.has_failed { note_stored() }
+}
+
+fn note_stored() {
+  @last_stored = @saved.found
+  @is_cleared = @saved.found is none
+}
 
 // Another tab has changed the piece. Undo would now erase that tab's work, so the history goes.
 fn take_up_saved() {
-  // If the browser's data has been cleared, the open piece may be the only copy.
-  if @saved.found is not none { @draft = saved_draft() }
+  only_copy = if @is_cleared { some(@piece) } else { none }
+  note_stored()
+  if @is_cleared { return }
+  @draft = saved_draft()
+  if only_copy is some(mine) { library.rescue(mine) }
+}
+
+// A slot whose save was refused stops following the other tabs. This is what they've saved since.
+pub fn unseen_piece() -> Piece? {
+  code = try Storage.get(:unsent, "piece")
+  if @saved.has_failed and code != @last_stored { piece_code.parse(code) } else { none }
 }
 
 // Waits until the open piece is the latest that was saved, by any tab or before a crash.
