@@ -30,6 +30,12 @@ export async function pick(run, command, title) {
   await dragMouse(command, [{ x: box.x + box.width / 2, y: box.y + box.height / 2 }])
 }
 
+export async function expectListed(run, titles) {
+  await click(run, "Open")
+  await until(run, `[...document.querySelectorAll("[role=menuitem] b")].map(it => it.textContent)
+    .slice(5)`, titles)
+}
+
 // Drags through some columns and rows.
 export async function dragThrough(run, command, spots) {
   const pool = await run(`{
