@@ -15,7 +15,7 @@ live other_tabs = storage.watch(folder, on.outside_change: read_again())
 
 task read_at_start { read_again() }
 
-action read_again() {
+pub action read_again() {
   restart if running
 
   files = await Storage.files(folder) else return
@@ -70,6 +70,7 @@ pub fn keep(piece: Piece) -> Bool {
 // Returns false if the browser refuses.
 pub fn remove(entry: Kept) -> Bool {
   is_removed = await Storage.set_file(key_of(entry), none)
+  if is_removed { @pieces.retain(other => other.code != entry.code) }
   read_again()
   is_removed
 }

@@ -37,7 +37,7 @@ pub view Commands() {
           <span class="example"><b>{example.title}</b> <small>{example.about}</small></span>
         </menus.MenuItem>
       }
-      for entry in shelf.pieces key entry.code { <KeptPiece entry={entry}/> }
+      <KeptPieces/>
     </menus.Menu>
     <menus.Menu class="ghost" aria-label="Share" popup_label="Share">
       view label() {
@@ -59,6 +59,13 @@ pub view Commands() {
       <Icon name={icons.circle_help}/>
     </button>
   </div>
+}
+
+view KeptPieces() {
+  // A tab doesn't hear of another's files while the browser's room for texts is full.
+  task read_on_opening { shelf.read_again() }
+
+  for entry in shelf.pieces key entry.code { <KeptPiece entry={entry}/> }
 }
 
 // Delete is an item of the menu too, so that the arrow keys reach it.
