@@ -1,5 +1,5 @@
 // The examples, links and recordings.
-import test_tabs { BrowserTab, css, open_tab }
+import test_tabs { BrowserTab, css, open_tab, wait }
 import ./rules/ear { hertz_heard, rows_heard }
 import ./visitor {
   brightness_of, copied_code, download_samples, drag_through, listed, open_example, open_page,
@@ -205,4 +205,12 @@ test "whatever interrupts a link's question, the link can still be opened" {
   expect tab.is_visible(link_question)
   tab.click("Replace")
   expect tab.is_visible("A4 in columns 1 to 8") and tab.address() == "/"
+}
+
+test "a link that can't be read still says so when its tab is first looked at" {
+  tab = open_page("/#2.8..e64z")
+  tab.hide()
+  wait(1m)
+  tab.show()
+  expect tab.is_visible("This link's mosaic can't be read. It may have been cut short.")
 }
