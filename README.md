@@ -23,7 +23,7 @@ needs https or localhost. It works only at the top of its site, and needn't work
 
 - The page asks before it replaces your piece, and then keeps that under Open until you delete it.
   The list outlasts a reload, closing the browser and a crash, and is the same in every tab.
-- If the browser won't store your piece, the page says so, and replaces it only if you agree to that.
+- If the browser won't store your piece, the page says so, and replaces it only if you then agree.
 - An untouched example isn't listed, and no piece is listed twice. Two pieces are the same if they
   have the same tiles, glazes included, the same speed, and the same drips under the same numbers.
 - The most recently replaced comes first, after the examples, even if the clock has been set back.
@@ -31,9 +31,34 @@ needs https or localhost. It works only at the top of its site, and needn't work
 - Opening a listed piece leaves it on the list, and changes to the open piece don't touch it.
 - The page asks before it deletes one, and that never changes the open piece.
 - The page drops none to make room. But they're only in this browser, and go if its data is cleared.
-- A link stays in the address bar until you've answered its question, so a reload asks again.
+- A link stays in the address bar until you've answered its question, so a reload asks again. If it
+  can't be read, the page says so until you dismiss that.
+- Tabs share the open piece. If they've come to hold different ones, since the browser's data was
+  cleared or it refused a save, opening a piece keeps both. But the browser has no lock on the open
+  piece, so if two tabs change it within a few milliseconds, only one change stays.
 
 ## The rules that it keeps
+
+**Opening another piece never loses yours, unless you're told that it can't be kept, and agree.**
+- Proved: a piece is cleared for replacing only if it's an untouched example or the very piece
+  that's being opened, or you agreed and it was kept, or you agreed to lose that piece. It counts as
+  kept only if the browser said that its file was stored, or that file was found there already.
+- Only tested: that the piece which is then replaced is the one that was cleared, that it's the
+  latest after a crash or another tab's change, the tabs that hold different pieces, and the
+  questions' words. The wait after a crash relies on the order in which Stet reads its storage,
+  which isn't documented, so test/recovery.mjs checks it.
+
+**A kept piece comes back with exactly the tiles, drips and speed that it had.**
+- Proved: what's made for the list has the piece's code, its count of tiles and the time that it was
+  given, and ranks above all that are listed. Sorting by rank leaves none out. Only keeping, its
+  trial and deleting write files, and only the Delete action deletes a piece.
+- Only tested: that a file and a code read back as they were, that the list outlasts a crash and is
+  the same in every tab, that no piece is listed twice, and that Delete asks first and takes the
+  right one.
+
+**A link that you open is never dropped without a word.**
+- Only tested: after a crash, in a hidden tab, and when a reload, another tab or another link
+  interrupts its question.
 
 **With still water, each column sounds exactly its lit rows.**
 - Proved: at each reading of the line, the player has a sine wave on each lit row of that column,
@@ -138,14 +163,15 @@ tested, on drips at random spots and by the walls, and on recordings.
   which is the one place where the water meets the floor. picture.stet runs as Wasm, and
   player.stet on the audio thread. Every change to the piece goes through draft.stet, and the claims
   at the top of site/src/app.stet say who may change its tiles.
-- site/src/state has what the page knows, and site/src/views what it shows.
+- site/src/state has what the page knows, and site/src/views what it shows. library.stet opens a
+  piece, and shelf.stet stores those that were replaced.
 - site/src/rules/proofs has lemmas, and proofs/found has proofs that took Stet a long search.
 - The page tests are in site/src. The scripts in test/ use a real Chromium, to listen to the built
-  page and to crash it.
+  page, to crash it and to fill its storage.
 
 To check it, run `stet prove --thorough` and then `stet test --thorough --scripts`.
 
 It uses Stet's look, icons, dialogs, menus, toasts, tooltips, shortcuts and undo. It leaves out
 extra/zoomable and extra/gestures, since they pan on a drag, and here a drag lays tiles. A phone
 gets a switch for larger tiles instead. It leaves out extra/data_table, since the drips are shown
-on a timeline and nothing is a table.
+on a timeline, the kept pieces are items of a menu, and nothing is a table.
