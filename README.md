@@ -51,7 +51,7 @@ needs https or localhost. It works only at the top of its site, and needn't work
 **A kept piece comes back with exactly the tiles, drips and speed that it had.**
 - Proved: what's made for the list has the piece's code, its count of tiles and the time that it was
   given, and ranks above all that are listed. Sorting by rank leaves none out. Only keeping, its
-  trial and deleting write files, and only the Delete action deletes a piece.
+  trial and deleting write any files.
 - Only tested: that a file and a code read back as they were, that the list outlasts a crash and is
   the same in every tab, that no piece is listed twice, and that Delete asks first and takes the
   right one.

@@ -129,7 +129,11 @@ task open_link {
     await until not open.running
   } else {
     // This stays until it's dismissed, since the tab may have been opened in the background.
-    toasts.show("This link's mosaic can't be read. It may have been cut short.", kind: :error, duration: 0s)
+    toasts.show(
+      "This link's mosaic can't be read. It may have been cut short.",
+      kind: :error,
+      duration: 0s,
+    )
   }
 
   // Until now a reload had to ask again. From now on it would open the link over any changes.

@@ -62,7 +62,10 @@ pub fn keep(piece: Piece) -> Bool {
   is_stored = await Storage.set_file(key_of(entry), file_of(entry))
 
   // The next piece has to rank above this one, and may come before the list has been read again.
-  if is_stored { @pieces = [entry] + @pieces.filter(other => other.code != entry.code) }
+  if is_stored {
+    @pieces = [entry] + @pieces.filter(other => other.code != entry.code)
+  }
+
   read_again()
   is_stored or await is_on_disk(entry)
 }
