@@ -16,8 +16,32 @@ needs https or localhost. It works only at the top of its site, and needn't work
   change when it falls. **Still water** lets you compare.
 - The strip under the pool names each column's note. Pick one, and the page outlines tiles that
   would make it fuller or sing a vowel, for you to lay or leave.
+- With **Select**, drag out a rectangle, and then move, transpose, repeat or copy what's in it.
 - Your piece is kept in the browser, even through a crash. **Open** has examples, and the pieces of
   yours that you've replaced. **Share** gives a link or a WAV file, and **?** lists the keys.
+
+## The selection
+
+- It holds a rectangle's tiles and, while **With drips** is on, the drips that land in it. Changing
+  that switch selects afresh the part of the rectangle that's in the pool.
+- Drag it from inside, or step it by a column, a row or an octave. Its tiles cover those beneath
+  until it moves on, and its bare spots cover nothing. A drip's fall shifts with it, round the loop.
+- What's past a wall is left out of the piece until the selection comes back. Meanwhile the other
+  drips close up their numbers, as when one is removed. The page gives the columns and rows that are
+  in the pool, and counts all that's held.
+- Some of the rectangle always stays in the pool. A drag stops there, and a step or Repeat that
+  would take it all out does nothing.
+- **Let go**, Escape, a new selection, another tool, Undo, Redo and opening a piece let it go, and
+  so does any other change to tiles or drips, in any tab. A change of speed doesn't. After that,
+  only Undo brings back what was covered or left out.
+- **Delete** removes what's held and uncovers what was beneath, and **Cut** copies it first.
+  **Copy** takes all that's held, even past a wall, and the copy lasts until that tab is reloaded.
+- **Paste** lays the copy on the rows where it was copied, from the line's column. **Repeat** lays
+  one directly right of the rectangle, and leaves what you'd copied alone. Either becomes the
+  selection. Selecting and moving never move the line.
+- A new copy's drips are numbered after the others. It comes without any, and the page says so, if
+  With drips is off or they'd make more than 12. Those past a wall count, since they may come back.
+- Each drag, step, Delete, Cut, Paste or Repeat that changes the piece is one step of Undo.
 
 ## The pieces under Open
 
