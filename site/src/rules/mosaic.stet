@@ -47,6 +47,15 @@ pub type Mosaic { pub readonly columns: List<Column> }
 
 pub fn Mosaic.new() -> Mosaic { Mosaic { columns: List.filled(column_count, bare_column()) } }
 
+pub fn Mosaic.of(tile_for: pure fn(Spot) -> Tile?) -> Mosaic {
+  Mosaic {
+    columns: List.filled_by(
+      column_count,
+      column => List.filled_by(row_count, row => tile_for(Spot { column, row })),
+    ),
+  }
+}
+
 pub fn Mosaic.tile_at(self, spot: Spot) -> Tile? { @columns[spot.column][spot.row] }
 
 pub fn Mosaic.tile_count(self) -> Int { @columns.sum(lit_count) }

@@ -1,0 +1,78 @@
+// Tiles and drips that are held over the rest of a piece. A move changes only `shift`, and the
+// piece is worked out afresh from that, so nothing that's covered or past a wall is lost on the
+// way.
+import ./area { Area, Shift, spot_at }
+import ./mosaic { Mosaic, Spot, Tile, column_count }
+import ./piece { Piece, most_drips }
+import ./water { Drip }
+
+pub data Entry { drip: Drip, is_held: Bool }
+
+// `held` has the held tiles where they were picked up, which is in `source`, and `beneath` has the
+// others. `schedule` has all the drips in order, as they are with no shift.
+pub type Selection {
+  pub readonly source: Area,
+  pub readonly shift: Shift,
+  pub readonly held: Mosaic,
+  pub readonly beneath: Mosaic,
+  pub readonly schedule: List<Entry>,
+}
+  // Some of the rectangle always stays in the pool.
+  claim @source.allows(@shift)
+  claim @schedule.size <= most_drips
+
+pub fn Selection.new(piece: Piece, area: Area, with_drips: Bool) -> Selection {
+  Selection {
+    source: area,
+    shift: Shift {},
+    held: Mosaic.of(spot => if area.has(spot) { piece.mosaic.tile_at(spot) } else { none }),
+    beneath: Mosaic.of(spot => if area.has(spot) { none } else { piece.mosaic.tile_at(spot) }),
+    schedule: piece.drips.map(drip => Entry { drip, is_held: with_drips and area.has(drip.spot) }),
+  }
+}
+
+// The part of the rectangle that's in the pool.
+pub fn Selection.area(self) -> Area { @source.shifted(@shift) }
+
+// Goes as near to `shift` as leaves some of the rectangle in the pool.
+pub fn Selection.move_to(edit self, shift: Shift) { @shift = @source.nearest_allowed(shift) }
+
+fn Selection.held_tile_over(self, spot: Spot) -> Tile? {
+  @held.tile_at(try spot_at(spot.column - @shift.columns, spot.row - @shift.rows))
+}
+
+// The piece's tiles, with the selection where it is.
+pub fn Selection.mosaic(self) -> Mosaic {
+  Mosaic.of(spot => @held_tile_over(spot) else @beneath.tile_at(spot))
+}
+
+// Gives none for a held drip that's past a wall.
+fn Entry.shifted(self, shift: Shift) -> Drip? {
+  if not @is_held { return @drip }
+  Drip {
+    spot: try spot_at(@drip.spot.column + shift.columns, @drip.spot.row + shift.rows),
+    falls_at: (@drip.falls_at + shift.columns).floor_mod(column_count),
+    weight: @drip.weight,
+  }
+}
+
+// The piece's drips, with the selection where it is.
+pub fn Selection.drips(self) -> List<Drip> { @schedule.filter_map(it => it.shifted(@shift)) }
+
+// Whether it holds the drip that has this index in `drips`.
+pub fn Selection.holds_drip(self, index: Int) -> Bool {
+  @schedule.filter(it => it.shifted(@shift) is not none).get(index)?.is_held == true
+}
+
+pub data Count { tiles: Int, drips: Int }
+
+pub fn Selection.count(self) -> Count {
+  Count { tiles: @held.tile_count(), drips: @schedule.count(it => it.is_held) }
+}
+
+pub fn Selection.count_past_wall(self) -> Count {
+  Count {
+    tiles: @held.tile_count() - Mosaic.of(spot => @held_tile_over(spot)).tile_count(),
+    drips: @schedule.count(it => it.shifted(@shift) is none),
+  }
+}
