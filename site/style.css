@@ -41,10 +41,17 @@ h1 em { font-weight: 400; color: var(--primary-text); }
 main {
   display: grid;
   grid-template-columns: 3.75rem minmax(0, var(--stage-width)) 19rem;
+  grid-template-rows: auto 1fr;
   justify-content: center;
   align-items: start;
   column-gap: 0.75rem;
   padding: 0.25rem 1rem 1rem;
+}
+
+@media (width >= 60rem) {
+  main > .toolbox { grid-area: 1 / 1 / 3; }
+  main > .selection-bar { grid-area: 2 / 2; }
+  main > aside { grid-area: 1 / 3 / 3; }
 }
 
 .stage { display: grid; grid-template-columns: 2rem minmax(0, 1fr); }
@@ -77,7 +84,7 @@ aside { display: grid; gap: 0.75rem; margin-inline-start: 0.5rem; }
 /* On a narrow screen everything is in one column, with the tools just under the pool. */
 @media (width < 60rem) {
   .app > header { gap: 0.25rem 0; padding: 0.5rem 0.75rem; }
-  main { grid-template-columns: minmax(0, 1fr); row-gap: 0.75rem; padding: 0 0.5rem 1rem; }
+  main { grid-template: none / minmax(0, 1fr); row-gap: 0.75rem; padding: 0 0.5rem 1rem; }
   .window { order: -1; }
   .stage { grid-template-columns: 1.5rem minmax(0, 1fr); padding-inline-end: 0.4rem; }
   aside { grid-template-columns: repeat(auto-fit, minmax(min(18rem, 100%), 1fr)); align-items: start; margin: 0; }

@@ -18,6 +18,7 @@ import ./views/note_strip { NoteStrip }
 import ./views/offer_form { OfferForm }
 import ./views/playback { Playback }
 import ./views/pool { Caption, PitchScale, Pool }
+import ./views/selection_bar { SelectionBar }
 import ./views/timeline { Timeline }
 import ./views/toolbox { Toolbox }
 
@@ -52,6 +53,7 @@ view Page() {
     <main>
       <Toolbox/>
       <Stage/>
+      <SelectionBar/>
       <aside>
         <NotePanel/>
         <DripPanel/>

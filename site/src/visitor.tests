@@ -4,6 +4,9 @@ import ./rules/ear { samples_of }
 
 pub const line_slider = "Scanning line's column"
 
+// C4 in columns 1 to 3, a dimmer E4 of another glaze in 5 to 7, and a drip that lands on that.
+pub const link_p = "/#2.8.5-11-1-medium.z448e3z257h3z2361"
+
 // Painting the pool takes real time, so tests have few frames.
 pub fn open_page(address: Str = "/") -> BrowserTab {
   tab = open_tab(address)
@@ -95,3 +98,16 @@ pub fn download_samples(tab: BrowserTab) -> List<F32> {
   expect wav.starts_with("RIFF") and wav.le32(24) == 22_050 and wav.le32(40) == u32(wav.size - 44)
   samples_of(wav)
 }
+
+// What the page says about the selection, which is empty if there's none.
+pub fn summary(tab: BrowserTab) -> Text { tab.texts(css(".summary")).join("") }
+
+pub fn open_and_select(address: Str, from: (Int, Int), to: (Int, Int)) -> BrowserTab {
+  tab = open_page(address)
+  tab.click("Select")
+  drag_through(tab, [from, to])
+  tab
+}
+
+// Opens `link_p`, and selects its columns 1 to 8 from the top right corner.
+pub fn open_phrase() -> BrowserTab { open_and_select(link_p, (7, 11), (0, 7)) }

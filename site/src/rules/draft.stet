@@ -1,13 +1,19 @@
 // The piece that's being worked on, and the steps that led to it.
 import extra/undo
+import ./area { Area }
 import ./piece { Piece }
+import ./selection { Selection }
 
 // `before_gesture` is the piece as it was before a gesture that's still under way.
 pub type Draft {
   pub readonly piece: Piece,
+  pub readonly selection: Selection? = none,
   history: undo.History<Piece>,
   before_gesture: Piece? = none,
 }
+  // While a selection is held, it alone says what the piece's tiles and drips are.
+  claim if @selection is some(held) { held.makes(@piece) }
+
   // Nothing else changes a tile, whatever it's given to do. app.stet says who may call these three.
   claim every method except [adjust_tiles, step_back, step_forward] {
     identical(@piece.mosaic, old @piece.mosaic)
@@ -25,10 +31,12 @@ pub fn Draft.can_redo(self) -> Bool { @history.can_redo() }
 pub fn Draft.adjust(edit self, make_change: fn(edit Piece)) {
   @begin_gesture()
   make_change(edit @piece)
+  if @selection is some(held) and held.drips() != @piece.drips { @let_go() }
 }
 
 // The same, for a change that may touch the tiles.
 pub fn Draft.adjust_tiles(edit self, make_change: fn(edit Piece)) {
+  @let_go()
   @begin_gesture()
   make_change(edit @piece)
 }
@@ -47,11 +55,24 @@ pub fn Draft.finish_gesture(edit self) -> Bool {
 
 // These two finish any gesture first, and return whether there's anything new to save.
 pub fn Draft.step_back(edit self) -> Bool {
+  @let_go()
   has_changed = @finish_gesture()
   @history.undo(edit @piece) or has_changed
 }
 
 pub fn Draft.step_forward(edit self) -> Bool {
+  @let_go()
   has_changed = @finish_gesture()
   @history.redo(edit @piece) or has_changed
+}
+
+pub fn Draft.select(edit self, area: Area, with_drips: Bool) {
+  @selection = Selection(@piece, area, with_drips)
+}
+
+pub fn Draft.let_go(edit self) { @selection = none }
+
+// Holds a selection from an earlier draft, unless the tiles or the drips have changed since.
+pub fn Draft.hold_again(edit self, selection: Selection) {
+  if selection.makes(@piece) { @selection = selection }
 }

@@ -59,6 +59,10 @@ fn Entry.shifted(self, shift: Shift) -> Drip? {
 // The piece's drips, with the selection where it is.
 pub fn Selection.drips(self) -> List<Drip> { @schedule.filter_map(it => it.shifted(@shift)) }
 
+pub fn Selection.makes(self, piece: Piece) -> Bool {
+  @mosaic() == piece.mosaic and @drips() == piece.drips
+}
+
 // Whether it holds the drip that has this index in `drips`.
 pub fn Selection.holds_drip(self, index: Int) -> Bool {
   @schedule.filter(it => it.shifted(@shift) is not none).get(index)?.is_held == true

@@ -1,5 +1,6 @@
 // The piece that's open, and its history. Every change comes through here, and is saved.
 import storage
+import ../rules/area { Area }
 import ../rules/draft { Draft }
 import ../rules/examples { Example }
 import ../rules/piece { Piece }
@@ -19,6 +20,7 @@ live saved = storage.slot(
 var draft = saved_draft()
 
 pub live piece = @draft.piece
+pub live selection = @draft.selection
 pub live can_undo = @draft.can_undo()
 pub live can_redo = @draft.can_redo()
 
@@ -56,7 +58,9 @@ fn take_up_saved() {
   only_copy = if @is_cleared { some(@piece) } else { none }
   note_stored()
   if @is_cleared { return }
+  held = @selection
   @draft = saved_draft()
+  if held is some(it) { @draft.hold_again(it) }
   if only_copy is some(mine) { library.rescue(mine) }
 }
 
@@ -118,3 +122,7 @@ pub fn step_back() {
 pub fn step_forward() {
   if @draft.step_forward() { save() }
 }
+
+pub fn select(area: Area, with_drips: Bool) { @draft.select(area, with_drips) }
+
+pub fn let_go() { @draft.let_go() }

@@ -3,6 +3,7 @@ import ../rules/mosaic { Brightness, Glaze, Spot, Tile, column_count, spots_betw
 import ../rules/pitch { row_count }
 import ./drips
 import ./overtones
+import ./selecting
 import ./studio
 import ./transport
 
@@ -11,6 +12,7 @@ pub table Tool | label: Str | shortcut: Literal | hint: Str {
   hold         | "Hold"     | "h"               | "Drag sideways to hold one flat tone, however your hand wanders."
   erase        | "Erase"    | "e"               | "Drag to lift tiles from the floor."
   drip         | "Drip"     | "d"               | "Click where a drip should land, or drag one. While it plays, a new drip falls at once."
+  select | "Select" | "v" | "Drag out a rectangle to select it, and then drag it from inside to move it."
 }
 
 pub var tool = Tool.tile
@@ -28,6 +30,7 @@ pub live is_in_stroke = @stroke is not none
 pub fn choose(chosen: Tool) {
   release()
   @tool = chosen
+  if chosen != :select { studio.let_go() }
   if chosen == :drip { transport.unsettle() }
 }
 
@@ -48,6 +51,7 @@ fn take_up_tiles() {
 pub fn press(spot: Spot) {
   release()
   if @tool == :drip and not drips.choose_or_add(spot) { return }
+  if @tool == :select { selecting.press(spot) }
   @stroke = spot
   move_to(spot)
 }
@@ -64,6 +68,7 @@ pub fn move_to(spot: Spot) {
     :hold => lay(last, Spot { ..spot, row: last.row }, @brush)
     :erase => lay(last, spot, none)
     :drip => drag_drip(last, spot)
+    :select => selecting.drag_to(spot)
   }
 }
 

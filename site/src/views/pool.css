@@ -27,6 +27,14 @@
 .cursor { fill: none; stroke: #fff; stroke-width: 0.12; }
 .cursor .row-guide { fill: #fff; stroke: none; opacity: 0.06; }
 
+.selection {
+  fill: #bdf4ff1a;
+  stroke: #fff;
+  stroke-width: 2px;
+  stroke-dasharray: 5 3;
+  vector-effect: non-scaling-stroke;
+}
+
 .caption {
   display: flex;
   justify-content: space-between;

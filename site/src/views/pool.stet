@@ -1,4 +1,5 @@
 // The pool: what's drawn over its picture, and how the pointer and the keys work in it.
+import ../rules/area { Area }
 import ../rules/mosaic { Spot, column_count }
 import ../rules/pitch { frequency, name_of, row_count }
 import ../rules/sightline { tones_at }
@@ -9,6 +10,7 @@ import ../state/transport
 import ./drip_markers { DripMarkers }
 import ./floor_canvas { FloorCanvas }
 import ./pointer { is_plain_press }
+import ./selection_bar { SelectionSummary }
 
 pub view Pool() {
   // Only the first pointer to come down draws, so a second finger can't scribble a line to itself.
@@ -52,6 +54,7 @@ pub view Pool() {
     <FloorCanvas/>
     <svg viewBox="0 0 {column_count} {row_count}" aria-hidden="true">
       <ScanningLine/>
+      if studio.selection is some(held) { <Outline area={held.area()}/> }
       <DripMarkers/>
       if tools.cursor is some(spot) { <Cursor spot={spot}/> }
     </svg>
@@ -88,6 +91,16 @@ fn use_key(event: KeyEvent) {
   event.stop_propagation()
 }
 
+view Outline(area: Area) {
+  <rect
+    class="selection"
+    x={area.left}
+    y={row_count - 1 - area.top}
+    width={area.width()}
+    height={area.height()}
+  />
+}
+
 view Cursor(spot: Spot) {
   <g class="cursor" transform="translate(0 {row_count - 1 - spot.row})">
     <rect class="row-guide" width={column_count} height="1"/>
@@ -122,10 +135,13 @@ pub view PitchScale() {
   </div>
 }
 
-// Says what the tool does, and where it is.
+// Says what the tool does or holds, and where it is.
 pub view Caption() {
   <p class="caption">
-    <span>{tools.tool.hint}</span>
+    <span>
+      if studio.selection is none { {tools.tool.hint} }
+      <SelectionSummary/>
+    </span>
     <span class="place" aria-live="polite">
       if tools.cursor is some(spot) {
         "Column {spot.column + 1} · {name_of(spot.row)} · {frequency(F64(spot.row)).to_fixed(0)} Hz"

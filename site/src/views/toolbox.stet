@@ -45,6 +45,7 @@ view ToolIcon(tool: Tool) {
     :hold => <Icon name={icons.move_horizontal}/>
     :erase => <Icon name={icons.eraser}/>
     :drip => <Icon name={icons.droplet}/>
+    :select => <Icon name={icons.square_dashed}/>
   }
 }
 
