@@ -7,6 +7,7 @@ import ./rules/draft { Draft }
 import ./state/keys
 import ./state/library
 import ./state/offers
+import ./state/selecting
 import ./state/shelf
 import ./state/studio
 import ./state/tools
@@ -24,15 +25,19 @@ import ./views/toolbox { Toolbox }
 
 const config = site.Config { wasm: ["site/src/rules/picture"] }
 
-// Only the tile tools, offers, Undo and Redo, and opening a piece may change the tiles. A Draft's
-// other methods are proved to leave them alone, so these are all the ways that there are.
-claim never uses Draft.adjust_tiles except [tools.lay, offers.accept, studio.open_over]
+// Only the tile tools, offers, a selection, Undo and Redo, and opening a piece may change the
+// tiles. A Draft's other methods are proved to leave them alone, so these are all the ways that
+// there are.
+claim never uses Draft.adjust_tiles except [tools.lay, offers.accept, studio.open_over, Draft.hold]
+claim never uses Draft.hold except [selecting.drag_to, selecting.take_step]
 claim never uses Draft.step_back except [Commands, keys.press]
 claim never uses Draft.step_forward except [Commands, keys.press]
 claim never uses Draft.new except [studio.saved_draft]
 
 // And each of those is set off only by its own controls, a link or what's been saved.
 claim never uses tools.lay except [tools.move_to]
+claim never uses selecting.drag_to except [tools.move_to]
+claim never uses selecting.take_step except [SelectionBar]
 claim never uses tools.move_to except [pool.press_tool, pool.move_tool, pool.use_key]
 claim never uses offers.accept except [OfferForm]
 claim never uses studio.open_over except [library.open]

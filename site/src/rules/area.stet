@@ -57,7 +57,8 @@ pub fn Area.shifted(self, shift: Shift) -> Area {
   require @allows(shift)
   claim every spot: Spot {
     result.has(spot)
-      == (@left <= spot.column - shift.columns <= @right and @bottom <= spot.row - shift.rows <= @top)
+      == (@left <= spot.column - shift.columns <= @right
+        and @bottom <= spot.row - shift.rows <= @top)
   }
 
   Area.between(

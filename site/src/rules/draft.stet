@@ -1,6 +1,6 @@
 // The piece that's being worked on, and the steps that led to it.
 import extra/undo
-import ./area { Area }
+import ./area { Area, Shift }
 import ./piece { Piece }
 import ./selection { Selection }
 
@@ -14,8 +14,8 @@ pub type Draft {
   // While a selection is held, it alone says what the piece's tiles and drips are.
   claim if @selection is some(held) { held.makes(@piece) }
 
-  // Nothing else changes a tile, whatever it's given to do. app.stet says who may call these three.
-  claim every method except [adjust_tiles, step_back, step_forward] {
+  // Nothing else changes a tile, whatever it's given to do. app.stet says who may call these.
+  claim every method except [adjust_tiles, step_back, step_forward, move_selection, hold] {
     identical(@piece.mosaic, old @piece.mosaic)
   }
 
@@ -75,4 +75,20 @@ pub fn Draft.let_go(edit self) { @selection = none }
 // Holds a selection from an earlier draft, unless the tiles or the drips have changed since.
 pub fn Draft.hold_again(edit self, selection: Selection) {
   if selection.makes(@piece) { @selection = selection }
+}
+
+// This is one of a gesture's changes.
+pub fn Draft.move_selection(edit self, shift: Shift) {
+  var moved = copy @selection else return
+  moved.move_to(shift)
+  @hold(moved)
+}
+
+fn Draft.hold(edit self, take selection: Selection) {
+  @adjust_tiles(piece => {
+    piece.mosaic = selection.mosaic()
+    piece.set_drips(selection.drips())
+  })
+
+  @selection = selection
 }

@@ -49,10 +49,10 @@ pub fn Mosaic.new() -> Mosaic { Mosaic { columns: List.filled(column_count, bare
 
 pub fn Mosaic.of(tile_for: pure fn(Spot) -> Tile?) -> Mosaic {
   Mosaic {
-    columns: List.filled_by(
-      column_count,
-      column => List.filled_by(row_count, row => tile_for(Spot { column, row })),
-    ),
+    columns: List.filled_by(column_count, column => List.filled_by(row_count, row => tile_for(Spot {
+      column,
+      row,
+    }))),
   }
 }
 

@@ -70,6 +70,12 @@ pub fn Piece.remove_drip(edit self, index: Int) {
   _ = @drips.remove(index)
 }
 
+pub fn Piece.set_drips(edit self, take drips: List<Drip>) {
+  require drips.size <= most_drips
+
+  @drips = drips
+}
+
 // Lays the tiles that are offered for the columns from `start` up to but not including `end`.
 pub fn Piece.take_offers(edit self, start: Int, end: Int, style: Style) {
   require 0 <= start <= end <= column_count

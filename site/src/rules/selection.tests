@@ -1,6 +1,5 @@
 import ./examples { Example }
 import ./mosaic { ColumnIndex }
-import ./pitch { Row }
 
 // The slow model carries loose tiles and drips about, one move at a time.
 data LooseTile { column: Int, row: Int, tile: Tile }

@@ -1,5 +1,5 @@
 // What the artist does with a selection. The selection itself is part of the studio's draft.
-import ../rules/area { Area, whole_pool }
+import ../rules/area { Area, Shift, whole_pool }
 import ../rules/mosaic { Spot }
 import ./studio
 import ./tools
@@ -7,15 +7,28 @@ import ./transport
 
 pub var with_drips = true
 
-// The corner that the latest drag began from.
-var anchor: Spot? = none
+// A drag draws a rectangle from a corner, or carries the selection by a spot that's inside it.
+type Grip = corner(Spot) | inside(Spot, Shift)
 
-// These two are the parts of a drag in the pool.
-pub fn press(spot: Spot) { @anchor = spot }
+var grip: Grip? = none
 
-pub fn drag_to(spot: Spot) {
-  corner = @anchor else return
-  studio.select(Area.between(corner, spot), @with_drips)
+// These two are the parts of a drag in the pool, which the caller finishes.
+pub fn press(spot: Spot) {
+  @grip = match studio.selection {
+    some(held) if held.area().has(spot) => Grip.inside(spot, held.shift)
+    else => Grip.corner(spot)
+  }
+}
+
+// The pointer may be past a wall.
+pub fn drag_to(column: Int, row: Int) {
+  match @grip else return {
+    :corner(corner) => studio.select(Area.between(corner, Spot.nearest(column, row)), @with_drips)
+    :inside(from, shift) => studio.move_selection(shift.plus(Shift {
+      columns: column - from.column,
+      rows: row - from.row,
+    }))
+  }
 }
 
 // Ends any drag, so that what follows is a step by itself.
@@ -39,4 +52,22 @@ pub fn set_with_drips(is_on: Bool) {
 pub fn let_go() {
   tools.release()
   studio.let_go()
+}
+
+pub table Step | label: Str       | columns: Int | rows: Int {
+  left         | "Left a column"  | -1           | 0
+  right        | "Right a column" | 1            | 0
+  up           | "Up a row"       | 0            | 1
+  down         | "Down a row"     | 0            | -1
+  octave_up    | "Up an octave"   | 0            | 12
+  octave_down  | "Down an octave" | 0            | -12
+}
+
+pub fn take_step(step: Step) {
+  held = studio.selection else return
+  shift = held.shift.plus(Shift { columns: step.columns, rows: step.rows })
+  if not held.source.allows(shift) { return }
+  begin()
+  studio.move_selection(shift)
+  studio.finish_gesture()
 }

@@ -1,6 +1,6 @@
 // The piece that's open, and its history. Every change comes through here, and is saved.
 import storage
-import ../rules/area { Area }
+import ../rules/area { Area, Shift }
 import ../rules/draft { Draft }
 import ../rules/examples { Example }
 import ../rules/piece { Piece }
@@ -126,3 +126,6 @@ pub fn step_forward() {
 pub fn select(area: Area, with_drips: Bool) { @draft.select(area, with_drips) }
 
 pub fn let_go() { @draft.let_go() }
+
+// This is one of a gesture's changes.
+pub fn move_selection(shift: Shift) { @draft.move_selection(shift) }

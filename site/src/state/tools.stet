@@ -12,7 +12,7 @@ pub table Tool | label: Str | shortcut: Literal | hint: Str {
   hold         | "Hold"     | "h"               | "Drag sideways to hold one flat tone, however your hand wanders."
   erase        | "Erase"    | "e"               | "Drag to lift tiles from the floor."
   drip         | "Drip"     | "d"               | "Click where a drip should land, or drag one. While it plays, a new drip falls at once."
-  select | "Select" | "v" | "Drag out a rectangle to select it, and then drag it from inside to move it."
+  select       | "Select"   | "v"               | "Drag out a rectangle to select it, and then drag it from inside to move it."
 }
 
 pub var tool = Tool.tile
@@ -53,13 +53,15 @@ pub fn press(spot: Spot) {
   if @tool == :drip and not drips.choose_or_add(spot) { return }
   if @tool == :select { selecting.press(spot) }
   @stroke = spot
-  move_to(spot)
+  move_to(spot.column, spot.row)
 }
 
-pub fn move_to(spot: Spot) {
+// Only a selection can be dragged past a wall. Any other stroke stops there.
+pub fn move_to(column: Int, row: Int) {
   // The Drip tool never lays or lifts a tile.
-  claim if old @tool == :drip { lay never called }
+  claim if old @tool == :drip { lay never called and selecting.drag_to never called }
 
+  spot = Spot.nearest(column, row)
   @cursor = spot
   if @tool != :drip { transport.settle() }
   last = @stroke else return
@@ -68,7 +70,7 @@ pub fn move_to(spot: Spot) {
     :hold => lay(last, Spot { ..spot, row: last.row }, @brush)
     :erase => lay(last, spot, none)
     :drip => drag_drip(last, spot)
-    :select => selecting.drag_to(spot)
+    :select => selecting.drag_to(column, row)
   }
 }
 
@@ -99,7 +101,7 @@ const middle = Spot { column: column_count / 2, row: row_count / 2 }
 pub fn nudge(right: Int, up: Int, is_dragging: Bool) {
   from = @cursor else middle
   if is_dragging { press(from) }
-  move_to(Spot.nearest(from.column + right, from.row + up))
+  move_to(from.column + right, from.row + up)
   if is_dragging { release() }
 }
 

@@ -15,7 +15,11 @@ pub view DripMarkers() {
     if tools.tool == :drip {
       <Marker drip={drip} number={index + 1} is_chosen={index == drips.chosen_index}/>
     } else if tools.tool == :select {
-      <Marker drip={drip} number={index + 1} is_chosen={studio.selection?.holds_drip(index) == true}/>
+      <Marker
+        drip={drip}
+        number={index + 1}
+        is_chosen={studio.selection?.holds_drip(index) == true}
+      />
     }
     if transport.is_playing and not transport.is_stilled { <FallingDrop drip={drip}/> }
   }

@@ -62,17 +62,21 @@ pub view Pool() {
 }
 
 // Only these two and `use_key` may use a tool, so that the views which draw the ripples can't.
-fn press_tool(event: PointerEvent) { tools.press(spot_under(event)) }
+fn press_tool(event: PointerEvent) {
+  tools.press(Spot.nearest(column_under(event), row_under(event)))
+}
 
-fn move_tool(event: PointerEvent) { tools.move_to(spot_under(event)) }
+fn move_tool(event: PointerEvent) { tools.move_to(column_under(event), row_under(event)) }
 
-fn spot_under(event: PointerEvent) -> Spot {
+// A pointer that's dragging may be outside the pool, and more than a pool away is as far as any.
+fn column_under(event: PointerEvent) -> Int {
   across = (event.x / event.width * F64(column_count)).floor()
+  across.to_int_clamped(-column_count, 2 * column_count)
+}
+
+fn row_under(event: PointerEvent) -> Int {
   down = (event.y / event.height * F64(row_count)).floor()
-  Spot.nearest(
-    across.to_int_clamped(0, column_count),
-    row_count - 1 - down.to_int_clamped(0, row_count),
-  )
+  row_count - 1 - down.to_int_clamped(-row_count, 2 * row_count)
 }
 
 fn use_key(event: KeyEvent) {

@@ -16,3 +16,4 @@ button:enabled:hover { background: #1f6275; }
 label { gap: 0.3rem; margin-inline: 0.3rem; font-size: 0.75rem; font-weight: 400; white-space: nowrap; }
 .word { display: none; }
 .summary { color: #f2fdff; }
+.summary em { color: #ffd479; font-style: normal; }

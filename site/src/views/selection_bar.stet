@@ -3,7 +3,7 @@ import icons { Icon }
 import ../rules/pitch { name_of }
 import ../rules/selection { Count, Selection }
 import ../state/library
-import ../state/selecting
+import ../state/selecting { Step }
 import ../state/studio
 import ../state/tools
 
@@ -22,16 +22,47 @@ pub view SelectionBar() {
         />
         "With drips"
       </label>
-      <button aria-label="Let go" data-tip="Let go" disabled={@is_empty} on.click={selecting.let_go()}>
+      <button
+        aria-label="Let go"
+        data-tip="Let go"
+        disabled={@is_empty}
+        on.click={selecting.let_go()}
+      >
         <Icon name={icons.x}/><span class="word">"Let go"</span>
       </button>
+    </div>
+    <div class="steps">
+      for step in Step.all {
+        <button
+          aria-label={step.label}
+          data-tip={step.label}
+          disabled={@is_empty}
+          on.click={selecting.take_step(step)}
+        >
+          <StepIcon step={step}/>
+        </button>
+      }
     </div>
   </div>
 }
 
+view StepIcon(step: Step) {
+  match step {
+    :left => <Icon name={icons.chevron_left}/>
+    :right => <Icon name={icons.chevron_right}/>
+    :up => <Icon name={icons.chevron_up}/>
+    :down => <Icon name={icons.chevron_down}/>
+    :octave_up => <Icon name={icons.chevrons_up}/>
+    :octave_down => <Icon name={icons.chevrons_down}/>
+  }
+}
+
 pub view SelectionSummary() {
   <span class="summary" role="status">
-    if studio.selection is some(held) { "{extent_of(held)}: {both_of(held.count())}." }
+    if studio.selection is some(held) {
+      "{extent_of(held)}: {both_of(held.count())}."
+      if left_out(held.count_past_wall()) is some(words) { " " <em>"{words} past the wall."</em> }
+    }
   </span>
 }
 
@@ -43,6 +74,16 @@ fn extent_of(selection: Selection) -> Text {
   if bottom == top { "{columns}, {bottom}" } else { "{columns}, {bottom} to {top}" }
 }
 
-fn both_of(count: Count) -> Text {
-  "{library.tiles(count.tiles)} and {count.drips.with_noun("drip", "drips")}"
+fn drips(count: Int) -> Text { count.with_noun("drip", "drips") }
+
+fn both_of(count: Count) -> Text { "{library.tiles(count.tiles)} and {drips(count.drips)}" }
+
+fn left_out(count: Count) -> Text? {
+  verb = if count.tiles + count.drips == 1 { "is" } else { "are" }
+  match (count.tiles, count.drips) {
+    (0, 0) => none
+    (_, 0) => "{library.tiles(count.tiles)} {verb}"
+    (0, _) => "{drips(count.drips)} {verb}"
+    else => "{both_of(count)} {verb}"
+  }
 }
