@@ -29,7 +29,14 @@ const config = site.Config { wasm: ["site/src/rules/picture"] }
 // tiles. A Draft's other methods are proved to leave them alone, so these are all the ways that
 // there are.
 claim never uses Draft.adjust_tiles except [tools.lay, offers.accept, studio.open_over, Draft.hold]
-claim never uses Draft.hold except [selecting.drag_to, selecting.take_step]
+
+claim never uses Draft.hold except [
+  selecting.drag_to,
+  selecting.take_step,
+  selecting.lay_copy,
+  selecting.delete,
+]
+
 claim never uses Draft.step_back except [Commands, keys.press]
 claim never uses Draft.step_forward except [Commands, keys.press]
 claim never uses Draft.new except [studio.saved_draft]
@@ -38,6 +45,8 @@ claim never uses Draft.new except [studio.saved_draft]
 claim never uses tools.lay except [tools.move_to]
 claim never uses selecting.drag_to except [tools.move_to]
 claim never uses selecting.take_step except [SelectionBar]
+claim never uses selecting.lay_copy except [SelectionBar]
+claim never uses selecting.delete except [SelectionBar]
 claim never uses tools.move_to except [pool.press_tool, pool.move_tool, pool.use_key]
 claim never uses offers.accept except [OfferForm]
 claim never uses studio.open_over except [library.open]

@@ -15,9 +15,15 @@ pub type Draft {
   claim if @selection is some(held) { held.makes(@piece) }
 
   // Nothing else changes a tile, whatever it's given to do. app.stet says who may call these.
-  claim every method except [adjust_tiles, step_back, step_forward, move_selection, hold] {
-    identical(@piece.mosaic, old @piece.mosaic)
-  }
+  claim every method except [
+    adjust_tiles,
+    step_back,
+    step_forward,
+    move_selection,
+    lay_copy,
+    delete_selection,
+    hold,
+  ] { identical(@piece.mosaic, old @piece.mosaic) }
 
 pub fn Draft.new(take piece: Piece) -> Draft {
   Draft { piece, history: undo.History<Piece>.new(max_steps: 200) }
@@ -77,11 +83,22 @@ pub fn Draft.hold_again(edit self, selection: Selection) {
   if selection.makes(@piece) { @selection = selection }
 }
 
-// This is one of a gesture's changes.
+// Each of these three is one of a gesture's changes.
 pub fn Draft.move_selection(edit self, shift: Shift) {
   var moved = copy @selection else return
   moved.move_to(shift)
   @hold(moved)
+}
+
+pub fn Draft.lay_copy(edit self, original: Selection, shift: Shift, with_drips: Bool) {
+  require original.source.allows(shift)
+
+  @hold(original.copy_over(@piece, shift, with_drips))
+}
+
+pub fn Draft.delete_selection(edit self) {
+  @hold(@selection?.emptied() else return)
+  @let_go()
 }
 
 fn Draft.hold(edit self, take selection: Selection) {

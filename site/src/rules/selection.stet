@@ -2,7 +2,7 @@
 // piece is worked out afresh from that, so nothing that's covered or past a wall is lost on the
 // way.
 import ./area { Area, Shift, spot_at }
-import ./mosaic { Mosaic, Spot, Tile, column_count }
+import ./mosaic { ColumnIndex, Mosaic, Spot, Tile, column_count }
 import ./piece { Piece, most_drips }
 import ./water { Drip }
 
@@ -29,6 +29,26 @@ pub fn Selection.new(piece: Piece, area: Area, with_drips: Bool) -> Selection {
     beneath: Mosaic.of(spot => if area.has(spot) { none } else { piece.mosaic.tile_at(spot) }),
     schedule: piece.drips.map(drip => Entry { drip, is_held: with_drips and area.has(drip.spot) }),
   }
+}
+
+// A copy of what's held, over all of `piece`. Its drips come too if they're wanted and all have
+// room. Those past a wall need room as well, since they may come back.
+pub fn Selection.copy_over(self, piece: Piece, shift: Shift, with_drips: Bool) -> Selection {
+  require @source.allows(shift)
+
+  copies = @schedule.filter(it => it.is_held)
+  var schedule = piece.drips.map(drip => Entry { drip, is_held: false })
+  if with_drips and schedule.size + copies.size <= most_drips { schedule.extend(copies) }
+  Selection { source: @source, shift, held: @held, beneath: piece.mosaic, schedule }
+}
+
+// The shift that starts the rectangle at a column, on the rows where it is.
+pub fn Selection.shift_to_column(self, column: ColumnIndex) -> Shift {
+  Shift { ..@shift, columns: column - @source.left }
+}
+
+pub fn Selection.emptied(self) -> Selection {
+  Selection { ..self, held: Mosaic(), schedule: @schedule.filter(it => not it.is_held) }
 }
 
 // The part of the rectangle that's in the pool.

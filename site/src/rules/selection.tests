@@ -118,3 +118,44 @@ test "a move that's too far stops at the last column or row, and goes on along t
   selection.move_to(Shift { columns: 1, rows: -500 })
   expect selection.shift == Shift { columns: 1, rows: -12 }
 }
+
+test "a copy covers the piece as loose tiles would, with all of its drips or none" (
+  source: Example,
+  target: Example,
+  from: Spot,
+  to: Spot,
+  column: ColumnIndex,
+  with_drips: Bool,
+  move: (Distance, Distance),
+) {
+  original = Selection(source.piece(), Area.between(from, to), true)
+  var pasted = original.copy_over(target.piece(), original.shift_to_column(column), with_drips)
+
+  var model = pick_up(source.piece(), from, to, true)
+  expect model.carry(column - min(from.column, to.column), 0)
+  copies = model.drips.filter(it => it.is_held)
+  model.floor = target.piece().mosaic
+  model.drips = pick_up(target.piece(), from, to, false).drips
+  if with_drips and model.drips.size + copies.size <= 12 { model.drips += copies }
+  expect_alike(pasted, model)
+
+  if model.carry(move.0, move.1) {
+    pasted.move_to(pasted.shift.plus(Shift { columns: move.0, rows: move.1 }))
+  }
+
+  expect_alike(pasted, model)
+  expect pasted.emptied().makes(target.piece())
+}
+
+test "a twelfth drip has room and a thirteenth hasn't, even if it's past a wall" {
+  var piece = Piece()
+  for column in [0, 3] {
+    piece.add_drip(Drip { spot: Spot { column, row: 0 }, falls_at: 0, weight: :light })
+  }
+
+  original = Selection(piece, Area { left: 0, right: 3, bottom: 0, top: 0 }, true)
+  for _ in 0..8 { piece.add_drip(piece.drips[0]) }
+  expect original.copy_over(piece, Shift { columns: 8 }, true).drips().size == 12
+  piece.add_drip(piece.drips[0])
+  expect original.copy_over(piece, Shift { columns: 62 }, true).drips() == piece.drips
+}

@@ -1,6 +1,9 @@
 // What the artist does with a selection. The selection itself is part of the studio's draft.
+import widgets/toasts
 import ../rules/area { Area, Shift, whole_pool }
 import ../rules/mosaic { Spot }
+import ../rules/piece { most_drips }
+import ../rules/selection { Selection }
 import ./studio
 import ./tools
 import ./transport
@@ -70,4 +73,48 @@ pub fn take_step(step: Step) {
   begin()
   studio.move_selection(shift)
   studio.finish_gesture()
+}
+
+// This is the tab's own, and not the system's clipboard.
+var copied: Selection? = none
+
+pub live can_paste = @copied is not none
+
+pub fn copy_held() {
+  @copied = studio.selection else return
+  toasts.show("Copied. Paste lays it at the line.", duration: 2s)
+}
+
+pub fn delete() {
+  begin()
+  studio.delete_selection()
+  studio.finish_gesture()
+}
+
+pub fn cut() {
+  copy_held()
+  delete()
+}
+
+pub fn paste() {
+  original = @copied else return
+  lay_copy(original, original.shift_to_column(transport.column))
+}
+
+pub fn repeat() {
+  held = studio.selection else return
+  lay_copy(held, held.shift.plus(Shift { columns: held.source.width() }))
+}
+
+fn lay_copy(original: Selection, shift: Shift) {
+  if not original.source.allows(shift) { return }
+  begin()
+  studio.lay_copy(original, shift, @with_drips)
+  studio.finish_gesture()
+
+  wanted = original.count().drips
+  if studio.selection?.count().drips == wanted { return }
+  drips = if wanted == 1 { "drip was" } else { "{wanted} drips were" }
+  reason = if @with_drips { "the pool takes {most_drips} drips" } else { "With drips is off" }
+  toasts.show("The copy's {drips} left out, since {reason}.")
 }

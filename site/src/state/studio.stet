@@ -5,6 +5,7 @@ import ../rules/draft { Draft }
 import ../rules/examples { Example }
 import ../rules/piece { Piece }
 import ../rules/piece_code
+import ../rules/selection { Selection }
 import ./library
 
 // This is the area that outlasts a crash of the browser.
@@ -127,5 +128,13 @@ pub fn select(area: Area, with_drips: Bool) { @draft.select(area, with_drips) }
 
 pub fn let_go() { @draft.let_go() }
 
-// This is one of a gesture's changes.
+// Each of these three is one of a gesture's changes.
 pub fn move_selection(shift: Shift) { @draft.move_selection(shift) }
+
+pub fn lay_copy(original: Selection, shift: Shift, with_drips: Bool) {
+  require original.source.allows(shift)
+
+  @draft.lay_copy(original, shift, with_drips)
+}
+
+pub fn delete_selection() { @draft.delete_selection() }

@@ -22,14 +22,9 @@ pub view SelectionBar() {
         />
         "With drips"
       </label>
-      <button
-        aria-label="Let go"
-        data-tip="Let go"
-        disabled={@is_empty}
-        on.click={selecting.let_go()}
-      >
-        <Icon name={icons.x}/><span class="word">"Let go"</span>
-      </button>
+      <Edit label="Let go" is_disabled={@is_empty} on.press={selecting.let_go()}>
+        <Icon name={icons.x}/>
+      </Edit>
     </div>
     <div class="steps">
       for step in Step.all {
@@ -43,7 +38,30 @@ pub view SelectionBar() {
         </button>
       }
     </div>
+    <div class="edits">
+      <button disabled={@is_empty} on.click={selecting.repeat()}>"Repeat"</button>
+      <Edit label="Cut" is_disabled={@is_empty} on.press={selecting.cut()}>
+        <Icon name={icons.scissors}/>
+      </Edit>
+      <Edit label="Copy" is_disabled={@is_empty} on.press={selecting.copy_held()}>
+        <Icon name={icons.files}/>
+      </Edit>
+      <Edit label="Paste" is_disabled={not selecting.can_paste} on.press={selecting.paste()}>
+        <Icon name={icons.clipboard_paste}/>
+      </Edit>
+      <Edit label="Delete" is_disabled={@is_empty} on.press={selecting.delete()}>
+        <Icon name={icons.trash_2}/>
+      </Edit>
+    </div>
   </div>
+}
+
+// A finger gets no tooltip, so a narrow screen shows the label too.
+view Edit(label: Str, is_disabled: Bool, children: view(), on.press) {
+  <button aria-label={label} data-tip={label} disabled={is_disabled} on.click={on.press()}>
+    children()
+    <span class="word">{label}</span>
+  </button>
 }
 
 view StepIcon(step: Step) {
