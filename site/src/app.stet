@@ -44,9 +44,9 @@ claim never uses Draft.new except [studio.saved_draft]
 // And each of those is set off only by its own controls, a link or what's been saved.
 claim never uses tools.lay except [tools.move_to]
 claim never uses selecting.drag_to except [tools.move_to]
-claim never uses selecting.take_step except [SelectionBar]
-claim never uses selecting.lay_copy except [SelectionBar]
-claim never uses selecting.delete except [SelectionBar]
+claim never uses selecting.take_step except [SelectionBar, keys.press]
+claim never uses selecting.lay_copy except [SelectionBar, keys.press]
+claim never uses selecting.delete except [SelectionBar, keys.press]
 claim never uses tools.move_to except [pool.press_tool, pool.move_tool, pool.use_key]
 claim never uses offers.accept except [OfferForm]
 claim never uses studio.open_over except [library.open]

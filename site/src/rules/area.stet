@@ -37,6 +37,13 @@ pub fn Area.has(self, spot: Spot) -> Bool {
   @left <= spot.column <= @right and @bottom <= spot.row <= @top
 }
 
+// Gives none unless the spot is a corner.
+pub fn Area.corner_opposite(self, spot: Spot) -> Spot? {
+  if spot.column != @left and spot.column != @right { return none }
+  if spot.row != @bottom and spot.row != @top { return none }
+  Spot { column: @left + @right - spot.column, row: @bottom + @top - spot.row }
+}
+
 // Whether some of it would still be in the pool.
 pub fn Area.allows(self, shift: Shift) -> Bool {
   -@right <= shift.columns < column_count - @left and -@top <= shift.rows < row_count - @bottom

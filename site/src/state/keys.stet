@@ -3,6 +3,7 @@ import browser
 import widgets/shortcuts { Command }
 import ../rules/mosaic { Brightness, brightest }
 import ./overtones
+import ./selecting { Step }
 import ./studio
 import ./tools { Tool }
 import ./transport
@@ -24,6 +25,34 @@ pub const commands: List<Command<Order>> = [
     keys: "{i + 1}",
   })
 
+pub type Edit = all | drips | paste | step(Step) | repeat | cut | copy_held | delete | let_go
+
+const edits_at_any_time: List<Command<Edit>> = [
+  Command { id: Edit.all, label: "Select all", keys: "mod+a" },
+  Command { id: Edit.drips, label: "With drips", keys: "w" },
+  Command { id: Edit.paste, label: "Paste", keys: "mod+v" },
+]
+
+const edits_of_held: List<Command<Edit>> = [
+  Command { id: Edit.copy_held, label: "Copy", keys: "mod+c" },
+  Command { id: Edit.cut, label: "Cut", keys: "mod+x" },
+  Command { id: Edit.repeat, label: "Repeat", keys: "r" },
+  Command { id: Edit.delete, label: "Delete", keys: "delete" },
+  Command { id: Edit.delete, label: "Delete", keys: "backspace" },
+  Command { id: Edit.let_go, label: "Let go", keys: "escape" },
+]
+
+const steps: List<Command<Edit>> =
+  Step.all.map(step => Command { id: Edit.step(step), label: step.label, keys: step.shortcut })
+
+pub const edits = edits_at_any_time + edits_of_held + steps
+
+// The browser keeps the keys that have nothing to act on, and a slider keeps its arrows.
+fn edits_in_force() -> List<Command<Edit>> {
+  if studio.selection is none { return edits_at_any_time }
+  if is_focus_in("[type=range]") { edits_at_any_time + edits_of_held } else { edits }
+}
+
 var listener = shortcuts.Listener()
 
 // Someone who reached a control with Tab expects Space to press it. After a click, it plays.
@@ -33,12 +62,34 @@ pub fn note_pointer() { @is_tabbing = false }
 
 pub fn press(event: KeyEvent) {
   if event.key == "Tab" { @is_tabbing = true }
-  if is_in_menu() or (event.key == " " and @is_tabbing) { return }
+  if is_focus_in("[role=menu]") or (event.key == " " and @is_tabbing) { return }
+  if @listener.press(event, edits_in_force()) is some(it) {
+    if not event.repeat or it is :step(_) { make_edit(it) }
+    return
+  }
+
   order = @listener.press(event, commands) else return
   if not event.repeat or order is :undo | :redo { obey(order) }
+  if order == :tool(:select) { Window.focus("pool") }
 }
 
-fn is_in_menu() -> Bool { document.active_element?.closest("[role=menu]") is not none }
+fn is_focus_in(selector: Literal) -> Bool { document.active_element?.closest(selector) is not none }
+
+fn make_edit(it: Edit) {
+  match it {
+    :all => selecting.select_all()
+    :drips => selecting.set_with_drips(not selecting.with_drips)
+    :paste => selecting.paste()
+    :step(step) => selecting.take_step(step)
+    :repeat => selecting.repeat()
+    :cut => selecting.cut()
+    :copy_held => selecting.copy_held()
+    :delete => selecting.delete()
+    :let_go => selecting.let_go()
+  }
+
+  if it is :all | :paste and studio.selection is not none { Window.focus("pool") }
+}
 
 pub var is_help_open = false
 

@@ -34,6 +34,13 @@ pub fn drag_to(column: Int, row: Int) {
   }
 }
 
+// The keys draw a rectangle a spot at a time, so one that has a corner at `from` is carried on.
+pub fn stretch(from: Spot, to: Spot) {
+  corner = studio.selection?.area().corner_opposite(from) else from
+  begin()
+  studio.select(Area.between(corner, to), @with_drips)
+}
+
 // Ends any drag, so that what follows is a step by itself.
 fn begin() {
   tools.choose(:select)
@@ -57,13 +64,13 @@ pub fn let_go() {
   studio.let_go()
 }
 
-pub table Step | label: Str       | columns: Int | rows: Int {
-  left         | "Left a column"  | -1           | 0
-  right        | "Right a column" | 1            | 0
-  up           | "Up a row"       | 0            | 1
-  down         | "Down a row"     | 0            | -1
-  octave_up    | "Up an octave"   | 0            | 12
-  octave_down  | "Down an octave" | 0            | -12
+pub table Step | label: Str       | shortcut: Literal | columns: Int | rows: Int {
+  left         | "Left a column"  | "left"            | -1           | 0
+  right        | "Right a column" | "right"           | 1            | 0
+  up           | "Up a row"       | "up"              | 0            | 1
+  down         | "Down a row"     | "down"            | 0            | -1
+  octave_up    | "Up an octave"   | "pageup"          | 0            | 12
+  octave_down  | "Down an octave" | "pagedown"        | 0            | -12
 }
 
 pub fn take_step(step: Step) {

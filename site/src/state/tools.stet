@@ -100,6 +100,12 @@ const middle = Spot { column: column_count / 2, row: row_count / 2 }
 // Moves the cursor by a spot, and with `is_dragging` uses the tool on the way.
 pub fn nudge(right: Int, up: Int, is_dragging: Bool) {
   from = @cursor else middle
+  if is_dragging and @tool == :select {
+    to = Spot.nearest(from.column + right, from.row + up)
+    @cursor = to
+    return selecting.stretch(from, to)
+  }
+
   if is_dragging { press(from) }
   move_to(from.column + right, from.row + up)
   if is_dragging { release() }

@@ -1,4 +1,4 @@
-.help { width: min(46rem, 100vw - 2rem); max-width: none; }
+.help { width: min(60rem, 100vw - 2rem); max-width: none; }
 header { display: flex; align-items: center; justify-content: space-between; }
 h2 { margin: 0; font-family: var(--font-heading); font-size: 1.5rem; }
 .parts { display: flex; flex-wrap: wrap; gap: 0 2.5rem; font-size: 0.875rem; }

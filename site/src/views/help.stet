@@ -23,10 +23,17 @@ pub view Help() {
         <p>
           "Tones at two, three and four times a frequency are heard as one rich note. The strip under the pool names those notes. Pick one, and the page outlines tiles that would make it fuller, or sing it as a vowel."
         </p>
+        <h3>"Move and repeat"</h3>
+        <p>
+          "Select a rectangle, and drag it from inside or step it with the buttons under the pool. What it covers or pushes past a wall comes back, until you let go. Paste lays a copy at the line."
+        </p>
         <h3>"Without a mouse"</h3>
-        <p>"In the pool, the arrow keys move and Enter uses the tool. Hold Shift to drag."</p>
+        <p>
+          "In the pool, the arrow keys move and Enter uses the tool. Hold Shift to drag, or with Select to draw a rectangle. While something is selected, the arrow keys move that."
+        </p>
       </div>
       <shortcuts.Sheet commands={keys.commands}/>
+      <shortcuts.Sheet commands={keys.edits} aria-label="Keys for a selection"/>
     </div>
   </dialog.Dialog>
 }

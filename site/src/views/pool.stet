@@ -36,6 +36,7 @@ pub view Pool() {
   }
 
   <div
+    id="pool"
     class="pool"
     role="application"
     aria-label="The pool. The arrow keys move, and Enter uses the tool."
@@ -81,6 +82,9 @@ fn row_under(event: PointerEvent) -> Int {
 
 fn use_key(event: KeyEvent) {
   if event.ctrl or event.meta or event.alt { return }
+
+  // The page's shortcuts step a selection.
+  if studio.selection is not none and event.key.starts_with("Arrow") and not event.shift { return }
   match event.key {
     "ArrowLeft" => tools.nudge(-1, 0, event.shift)
     "ArrowRight" => tools.nudge(1, 0, event.shift)
