@@ -19,7 +19,7 @@
   --muted-foreground: #93b3bd;
 
   /* The pool is as large as the window's height allows. */
-  --stage-width: max(34rem, (100dvh - 12.5rem) * 4 / 3 + 2rem);
+  --stage-width: max(34rem, (100dvh - 14rem) * 4 / 3 + 2rem);
   min-height: 100dvh;
   background: radial-gradient(90rem 50rem at 35% 0, #0c2a39, #05121b 75%);
 }
@@ -45,7 +45,7 @@ main {
   justify-content: center;
   align-items: start;
   column-gap: 0.75rem;
-  padding: 0.25rem 1rem 1rem;
+  padding: 0.25rem 1rem 0.5rem;
 }
 
 @media (width >= 60rem) {
@@ -75,6 +75,15 @@ aside { display: grid; gap: 0.75rem; margin-inline-start: 0.5rem; }
 .panel .segmented { display: flex; flex: 1; background: var(--muted); }
 .panel .segmented button { flex: 1 1 auto; padding-inline: 0.4rem; font-size: 0.8rem; }
 .panel .segmented [aria-pressed=true] { background: #1f6275; color: #fff; }
+
+/* On a laptop's screen the panels close up, so that both fit, even if it's a touch screen. */
+@media (width >= 60rem) and (height < 46rem) {
+  .app > header { padding-block: 0.4rem; }
+  aside { gap: 0.5rem; }
+  .panel { gap: 0.35rem; padding-block: 0.4rem 0.6rem; }
+  .panel :is(.segmented, button) { min-height: 0; max-height: 2rem; }
+  .panel :is(.segmented, header) button { max-height: 1.625rem; }
+}
 
 @media (width < 74rem) {
   h1 { font-size: 1.1rem; line-height: 1; }

@@ -28,7 +28,7 @@
 .cursor .row-guide { fill: #fff; stroke: none; opacity: 0.06; }
 
 .selection {
-  fill: #bdf4ff1a;
+  fill: #bdf4ff0d;
   stroke: #fff;
   stroke-width: 2px;
   stroke-dasharray: 5 3;
@@ -40,7 +40,7 @@
   justify-content: space-between;
   gap: 1rem;
   min-height: 2lh;
-  margin: 0.5rem 0 0 2rem;
+  margin: 0.3rem 0 0.15rem 2rem;
   font-size: 0.8rem;
   color: var(--muted-foreground);
 }

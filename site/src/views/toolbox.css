@@ -21,6 +21,14 @@
   .toolbox { flex-flow: row wrap; justify-content: space-around; gap: 0.5rem; }
   .tools { flex: 1 0 18rem; grid-auto-flow: column; grid-auto-columns: 1fr; }
   .swatches { display: grid; grid-template-columns: repeat(5, auto); }
+
+  /* The selection's buttons take their place. */
+  .selecting .swatches { display: none; }
   .swatches small { grid-column: 1 / -1; }
   .swatch, .glazes .swatch { width: 1.8rem; height: 1.8rem; }
+}
+
+@media (width >= 60rem) and (height < 46rem) {
+  .toolbox { gap: 0.5rem; }
+  .tools button { gap: 0.1rem; padding-block: 0.25rem; }
 }

@@ -5,7 +5,7 @@ import ../rules/mosaic { Glaze, Tile, brightest }
 import ../state/tools { Tool }
 
 pub view Toolbox() {
-  <div class="toolbox">
+  <div class="toolbox" class.selecting={tools.tool == :select}>
     <div class="tools" role="group" aria-label="Tool">
       for tool in Tool.all {
         <button class="ghost" aria-pressed={tools.tool == tool} on.click={tools.choose(tool)}>
