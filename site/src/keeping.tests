@@ -79,6 +79,14 @@ test "pieces that differ only in a glaze, a drip or the speed are each kept" {
   expect listed(tab) == [piece_b, piece_b, piece_b, piece_b]
 }
 
+test "pieces whose drips are in a different order are each kept" {
+  set_time_limit(2m)
+  tab = open_page("/#2.8.1-1-1-light_2-2-2-heavy.z1024j8z2040")
+  replace_with(tab, "/#2.8.2-2-2-heavy_1-1-1-light.z1024j8z2040")
+  replace_with(tab, link_a)
+  expect listed(tab) == [piece_b, piece_b]
+}
+
 test "each shows when it was last replaced, by the artist's own clock" {
   set_time_limit(2m)
   tab = open_blank_tab()
