@@ -37,7 +37,7 @@ pub fn Draft.can_redo(self) -> Bool { @history.can_redo() }
 pub fn Draft.adjust(edit self, make_change: fn(edit Piece)) {
   @begin_gesture()
   make_change(edit @piece)
-  if @selection is some(held) and held.drips() != @piece.drips { @let_go() }
+  if @selection is some(held) and not held.makes(@piece) { @selection = none }
 }
 
 // The same, for a change that may touch the tiles.
@@ -73,10 +73,16 @@ pub fn Draft.step_forward(edit self) -> Bool {
 }
 
 pub fn Draft.select(edit self, area: Area, with_drips: Bool) {
+  claim identical(self, Draft { ..old self, selection: Selection(@piece, area, with_drips) })
+
   @selection = Selection(@piece, area, with_drips)
 }
 
-pub fn Draft.let_go(edit self) { @selection = none }
+pub fn Draft.let_go(edit self) {
+  claim identical(self, Draft { ..old self, selection: none })
+
+  @selection = none
+}
 
 // Holds a selection from an earlier draft, unless the tiles or the drips have changed since.
 pub fn Draft.hold_again(edit self, selection: Selection) {
@@ -85,18 +91,27 @@ pub fn Draft.hold_again(edit self, selection: Selection) {
 
 // Each of these three is one of a gesture's changes.
 pub fn Draft.move_selection(edit self, shift: Shift) {
-  var moved = copy @selection else return
-  moved.move_to(shift)
-  @hold(moved)
+  claim @selection == (old @selection)?.moved_to(shift)
+  claim @piece.speed == old @piece.speed
+  claim if @selection is none { identical(self, old self) }
+
+  @hold(@selection?.moved_to(shift) else return)
 }
 
 pub fn Draft.lay_copy(edit self, original: Selection, shift: Shift, with_drips: Bool) {
   require original.source.allows(shift)
+  claim @selection == original.copy_over(old @piece, shift, with_drips)
 
   @hold(original.copy_over(@piece, shift, with_drips))
 }
 
 pub fn Draft.delete_selection(edit self) {
+  claim @selection is none
+  claim if old @selection is some(held) {
+    @piece.mosaic == held.beneath
+      and @piece.drips == held.schedule.filter(it => not it.is_held).map(it => it.drip)
+  }
+
   @hold(@selection?.emptied() else return)
   @let_go()
 }

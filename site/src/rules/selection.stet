@@ -4,7 +4,10 @@
 import ./area { Area, Shift, spot_at }
 import ./mosaic { ColumnIndex, Mosaic, Spot, Tile, column_count }
 import ./piece { Piece, most_drips }
+import ./pitch { row_count }
 import ./water { Drip }
+
+part proofs/selection
 
 pub data Entry { drip: Drip, is_held: Bool }
 
@@ -22,6 +25,8 @@ pub type Selection {
   claim @schedule.size <= most_drips
 
 pub fn Selection.new(piece: Piece, area: Area, with_drips: Bool) -> Selection {
+  claim result.makes(piece)
+
   Selection {
     source: area,
     shift: Shift {},
@@ -35,6 +40,20 @@ pub fn Selection.new(piece: Piece, area: Area, with_drips: Bool) -> Selection {
 // room. Those past a wall need room as well, since they may come back.
 pub fn Selection.copy_over(self, piece: Piece, shift: Shift, with_drips: Bool) -> Selection {
   require @source.allows(shift)
+  claim result.source == @source and result.shift == shift
+  claim result.held == @held and result.beneath == piece.mosaic
+
+  // The piece's own drips keep their numbers. The copy's follow in order, all of them or none.
+  spec comes_with_drips = with_drips and piece.drips.size + @count().drips <= most_drips
+  claim result.drips()
+    == if comes_with_drips {
+      piece.drips + @schedule.filter(it => it.is_held).filter_map(it => it.shifted(shift))
+    } else {
+      piece.drips
+    }
+
+  // Whatever it covers, deleting it gives back the piece.
+  claim result.emptied().makes(piece)
 
   copies = @schedule.filter(it => it.is_held)
   var schedule = piece.drips.map(drip => Entry { drip, is_held: false })
@@ -55,7 +74,9 @@ pub fn Selection.emptied(self) -> Selection {
 pub fn Selection.area(self) -> Area { @source.shifted(@shift) }
 
 // Goes as near to `shift` as leaves some of the rectangle in the pool.
-pub fn Selection.move_to(edit self, shift: Shift) { @shift = @source.nearest_allowed(shift) }
+pub fn Selection.moved_to(self, shift: Shift) -> Selection {
+  Selection { ..self, shift: @source.nearest_allowed(shift) }
+}
 
 fn Selection.held_tile_over(self, spot: Spot) -> Tile? {
   @held.tile_at(try spot_at(spot.column - @shift.columns, spot.row - @shift.rows))

@@ -101,21 +101,21 @@ test "a selection moves as loose tiles and drips would" (
   for (columns, rows) in moves {
     shift = selection.shift.plus(Shift { columns, rows })
     expect selection.source.allows(shift) == model.carry(columns, rows)
-    if selection.source.allows(shift) { selection.move_to(shift) }
+    if selection.source.allows(shift) { selection = selection.moved_to(shift) }
     expect_alike(selection, model)
   }
 
-  selection.move_to(Shift {})
+  selection = selection.moved_to(Shift {})
   expect selection.mosaic() == piece.mosaic and selection.drips() == piece.drips
 }
 
 test "a move that's too far stops at the last column or row, and goes on along the wall" {
   var selection = Selection(Piece(), Area { left: 4, right: 7, bottom: 10, top: 12 }, true)
-  selection.move_to(Shift { columns: -500, rows: 3 })
+  selection = selection.moved_to(Shift { columns: -500, rows: 3 })
   expect selection.area() == Area { left: 0, right: 0, bottom: 13, top: 15 }
-  selection.move_to(Shift { columns: 500, rows: 500 })
+  selection = selection.moved_to(Shift { columns: 500, rows: 500 })
   expect selection.shift == Shift { columns: 59, rows: 37 }
-  selection.move_to(Shift { columns: 1, rows: -500 })
+  selection = selection.moved_to(Shift { columns: 1, rows: -500 })
   expect selection.shift == Shift { columns: 1, rows: -12 }
 }
 
@@ -140,7 +140,7 @@ test "a copy covers the piece as loose tiles would, with all of its drips or non
   expect_alike(pasted, model)
 
   if model.carry(move.0, move.1) {
-    pasted.move_to(pasted.shift.plus(Shift { columns: move.0, rows: move.1 }))
+    pasted = pasted.moved_to(pasted.shift.plus(Shift { columns: move.0, rows: move.1 }))
   }
 
   expect_alike(pasted, model)
