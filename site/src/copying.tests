@@ -1,8 +1,8 @@
 // Delete, Cut, Copy, Paste and Repeat.
-import test_tabs { BrowserTab, css }
+import test_tabs { BrowserTab, css, wait }
 import ./visitor {
   click_times, drag_through, line_slider, link_p, notes_of, open_and_select, open_example,
-  open_page, open_phrase, piece_p, saved_code, summary,
+  open_page, open_phrase, piece_p, row_seen, saved_code, summary,
 }
 
 with test_tabs
@@ -77,7 +77,9 @@ test "a copy is pasted at the line into other pieces, without drips that have no
   tab.click("Replace")
   (rain, drips) = (saved_code(tab), saved_drips(tab))
   tab.click("Paste")
-  expect drips.size == 12 and saved_drips(tab) == drips and saved_code(tab) != rain
+  expect drips.size == 12 and saved_drips(tab) == drips
+  wait(500ms)
+  expect row_seen(tab, 7, 0, 3) == [5, 5, 5] and row_seen(tab, 11, 4, 7) == [3, 3, 3]
   expect summary(tab) == "Columns 1 to 8, C4 to E4: 6 tiles and 0 drips."
   expect tab.is_visible("The copy's drip was left out, since the pool takes 12 drips.")
   tab.click("Delete")

@@ -1,5 +1,5 @@
 // Working a selection by keys alone.
-import test_tabs { BrowserTab, css }
+import test_tabs { BrowserTab, css, wait }
 import ./visitor {
   line_slider, link_over_a3, link_p, open_page, open_phrase, piece_p, saved_code, summary,
 }
@@ -92,6 +92,24 @@ test "an Escape that closes a menu or the help doesn't let go" {
   }
 
   tab.click("Up a row")
+  tab.press("escape")
+  expect summary(tab) == ""
+}
+
+test "the keys still work after a button has disabled itself" {
+  tab = open_phrase()
+  tab.press_in("Cut", "enter")
+  tab.press("ctrl+v")
+  expect saved_code(tab) == piece_p
+}
+
+test "Escape hides a tooltip first, and then lets go" {
+  tab = open_phrase()
+  tab.hover("Up a row")
+  wait(2s)
+  expect tab.count(css("[role=tooltip]")) == 1
+  tab.press("escape")
+  expect not tab.is_visible(css("[role=tooltip]")) and summary(tab) != ""
   tab.press("escape")
   expect summary(tab) == ""
 }
