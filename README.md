@@ -33,7 +33,8 @@ needs https or localhost. It works only at the top of its site, and needn't work
   would take it all out does nothing.
 - **Let go**, Escape, a new selection, another tool, Undo, Redo and opening a piece let it go, and
   so does any other change to tiles or drips, in any tab. A change of speed doesn't. After that,
-  only Undo brings back what was covered or left out.
+  only Undo brings back what was covered or left out. So an Escape that closes a menu, the help or
+  a tooltip does nothing else.
 - **Delete** removes what's held and uncovers what was beneath, and **Cut** copies it first.
   **Copy** takes all that's held, even past a wall, and the copy lasts until that tab is reloaded.
 - **Paste** lays the copy on the rows where it was copied, from the line's column. **Repeat** lays
@@ -42,6 +43,9 @@ needs https or localhost. It works only at the top of its site, and needn't work
 - A new copy's drips are numbered after the others. It comes without any, and the page says so, if
   With drips is off or they'd make more than 12. Those past a wall count, since they may come back.
 - Each drag, step, Delete, Cut, Paste or Repeat that changes the piece is one step of Undo.
+- By keys, V takes the Select tool to the pool, where Shift and the arrows draw a rectangle. The
+  arrows alone then step it, unless a slider has the focus. On a narrow screen the selection's
+  buttons take the place of the swatches while Select is the tool.
 
 ## The pieces under Open
 
@@ -93,15 +97,33 @@ needs https or localhost. It works only at the top of its site, and needn't work
 - Only tested: a row's frequency in hertz, adding the waves up into samples, and getting those to
   the speakers or a file. Tones fade in and out over 8 ms, so that they don't click.
 
-**Ripples never alter the stored tiles.**
+**While you hold a selection, the piece depends on where it is, and never on how it got there.**
+- Proved: while one is held, the piece has just the tiles and drips that are worked out from it. A
+  move gives the same as it would without the moves before it, and keeps the speed. Back where it
+  began, every tile and drip is as it was. Selecting and letting go don't change the piece.
+- Proved: some of the rectangle is always in the pool, and a move that leaves some there is made in
+  full. A copy comes with all of its drips, after the others, just when they're wanted and have
+  room, and otherwise with none. Deleting a copy that has just been laid gives back the piece.
+- Only tested: how far each drag, step, Paste and Repeat goes, which controls let go, the steps of
+  Undo, what's saved, and the outline and the counts.
+
+**A move changes no tile but where the held ones began and now lie, and no drip that isn't held.**
+- Proved for a rectangle that you've selected. Each held tile that's in the pool lies at its new
+  spot as it was. Each held drip that's in the pool keeps its weight and its place in the order, and
+  its fall shifts with it. A drip that isn't held may still get a lower number, while an earlier one
+  is past a wall.
+- Only tested: the same for a copy that's been pasted or repeated, against a slow model.
+
+**Ripples never alter the stored tiles, or decide what's selected or where it goes.**
 - Proved for the whole page, including handlers that are added later: only the tile tools, laying an
-  offer, Undo, Redo and opening a piece change the tiles. Opening covers an example, a link, and the
-  saved piece, as when another tab has changed it. The Drip tool never lays or lifts a tile, and nor
-  does timing a drip, changing the speed or making the sound. Only one function writes the saved
-  piece.
+  offer, moving, laying or deleting a selection, Undo, Redo and opening a piece change the tiles.
+  Opening covers an example, a link, and the saved piece, as when another tab has changed it. The
+  Drip tool never lays or lifts a tile, and nor does timing a drip, changing the speed or making the
+  sound. Only one function writes the saved piece.
 - That proof stops at state/studio.stet. It covers `adjust`, which makes every change to a drip or
   the speed. It wouldn't notice another function there putting back an earlier copy of the whole
   draft, or calling a new function of rules/draft.stet that isn't a method.
+- Only tested: that the same drags select and move the same tiles under ripples as in still water.
 - Only tested: which button or key does which of those things, that Undo and Redo bring back the
   right version, that a saved piece or a link reads back as it was, and that a copied link is
   refused wherever it's cut. An older link, which begins "#1.", can lose whole drips unnoticed.
@@ -179,14 +201,16 @@ tested, on drips at random spots and by the walls, and on recordings.
 - An offer only fills bare rows, whatever the vowel. So once A3 has been made fuller, Ah, Oh and Oo
   have nothing to add.
 - A tile goes on the spot that would be under the pointer in still water. So paused water settles
-  when you reach in to lay tiles, and comes back when you play, move the line or pick a drip.
+  when you reach in to lay or select tiles, and comes back when you play, move the line or pick a
+  drip.
 
 ## The code
 
 - site/src/rules has the rules, as plain functions with their claims. Start with sightline.stet,
   which is the one place where the water meets the floor. picture.stet runs as Wasm, and
   player.stet on the audio thread. Every change to the piece goes through draft.stet, and the claims
-  at the top of site/src/app.stet say who may change its tiles.
+  at the top of site/src/app.stet say who may change its tiles. selection.stet works out a piece
+  from what's held and where.
 - site/src/state has what the page knows, and site/src/views what it shows. library.stet opens a
   piece, and shelf.stet stores those that were replaced.
 - site/src/rules/proofs has lemmas, and proofs/found has proofs that took Stet a long search.
@@ -196,6 +220,6 @@ tested, on drips at random spots and by the walls, and on recordings.
 To check it, run `stet prove --thorough` and then `stet test --thorough --scripts`.
 
 It uses Stet's look, icons, dialogs, menus, toasts, tooltips, shortcuts and undo. It leaves out
-extra/zoomable and extra/gestures, since they pan on a drag, and here a drag lays tiles. A phone
-gets a switch for larger tiles instead. It leaves out extra/data_table, since the drips are shown
-on a timeline, the kept pieces are items of a menu, and nothing is a table.
+extra/zoomable and extra/gestures, since they pan on a drag, and here a drag lays or moves tiles. A
+phone gets a switch for larger tiles instead. It leaves out extra/data_table, since the drips are
+shown on a timeline, the kept pieces are items of a menu, and nothing is a table.
