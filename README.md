@@ -12,6 +12,7 @@ needs https or localhost. It works only at the top of its site, and needn't work
 ## Using it
 
 - **Play**, and draw with **Tile**, or with **Hold** for a flat tone. A glaze is only a color.
+- Choose a **Scale** and its **Key**, and every tile that you lay is in tune.
 - With **Drip**, click where a drop should land. Drag its marker along the strip over the pool to
   change when it falls. **Still water** lets you compare.
 - The strip under the pool names each column's note. Pick one, and the page outlines tiles that
@@ -19,6 +20,23 @@ needs https or localhost. It works only at the top of its site, and needn't work
 - With **Select**, drag out a rectangle, and then move, transpose, repeat or copy what's in it.
 - Your piece is kept in the browser, even through a crash. **Open** has examples, and the pieces of
   yours that you've replaced. **Share** gives a link or a WAV file, and **?** lists the keys.
+
+## The scale
+
+- In semitones above the key, Major is 0, 2, 4, 5, 7, 9 and 11, Minor is 0, 2, 3, 5, 7, 8 and 10,
+  and Pentatonic is 0, 2, 4, 7 and 9. **Any note** has every row, whatever the key.
+- The page starts with Any note and C, and the choice is that tab's own until it's reloaded. It
+  isn't part of the piece, its link or Undo, and changing it doesn't let go of a selection.
+- The bare floor is dark on the rows outside the scale. The pool's left edge has a mark for each row
+  that's in it, and a brighter one for the key.
+- Tile and Hold lay each tile in the column where you draw, on the scale's nearest row in the pool,
+  or the lower in a tie. The cursor and its caption show that row, and the up and down arrows go
+  from one row of the scale to the next. Erase, Drip and Select reach every row.
+- Suggested tiles are new tiles too, so one that's outside the scale isn't offered. It isn't moved
+  to another row, where it would no longer be an overtone. So a vowel may come out thinner.
+- Tiles that are already laid stay as they are. A selection's moves, Paste, Repeat, Undo, Redo and
+  opening a piece carry old tiles, and take no notice of the scale.
+- By keys, C opens the list of scales and K the list of keys.
 
 ## The selection
 
