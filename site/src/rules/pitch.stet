@@ -13,17 +13,19 @@ pub type Note = Int where lowest_note <= it < row_count
 // Harmonic 1 is the note itself, and harmonic 3 has three times its frequency.
 pub type Harmonic = Int where 1 <= it <= highest_harmonic
 
+// One of the twelve notes in any octave, in semitones above C.
+pub type Letter = Int where 0 <= it < 12
+
 const concert_a_row = 16
 const rows_from_c0 = 41
-const letters: List<Text> = ["C", "C♯", "D", "E♭", "E", "F", "F♯", "G", "A♭", "A", "B♭", "B"]
+pub const letters: List<Text> = ["C", "C♯", "D", "E♭", "E", "F", "F♯", "G", "A♭", "A", "B♭", "B"]
 
 // The frequency of a row in hertz. Ripples bend tones to pitches between the rows.
 pub fn frequency(row: F64) -> F64 { 440.0 * ((row - F64(concert_a_row)) / 12.0).exp2() }
 
-pub fn name_of(note: Note) -> Text {
-  semitones = note + rows_from_c0
-  "{letters[semitones % 12]}{semitones / 12}"
-}
+pub fn letter_of(note: Note) -> Letter { (note + rows_from_c0) % 12 }
+
+pub fn name_of(note: Note) -> Text { "{letters[letter_of(note)]}{(note + rows_from_c0) / 12}" }
 
 // How far above a note each of its harmonics lies, to the nearest row.
 pub table rows_up_to(harmonic: Harmonic) -> Int {
