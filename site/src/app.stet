@@ -19,6 +19,7 @@ import ./views/note_strip { NoteStrip }
 import ./views/offer_form { OfferForm }
 import ./views/playback { Playback }
 import ./views/pool { Caption, PitchScale, Pool }
+import ./views/scale_picker { ScalePicker }
 import ./views/selection_bar { SelectionBar }
 import ./views/timeline { Timeline }
 import ./views/toolbox { Toolbox }
@@ -69,6 +70,7 @@ view Page() {
       <Stage/>
       <SelectionBar/>
       <aside>
+        <ScalePicker/>
         <NotePanel/>
         <DripPanel/>
       </aside>

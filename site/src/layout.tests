@@ -2,6 +2,7 @@
 import test_tabs { BrowserTab, css, open_blank_tab }
 import ./visitor {
   line_slider, link_over_a3, link_p, middle_in_pool, open_example, open_page, pixel_of, saved_code,
+  scale_shown,
 }
 
 with test_tabs
@@ -110,4 +111,17 @@ test "on a phone a row is stepped and dragged over another by touch, with no scr
   expect saved_code(tab) == "1.8.z192h3z61e64z2752."
   swipe(tab, (1.5, 3.5), (1.5, 7.5))
   expect saved_code(tab) == "1.8.z256e64z128h3z2621."
+}
+
+test "on a phone a scale is chosen by touch, with the pool and the selection's buttons in sight" {
+  set_time_limit(2m)
+  tab = select_on_phone(link_p, 11.0)
+  for target in ["Key C", "B", "Scale Any note", "Pentatonic"] {
+    box = tab.bounding_box(target)
+    expect box.y >= 0.0 and box.y + box.height <= 844.0
+    tab.tap(target)
+  }
+
+  expect scale_shown(tab) == "Key B, Scale Pentatonic" and tab.is_enabled("Let go")
+  expect_all_in_sight(tab, 390.0, 844.0)
 }

@@ -129,3 +129,17 @@ pub fn notes_of(tab: BrowserTab) -> List<Text> {
     i => tab.name_of(css(".notes button:nth-of-type({i + 1})")),
   )
 }
+
+pub fn choose_key(tab: BrowserTab, key: Str) {
+  tab.click(css("#key"))
+  tab.click(css("[role=menuitemradio]", text: key))
+}
+
+pub fn choose_scale(tab: BrowserTab, key: Str, mode: Str) {
+  choose_key(tab, key)
+  tab.click(css("#scale"))
+  tab.click(css("[role=menuitemradio]", text: mode))
+}
+
+// What the two menus' buttons say.
+pub fn scale_shown(tab: BrowserTab) -> Text { tab.texts(css("#key, #scale")).join(", ") }

@@ -1,5 +1,6 @@
 // The keyboard's shortcuts.
 import browser
+import widgets/menus
 import widgets/shortcuts { Command }
 import ../rules/mosaic { Brightness, brightest }
 import ./overtones
@@ -8,12 +9,14 @@ import ./studio
 import ./tools { Tool }
 import ./transport
 
-pub type Order = play | rewind | still | tool(Tool) | loudness(Brightness) | undo | redo | help
+pub type Order = play | rewind | still | tool(Tool) | loudness(Brightness) | scale | key | undo | redo | help
 
 pub const commands: List<Command<Order>> = [
   Command { id: Order.play, label: "Play or pause", keys: "space" },
   Command { id: Order.rewind, label: "Back to the start", keys: "0" },
   Command { id: Order.still, label: "Still water", keys: "s" },
+  Command { id: Order.scale, label: "Choose a scale", keys: "c" },
+  Command { id: Order.key, label: "Choose its key", keys: "k" },
   Command { id: Order.undo, label: "Undo", keys: "mod+z" },
   Command { id: Order.redo, label: "Redo", keys: "mod+shift+z" },
   Command { id: Order.help, label: "Help", keys: "?" },
@@ -102,6 +105,8 @@ pub fn obey(order: Order) {
     :still => transport.set_stilled(not transport.is_stilled)
     :tool(tool) => tools.choose(tool)
     :loudness(brightness) => tools.choose_brightness(brightness)
+    :scale => menus.open_menu("scale")
+    :key => menus.open_menu("key")
     :undo => studio.step_back()
     :redo => studio.step_forward()
     :help => @is_help_open = true

@@ -1,0 +1,100 @@
+// Choosing a scale, and what that leaves alone.
+import test_tabs { css }
+import ./visitor {
+  choose_key, choose_scale, click_times, copied_code, download_samples, drag_through, notes_of,
+  open_and_select, open_example, open_page, saved_code, scale_shown, summary,
+}
+import ./rules/piece_code
+
+with test_tabs
+
+// C♯4 in columns 1 to 3.
+const link = "/#2.8..z512e3z2557"
+const piece = "1.8.z512e3z2557."
+
+test "there are twelve keys and four scales, and the page starts with C and Any note" {
+  tab = open_page()
+  expect scale_shown(tab) == "Key C, Scale Any note"
+  tab.click("Key C")
+  expect tab.texts(css("[role=menuitemradio]")).join(" ") == "C C♯ D E♭ E F F♯ G A♭ A B♭ B"
+  tab.click("B♭")
+  tab.click("Scale Any note")
+  expect tab.texts(css("[role=menuitemradio]")) == ["Any note", "Major", "Minor", "Pentatonic"]
+  expect tab.texts(css("[role=menuitemradio][aria-checked=true]")) == ["Any note"]
+  tab.click("Minor")
+  expect scale_shown(tab) == "Key B♭, Scale Minor" and tab.is_disabled("Undo")
+}
+
+test "a scale leaves the piece, its link and its sound as they were" {
+  set_time_limit(2m)
+  tab = open_page(link)
+  sound = download_samples(tab)
+  choose_scale(tab, "C", "Major")
+  expect saved_code(tab) == piece and "/#{copied_code(tab)}" == link
+  expect download_samples(tab) == sound and tab.downloads().size == 2
+  expect notes_of(tab) == ["C♯4 in columns 1 to 3"]
+}
+
+test "a selection outlasts a change of key, and carries its tiles outside the scale" {
+  set_time_limit(2m)
+  tab = open_page(link)
+  choose_scale(tab, "C", "Major")
+  tab.click("Select")
+  drag_through(tab, [(0, 8), (3, 8)])
+  choose_key(tab, "G")
+  expect summary(tab) == "Columns 1 to 4, C♯4: 3 tiles and 0 drips."
+  tab.press("r")
+  tab.press("up")
+  tab.click("Up a row")
+  expect saved_code(tab) == "1.8.z512e3z129e3z2425."
+  expect notes_of(tab) == ["C♯4 in columns 1 to 3", "E♭4 in columns 5 to 7"]
+  click_times(tab, "Undo", 3)
+  expect saved_code(tab) == piece and scale_shown(tab) == "Key G, Scale Major"
+  click_times(tab, "Redo", 3)
+  expect saved_code(tab) == "1.8.z512e3z129e3z2425."
+}
+
+test "a drag and Paste carry tiles outside the scale too" {
+  set_time_limit(2m)
+  tab = open_and_select(link, (0, 8), (2, 8))
+  choose_scale(tab, "C", "Major")
+  tab.click("Copy")
+  drag_through(tab, [(1, 8), (5, 10)])
+  tab.press("0")
+  tab.click("Paste")
+  expect saved_code(tab) == "1.8.z512e3z129e3z2425."
+}
+
+test "the choice outlasts opening a piece, but not a reload, and is one tab's own" {
+  set_time_limit(2m)
+  tab = open_page()
+  choose_scale(tab, "A", "Minor")
+  open_example(tab, "Five vowels")
+  code = copied_code(tab)
+  expect piece_code.parse(code)?.mosaic.tile_count() == 347
+  expect scale_shown(tab) == "Key A, Scale Minor"
+  expect scale_shown(open_page()) == "Key C, Scale Any note"
+  tab.reload()
+  expect copied_code(tab) == code and scale_shown(tab) == "Key C, Scale Any note"
+}
+
+test "keys choose a scale without moving a selection or letting it go" {
+  tab = open_and_select(link, (0, 8), (3, 8))
+  for key in ["k", "e", "down", "enter", "c", "end", "up", "enter", "k", "d", "escape"] {
+    tab.press(key)
+  }
+
+  expect scale_shown(tab) == "Key E, Scale Minor" and saved_code(tab) == piece
+  expect summary(tab) == "Columns 1 to 4, C♯4: 3 tiles and 0 drips."
+  expect tab.is_focused(css(".pool"))
+}
+
+test "Tab reaches the menus, which leave the page its shortcuts once they've closed" {
+  tab = open_and_select(link, (0, 8), (3, 8))
+  tab.focus("Delete")
+  for key in ["tab", "down", "g", "enter", "tab", "space", "p", "enter"] { tab.press(key) }
+  expect scale_shown(tab) == "Key G, Scale Pentatonic" and saved_code(tab) == piece
+  expect summary(tab) != ""
+  tab.press("e")
+  expect tab.attribute("Erase", "aria-pressed") == "true"
+}
