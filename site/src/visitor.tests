@@ -1,6 +1,8 @@
 // Helpers that use the page, and read it, as a person would.
 import test_tabs { BrowserTab, css, open_tab, wait }
 import ./rules/ear { samples_of }
+import ./rules/piece_code
+import ./rules/pitch { name_of }
 
 pub const line_slider = "Scanning line's column"
 
@@ -143,3 +145,16 @@ pub fn choose_scale(tab: BrowserTab, key: Str, mode: Str) {
 
 // What the two menus' buttons say.
 pub fn scale_shown(tab: BrowserTab) -> Text { tab.texts(css("#key, #scale")).join(", ") }
+
+// The rows that have tiles in the saved piece, for each column that has any, as in "3: C4 E4".
+pub fn tiles_saved(tab: BrowserTab) -> List<Text> {
+  piece = piece_code.parse(saved_code(tab)) else panic("no piece is saved")
+  var found = List<Text>()
+  for index, column in piece.mosaic.columns {
+    var names = List<Text>()
+    for row in 0..48 { if column[row] is not none { names.push(name_of(row)) } }
+    if not names.is_empty() { found.push("{index + 1}: {names.join(" ")}") }
+  }
+
+  found
+}

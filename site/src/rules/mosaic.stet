@@ -1,5 +1,6 @@
 // The tiles on the floor of the pool.
 import ./pitch { Row, row_count }
+import ./scale { Scale }
 
 pub const column_count = 64
 pub const brightest = 5
@@ -17,6 +18,13 @@ pub data Spot { column: ColumnIndex, row: Row }
 
 pub fn Spot.nearest(column: Int, row: Int) -> Spot {
   Spot { column: column.clamp(0, column_count - 1), row: row.clamp(0, row_count - 1) }
+}
+
+// Where a tile goes that's drawn here.
+pub fn Spot.in_scale(self, scale: Scale) -> Spot {
+  claim result.column == @column and result.row == scale.nearest(@row)
+
+  Spot { column: @column, row: scale.nearest(@row) }
 }
 
 // A column from the bottom up, with none where the floor is bare.
@@ -68,6 +76,12 @@ pub fn Mosaic.set(edit self, spot: Spot, tile: Tile?) {
   }
 
   @columns[spot.column][spot.row] = tile
+}
+
+// Lays a tile for each spot of a stroke, on the scale's nearest row. With none, it lifts the tiles
+// on those very spots.
+pub fn Mosaic.draw(edit self, spots: [Spot], tile: Tile?, scale: Scale) {
+  for spot in spots { @set(if tile is none { spot } else { spot.in_scale(scale) }, tile) }
 }
 
 pub fn Mosaic.set_column(edit self, index: ColumnIndex, take column: Column) {

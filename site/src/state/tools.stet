@@ -1,11 +1,13 @@
 // The tool in the artist's hand, and what it does to the pool.
 import ../rules/mosaic { Brightness, Glaze, Spot, Tile, column_count, spots_between }
-import ../rules/pitch { row_count }
+import ../rules/pitch { Row, row_count }
+import ../rules/scale { every_row }
 import ./drips
 import ./overtones
 import ./selecting
 import ./studio
 import ./transport
+import ./tuning
 
 pub table Tool | label: Str | shortcut: Literal | hint: Str {
   tile         | "Tile"     | "t"               | "Drag to lay tiles. Higher rows are higher tones, and brighter tiles are louder."
@@ -20,7 +22,13 @@ pub var brush = Tile { brightness: 5, glaze: :gold }
 
 // The spot that the pointer or the arrow keys are on. It's a place on the floor whatever the water
 // is doing, so that a ripple never decides where a tile goes.
-pub var cursor: Spot? = none
+var pointed: Spot? = none
+
+// The rows that the tool reaches.
+live reach = if @tool is :tile | :hold { tuning.scale } else { every_row }
+
+// The spot that the tool would act on.
+pub live cursor = @pointed?.in_scale(@reach)
 
 // The last spot of the stroke that's under way.
 var stroke: Spot? = none
@@ -62,7 +70,7 @@ pub fn move_to(column: Int, row: Int) {
   claim if old @tool == :drip { lay never called and selecting.drag_to never called }
 
   spot = Spot.nearest(column, row)
-  @cursor = spot
+  @pointed = spot
   if @tool != :drip { transport.settle() }
   last = @stroke else return
   match @tool {
@@ -75,9 +83,10 @@ pub fn move_to(column: Int, row: Int) {
 }
 
 fn lay(from: Spot, to: Spot, tile: Tile?) {
-  studio.adjust_tiles(piece => for spot in spots_between(from, to) { piece.mosaic.set(spot, tile) })
+  scale = tuning.scale
+  studio.adjust_tiles(piece => piece.mosaic.draw(spots_between(from, to), tile, scale))
   @stroke = to
-  @cursor = to
+  @pointed = to
   overtones.examine(to.column)
 }
 
@@ -92,26 +101,37 @@ pub fn release() {
   studio.finish_gesture()
 }
 
-pub fn leave() { @cursor = none }
+pub fn leave() { @pointed = none }
 
-// Where the arrow keys start from.
 const middle = Spot { column: column_count / 2, row: row_count / 2 }
+
+// Where the arrow keys and Enter start from.
+fn start_of_keys() -> Spot { @cursor else middle.in_scale(@reach) }
 
 // Moves the cursor by a spot, and with `is_dragging` uses the tool on the way.
 pub fn nudge(right: Int, up: Int, is_dragging: Bool) {
-  from = @cursor else middle
+  from = start_of_keys()
   if is_dragging and @tool == :select {
     to = Spot.nearest(from.column + right, from.row + up)
-    @cursor = to
+    @pointed = to
     return selecting.stretch(from, to)
   }
 
   if is_dragging { press(from) }
-  move_to(from.column + right, from.row + up)
+  move_to(from.column + right, next_row(from.row, up))
   if is_dragging { release() }
 }
 
+// The cursor stays where it is if the tool reaches no further row that way.
+fn next_row(row: Row, up: Int) -> Row {
+  match up {
+    1 => @reach.above(row) else row
+    -1 => @reach.below(row) else row
+    else => row
+  }
+}
+
 pub fn press_at_cursor() {
-  press(@cursor else middle)
+  press(start_of_keys())
   release()
 }
