@@ -1,6 +1,9 @@
 // Offered tiles. The first note of the opening piece is F3, on rows 0, 12 and 19 of six columns.
 import test_tabs { BrowserTab, css, wait }
-import ./visitor { brightness_of, brightness_seen, drag_through, open_page, pitches_on_line }
+import ./visitor {
+  brightness_of, brightness_seen, choose_scale, drag_through, notes_of, open_page, pitches_on_line,
+  tiles_saved,
+}
 
 with test_tabs
 
@@ -105,4 +108,25 @@ test "the button lays as many tiles as it says, and just where they were outline
     "Whole note" => 1
     else => 2
   }
+}
+
+test "while a scale is chosen, only the overtones that are in it are outlined, counted and laid" {
+  set_time_limit(2m)
+
+  // A3 is in column 1. Its fifth harmonic is C♯6, on row 32.
+  tab = open_page("/#2.8..z256ez2815")
+  tab.click("A3 in column 1")
+  wait(500ms)
+  expect is_outlined(tab, 0, 32) and tab.is_visible("Lay 7 suggested tiles")
+  choose_scale(tab, "C", "Major")
+  expect [28, 31, 32, 33].map(row => is_outlined(tab, 0, row)) == [true, false, false, false]
+  expect tab.texts(css(".rung:has(.offered)")) == ["2", "3", "4", "6", "7", "8"]
+  tab.click("Lay 6 suggested tiles")
+  expect tiles_saved(tab) == ["1: A3 A4 E5 A5 E6 G6 A6"] and notes_of(tab) == ["A3 in column 1"]
+  expect tab.is_disabled("Nothing more in this scale")
+
+  choose_scale(tab, "A", "Major")
+  tab.click("Lay 1 suggested tile")
+  expect tiles_saved(tab) == ["1: A3 A4 E5 A5 C♯6 E6 G6 A6"]
+  expect tab.is_disabled("Nothing more to add")
 }

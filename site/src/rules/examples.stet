@@ -3,6 +3,7 @@ import ./mosaic { Brightness, Glaze, Mosaic, Spot, Tile }
 import ./offer { Style }
 import ./piece { Piece }
 import ./pitch { Harmonic, Row, row_of }
+import ./scale { every_row }
 import ./water { Drip, Weight }
 
 pub table Example | title: Str        | about: Str {
@@ -93,7 +94,7 @@ fn five_vowels() -> Piece {
   for i, (style, glaze, row) in verses {
     (start, end) = (i * 10, if i == 5 { 63 } else { i * 10 + 9 })
     hold(edit piece.mosaic, row, start, end, Tile { brightness: 5, glaze })
-    piece.take_offers(start, end, style)
+    piece.take_offers(start, end, style, every_row)
   }
 
   piece.speed = 9

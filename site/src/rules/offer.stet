@@ -2,6 +2,7 @@
 import ./harmony { harmonics, lit_harmonics, note_of }
 import ./mosaic { Brightness, Column, Mosaic, Spot, Tile, column_count, lit_count }
 import ./pitch { Harmonic, Note, Row, frequency, is_nearest, row_count, row_of, rows_up_to }
+import ./scale { Scale }
 
 // A vowel is two bands of overtones that the mouth makes louder, which are called formants. These
 // are their middles in hertz, for a high voice.
@@ -59,18 +60,19 @@ pub spec fn is_rising(suggestions: [Suggestion]) -> Bool {
   }
 }
 
-// The tiles that a style asks for on bare rows, in the glaze of the note's brightest tile.
-fn wanted_tiles(column: Column, note: Note, style: Style) -> List<Suggestion> {
+// The tiles that a style asks for on bare rows, in the glaze of the note's brightest tile. One
+// that's outside the scale is left out, since on any other row it wouldn't be an overtone.
+fn wanted_tiles(column: Column, note: Note, style: Style, scale: Scale) -> List<Suggestion> {
   claim every it in result {
-    is_nearest(it.row - note, it.harmonic) and column[it.row] is none
+    is_nearest(it.row - note, it.harmonic) and column[it.row] is none and scale.has(it.row)
   }
 
   claim is_rising(result)
 
-  // Fuller asks for each of the first eight harmonics that's bare and in the pool.
+  // Fuller asks for each of the first eight harmonics that's bare, in the pool and in the scale.
   claim if style == :fuller and note_of(column) == note {
     every harmonic in 1..=8 {
-      if row_of(note, harmonic) is some(row) and column[row] is none {
+      if row_of(note, harmonic) is some(row) and column[row] is none and scale.has(row) {
         any it in result { it.row == row }
       }
     }
@@ -85,7 +87,7 @@ fn wanted_tiles(column: Column, note: Note, style: Style) -> List<Suggestion> {
 
     invariant if style == :fuller {
       every tried in 1..=min(done, 8) {
-        if row_of(note, tried) is some(row) and column[row] is none {
+        if row_of(note, tried) is some(row) and column[row] is none and scale.has(row) {
           any it in wanted { it.row == row }
         }
       }
@@ -93,7 +95,7 @@ fn wanted_tiles(column: Column, note: Note, style: Style) -> List<Suggestion> {
 
     row = row_of(note, harmonic) else continue
     dimming = dimming_of(note, harmonic, style)
-    if column[row] is not none or dimming > most_dimming { continue }
+    if column[row] is not none or not scale.has(row) or dimming > most_dimming { continue }
     tile = Tile { brightness: max(lead.brightness - dimming, 1), glaze: lead.glaze }
     wanted.push(Suggestion { harmonic, row, tile })
   }
@@ -131,13 +133,15 @@ spec fn under(row: Row, suggestions: [Suggestion]) -> [Suggestion] {
   suggestions.filter(it => it.row < row)
 }
 
-pub fn offer_for(column: Column, style: Style) -> List<Suggestion> {
+pub fn offer_for(column: Column, style: Style, scale: Scale) -> List<Suggestion> {
   claim never panics
 
   // Suggested tiles lie on the rows nearest whole multiples of the detected note.
   claim every it in result {
     note_of(column) is some(note) and is_nearest(it.row - note, it.harmonic)
   }
+
+  claim every it in result { scale.has(it.row) }
 
   // Taking an offer never covers a tile of the artist's, or turns the note into another.
   claim every it in result { column[it.row] is none }
@@ -146,14 +150,14 @@ pub fn offer_for(column: Column, style: Style) -> List<Suggestion> {
 
   // A tile that the style asks for is left out only if it would have changed the note.
   claim if note_of(column) is some(note) {
-    every it in wanted_tiles(column, note, style) {
+    every it in wanted_tiles(column, note, style, scale) {
       result.has(it) or note_of(with_tiles(column, under(it.row, result) + [it])) != note
     }
   }
 
   note = note_of(column) else return []
   var offer = List<Suggestion>()
-  wanted = wanted_tiles(column, note, style)
+  wanted = wanted_tiles(column, note, style, scale)
   for done, suggestion in wanted {
     invariant every it in offer {
       every later in done..wanted.size { it.row < wanted[later].row }
@@ -178,25 +182,32 @@ pub fn offer_for(column: Column, style: Style) -> List<Suggestion> {
 pub data OfferedTile { spot: Spot, tile: Tile }
 
 // What's offered for the columns from `start` up to but not including `end`.
-pub fn offers_between(mosaic: Mosaic, start: Int, end: Int, style: Style) -> List<OfferedTile> {
+pub fn offers_between(
+  mosaic: Mosaic,
+  start: Int,
+  end: Int,
+  style: Style,
+  scale: Scale,
+) -> List<OfferedTile> {
   require 0 <= start <= end <= column_count
-  claim result.size == mosaic.columns[start..end].sum(column => offer_for(column, style).size)
+  claim result.size
+    == mosaic.columns[start..end].sum(column => offer_for(column, style, scale).size)
   claim every it in result {
     start <= it.spot.column < end
-      and any suggestion in offer_for(mosaic.columns[it.spot.column], style) {
+      and any suggestion in offer_for(mosaic.columns[it.spot.column], style, scale) {
         suggestion.row == it.spot.row and suggestion.tile == it.tile
       }
   }
 
   claim every column in start..end {
-    every it in offer_for(mosaic.columns[column], style) {
+    every it in offer_for(mosaic.columns[column], style, scale) {
       result.has(OfferedTile { spot: Spot { column, row: it.row }, tile: it.tile })
     }
   }
 
   var offered = List<OfferedTile>()
   for column in start..end {
-    for it in offer_for(mosaic.columns[column], style) {
+    for it in offer_for(mosaic.columns[column], style, scale) {
       offered.push(OfferedTile { spot: Spot { column, row: it.row }, tile: it.tile })
     }
   }

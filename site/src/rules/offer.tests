@@ -1,8 +1,9 @@
 import ./columns { bright_rows, column_of }
 import ./mosaic { Glaze }
+import ./scale { every_row }
 
-fn offered(column: Column, style: Style) -> List<(Int, Int)> {
-  offer_for(column, style).map(it => (Int(it.row), Int(it.tile.brightness)))
+fn offered(column: Column, style: Style, within: Scale = every_row) -> List<(Int, Int)> {
+  offer_for(column, style, within).map(it => (Int(it.row), Int(it.tile.brightness)))
 }
 
 test "a lone A3 is offered its next seven harmonics, growing dimmer" {
@@ -40,9 +41,9 @@ test "any lone tile with room for an overtone is offered one, and only once" (
 ) {
   column = column_of([(each(0..36), brightness)])
   style = each(Style.fuller, Style.ah, Style.eh, Style.ee, Style.oh, Style.oo)
-  offer = offer_for(column, style)
+  offer = offer_for(column, style, every_row)
   expect not offer.is_empty() and offer.all(it => it.tile.brightness <= brightness)
-  expect offer_for(with_tiles(column, offer), style).is_empty()
+  expect offer_for(with_tiles(column, offer), style, every_row).is_empty()
 }
 
 test "every vowel has its own rows" {
@@ -56,7 +57,25 @@ test "an offer takes after the note's brightest tile, and not a stray one" (glaz
   var column = column_of([(4, 3), (23, 3)])
   column[16] = Tile { brightness: 4, glaze }
   column[10] = Tile { brightness: 5, glaze: :lilac }
-  offer = offer_for(column, :fuller)
+  offer = offer_for(column, :fuller, every_row)
   expect offer.map(it => Int(it.tile.brightness)) == [2, 2, 1, 1, 1]
   expect offer.all(it => it.tile.glaze == glaze)
+}
+
+test "an overtone that's outside the scale is left out, and the others are as they were" {
+  // The fifth harmonic of A3 is C♯6, on row 32, and the seventh is G6, on row 38.
+  expect offered(bright_rows([4]), :fuller, within: Scale { mode: :minor, key: 9 })
+    == [(16, 4), (23, 3), (28, 3), (35, 2), (38, 2), (40, 2)]
+  expect offered(bright_rows([4]), :fuller, within: Scale { mode: :major, key: 9 })
+    == [(16, 4), (23, 3), (28, 3), (32, 3), (35, 2), (40, 2)]
+}
+
+test "a lone tile is offered just those of its usual tiles that are in the scale" (
+  row: Row,
+  style: Style,
+  within: Scale,
+) {
+  column = bright_rows([row])
+  expect offer_for(column, style, within)
+    == offer_for(column, style, every_row).filter(it => within.has(it.row))
 }

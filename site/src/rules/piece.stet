@@ -2,6 +2,7 @@
 import ./harmony { note_of }
 import ./mosaic { Mosaic, Spot, Tile, column_count }
 import ./offer { Style, offer_for, offers_between, with_tiles }
+import ./scale { Scale }
 import ./water { Drip }
 
 pub const most_drips = 12
@@ -77,15 +78,15 @@ pub fn Piece.set_drips(edit self, take drips: List<Drip>) {
 }
 
 // Lays the tiles that are offered for the columns from `start` up to but not including `end`.
-pub fn Piece.take_offers(edit self, start: Int, end: Int, style: Style) {
+pub fn Piece.take_offers(edit self, start: Int, end: Int, style: Style, scale: Scale) {
   require 0 <= start <= end <= column_count
   claim every i, column in old @mosaic.columns {
     @mosaic.columns[i]
-      == if start <= i < end { with_tiles(column, offer_for(column, style)) } else { column }
+      == if start <= i < end { with_tiles(column, offer_for(column, style, scale)) } else { column }
   }
 
   // It lays just the tiles that were outlined, each on a bare spot, and as many as were counted.
-  spec offered = offers_between(old @mosaic, start, end, style)
+  spec offered = offers_between(old @mosaic, start, end, style, scale)
   claim every it in offered {
     (old @mosaic).tile_at(it.spot) is none and @mosaic.tile_at(it.spot) == it.tile
   }
@@ -100,17 +101,19 @@ pub fn Piece.take_offers(edit self, start: Int, end: Int, style: Style) {
   for i in start..end {
     invariant @mosaic.tile_count()
       == (old @mosaic).tile_count()
-        + (old @mosaic).columns[start..i].sum(column => offer_for(column, style).size)
+        + (old @mosaic).columns[start..i].sum(column => offer_for(column, style, scale).size)
 
     column = @mosaic.columns[i]
-    @mosaic.set_column(i, with_tiles(column, offer_for(column, style)))
+    @mosaic.set_column(i, with_tiles(column, offer_for(column, style, scale)))
   }
 
   // A spot that changed was suggested for its column, and so it's among those offered.
   prove every spot: Spot {
     if @mosaic.tile_at(spot) != (old @mosaic).tile_at(spot) {
       start <= spot.column < end
-        and any it in offer_for((old @mosaic).columns[spot.column], style) { it.row == spot.row }
+        and any it in offer_for((old @mosaic).columns[spot.column], style, scale) {
+          it.row == spot.row
+        }
     }
   }
 }

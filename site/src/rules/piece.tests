@@ -1,3 +1,5 @@
+import ./scale { every_row }
+
 const drip = Drip { spot: Spot { column: 1, row: 2 }, falls_at: 3, weight: :light }
 
 test "the thirteenth drip is refused until one is removed" {
@@ -16,7 +18,7 @@ test "offers are taken only in the columns that were asked for" {
     piece.mosaic.set(Spot { column, row: 4 }, Tile { brightness: 5, glaze: :jade })
   }
 
-  piece.take_offers(1, 3, :fuller)
+  piece.take_offers(1, 3, :fuller, every_row)
   expect piece.mosaic.columns[..4].map(column => column.count(it => it is not none)) == [1, 8, 8, 1]
   expect piece.mosaic.tile_at(Spot { column: 2, row: 16 }) == Tile { brightness: 4, glaze: :jade }
 }

@@ -1,8 +1,10 @@
 // The tiles that are on offer for the examined note.
 import ../rules/mosaic { column_count }
 import ../rules/offer { Style, offer_for, offers_between }
+import ../rules/scale { every_row }
 import ./overtones
 import ./studio
+import ./tuning
 
 pub table Scope | label: Str {
   column        | "Column"
@@ -20,8 +22,13 @@ live span = match @scope {
   :pool => (0, column_count)
 }
 
-pub live in_column = offer_for(overtones.column, @style)
-pub live tiles = offers_between(studio.piece.mosaic, @span.0, @span.1, @style)
+pub live in_column = offer_for(overtones.column, @style, tuning.scale)
+pub live tiles = offers_between(studio.piece.mosaic, @span.0, @span.1, @style, tuning.scale)
+
+// Whether there'd be something to offer, but for the scale.
+pub live is_all_outside_scale = @tiles.is_empty()
+  and tuning.scale.mode != :any_note
+  and not offers_between(studio.piece.mosaic, @span.0, @span.1, @style, every_row).is_empty()
 
 pub fn choose_style(chosen: Style) { @style = chosen }
 
@@ -31,7 +38,7 @@ pub fn set_outlined(is_on: Bool) { @is_outlined = is_on }
 
 pub fn accept() {
   (start, end) = @span
-  chosen = @style
-  studio.change_tiles(piece => piece.take_offers(start, end, chosen))
+  (chosen, scale) = (@style, tuning.scale)
+  studio.change_tiles(piece => piece.take_offers(start, end, chosen, scale))
   overtones.examine(overtones.examined)
 }

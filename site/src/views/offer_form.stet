@@ -28,6 +28,8 @@ pub view OfferForm() {
   <button class="accept" disabled={offers.tiles.is_empty()} on.click={offers.accept()}>
     if not offers.tiles.is_empty() {
       "Lay {offers.tiles.size.with_noun("suggested tile", "suggested tiles")}"
+    } else if offers.is_all_outside_scale {
+      "Nothing more in this scale"
     } else if overtones.note is none {
       "No note to add to"
     } else {
