@@ -77,7 +77,7 @@ aside { display: grid; gap: 0.75rem; margin-inline-start: 0.5rem; }
 .panel .segmented [aria-pressed=true] { background: #1f6275; color: #fff; }
 
 /* On a laptop's screen the panels close up, so that both fit, even if it's a touch screen. */
-@media (width >= 60rem) and (height < 46rem) {
+@media (width >= 60rem) and (height < 49rem) {
   .app > header { padding-block: 0.4rem; }
   aside { gap: 0.5rem; }
   .panel { gap: 0.35rem; padding-block: 0.4rem 0.6rem; }
@@ -96,7 +96,7 @@ aside { display: grid; gap: 0.75rem; margin-inline-start: 0.5rem; }
   main { grid-template: none / minmax(0, 1fr); row-gap: 0.75rem; padding: 0 0.5rem 1rem; }
   .window { order: -1; }
   .stage { grid-template-columns: 1.5rem minmax(0, 1fr); padding-inline-end: 0.4rem; }
-  aside { grid-template-columns: repeat(auto-fit, minmax(min(18rem, 100%), 1fr)); align-items: start; margin: 0; }
+  aside { grid-template-columns: repeat(auto-fit, minmax(clamp(40%, 18rem, 100%), 1fr)); align-items: start; margin: 0; }
 }
 
 @media (width < 40rem) {

@@ -60,7 +60,10 @@ test "at 1280 by 650 the page doesn't scroll, and the pool stays put when someth
   tab.set_frame_rate(10)
   open_example(tab, each("Koi pond", "Rain on a chord"))
   pool = tab.bounding_box(css(".pool"))
-  for control in ["Tile", "Drip", "Select", "Select all", "Up an octave", "Up an octave"] {
+  for control in [
+    "Tile", "Drip", "Select", "Select all", "Up an octave", "Up an octave", "Scale Any note",
+    "Pentatonic",
+  ] {
     tab.click(control)
     expect page_height(tab) <= 650.0 and not tab.overflows_horizontally(css("html"))
     expect tab.bounding_box(css(".pool")) == pool

@@ -1,8 +1,9 @@
 // Choosing a scale, and what that leaves alone.
-import test_tabs { css }
+import test_tabs { BrowserTab, css, wait }
 import ./visitor {
-  choose_key, choose_scale, click_times, copied_code, download_samples, drag_through, notes_of,
-  open_and_select, open_example, open_page, saved_code, scale_shown, summary,
+  brightness_of, choose_key, choose_scale, click_times, copied_code, download_samples, drag_through,
+  middle_in_pool, notes_of, pixel_of, open_and_select, open_example, open_page, saved_code,
+  scale_shown, summary,
 }
 import ./rules/piece_code
 
@@ -97,4 +98,33 @@ test "Tab reaches the menus, which leave the page its shortcuts once they've clo
   expect summary(tab) != ""
   tab.press("e")
   expect tab.attribute("Erase", "aria-pressed") == "true"
+}
+
+// The rows from C4 to B4 whose bare floor hasn't been darkened.
+fn light_rows(tab: BrowserTab) -> List<Int> {
+  wait(500ms)
+  List.filled_by(12, i => 7 + i).filter(row => {
+    (x, y) = pixel_of(tab, 10.5, F64(row) + 0.5)
+    tab.color_at(css("canvas"), x, y).b > 35
+  })
+}
+
+test "the floor and the pool's edge show the scale's rows, and old tiles are as bright as ever" {
+  set_time_limit(2m)
+  tab = open_page(link)
+  expect light_rows(tab).size == 12 and tab.count(css(".pitches i")) == 0
+  choose_scale(tab, "G", "Pentatonic")
+  expect light_rows(tab) == [9, 11, 14, 16, 18] and brightness_of(tab, 0, 8) == 5
+  expect tab.count(css(".pitches i")) == 20 and tab.count(css(".pitches .key")) == 4
+  expect [1, 2, 3, 4, 5, 20].map(n => middle_in_pool(tab, css(".pitches i:nth-of-type({n})")).1)
+    == [2.5, 4.5, 6.5, 9.5, 11.5, 47.5]
+  expect tab.count(css(".pitches i:nth-of-type(5n+1).key")) == 4
+  choose_scale(tab, "G", "Any note")
+  expect light_rows(tab).size == 12 and tab.count(css(".pitches i")) == 0
+}
+
+test "the help explains the scale, and lists its keys" {
+  tab = open_page()
+  tab.press("?")
+  expect ["Keep to a scale", "Choose a scale", "Choose its key"].all(text => tab.is_visible(text))
 }

@@ -152,7 +152,10 @@ pub fn tiles_saved(tab: BrowserTab) -> List<Text> {
   var found = List<Text>()
   for index, column in piece.mosaic.columns {
     var names = List<Text>()
-    for row in 0..48 { if column[row] is not none { names.push(name_of(row)) } }
+    for row in 0..48 {
+      if column[row] is not none { names.push(name_of(row)) }
+    }
+
     if not names.is_empty() { found.push("{index + 1}: {names.join(" ")}") }
   }
 

@@ -81,7 +81,9 @@ pub fn Mosaic.set(edit self, spot: Spot, tile: Tile?) {
 // Lays a tile for each spot of a stroke, on the scale's nearest row. With none, it lifts the tiles
 // on those very spots.
 pub fn Mosaic.draw(edit self, spots: [Spot], tile: Tile?, scale: Scale) {
-  for spot in spots { @set(if tile is none { spot } else { spot.in_scale(scale) }, tile) }
+  for spot in spots {
+    @set(if tile is none { spot } else { spot.in_scale(scale) }, tile)
+  }
 }
 
 pub fn Mosaic.set_column(edit self, index: ColumnIndex, take column: Column) {

@@ -9,7 +9,17 @@ import ./studio
 import ./tools { Tool }
 import ./transport
 
-pub type Order = play | rewind | still | tool(Tool) | loudness(Brightness) | scale | key | undo | redo | help
+pub type Order =
+  | play
+  | rewind
+  | still
+  | tool(Tool)
+  | loudness(Brightness)
+  | scale
+  | key
+  | undo
+  | redo
+  | help
 
 pub const commands: List<Command<Order>> = [
   Command { id: Order.play, label: "Play or pause", keys: "space" },

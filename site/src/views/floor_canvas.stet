@@ -9,11 +9,12 @@ import ../state/offers
 import ../state/studio
 import ../state/tools
 import ../state/transport
+import ../state/tuning
 
 pub view FloorCanvas() {
   // Outlines would flicker about during a stroke, as each new tile changes the note.
   live outlines = if offers.is_outlined and not tools.is_in_stroke { offers.tiles } else { [] }
-  live floor = Floor.of(studio.piece.mosaic, outlines: @outlines)
+  live floor = Floor.of(studio.piece.mosaic, outlines: @outlines, scale: tuning.scale)
 
   // A moving picture has to be quick, and a resting one sharp.
   live pixels_per_tile = if transport.is_moving { 12 } else { 20 }

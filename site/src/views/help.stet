@@ -15,6 +15,10 @@ pub view Help() {
         <p>
           "Each row is one pure tone, a semitone above the row under it. A brighter tile is louder, and its glaze is only for looks. The white line plays whatever it crosses."
         </p>
+        <h3>"Keep to a scale"</h3>
+        <p>
+          "Choose a key and a scale, and the floor darkens on the rows outside it. Tile and Hold then lay each tile on the scale's nearest row, and only overtones in the scale are suggested. Tiles that you've already laid stay as they are, even when you move or copy them. Any note frees every row."
+        </p>
         <h3>"Send ripples"</h3>
         <p>
           "A drip has a place in the pool, and a time on the strip above it. The line plays the floor as you see it through the water, so a tone that looks bent sounds bent. Your tiles stay where they are."
@@ -29,7 +33,7 @@ pub view Help() {
         </p>
         <h3>"Without a mouse"</h3>
         <p>
-          "In the pool, the arrow keys move and Enter uses the tool. Hold Shift to drag, or with Select to draw a rectangle. While something is selected, the arrow keys move that."
+          "In the pool, the arrow keys move and Enter uses the tool. Hold Shift to drag, or with Select to draw a rectangle. While something is selected, the arrow keys move that. K and C open the keys and the scales, where the arrows and Enter choose."
         </p>
       </div>
       <shortcuts.Sheet commands={keys.commands}/>

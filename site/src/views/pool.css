@@ -23,6 +23,8 @@
 
 .pitches { grid-column: 1; position: relative; font-size: 0.7rem; color: var(--muted-foreground); }
 .pitches span { position: absolute; right: 0.5rem; line-height: 1; translate: 0 50%; }
+.pitches i { position: absolute; right: 2px; width: 4px; height: 1.6%; translate: 0 50%; background: #3d8ea3; }
+.pitches .key { background: #f2fdff; }
 
 .cursor { fill: none; stroke: #fff; stroke-width: 0.12; }
 .cursor .row-guide { fill: #fff; stroke: none; opacity: 0.06; }
@@ -50,7 +52,8 @@
 @media (width < 60rem) {
   .caption { margin-inline-start: 1.5rem; }
   .pitches { font-size: 0.6rem; }
-  .pitches span { right: 0.3rem; }
+  .pitches span { right: 0.4rem; }
+  .pitches i { width: 3px; }
 }
 
 @media (width < 40rem) {

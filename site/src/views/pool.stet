@@ -1,12 +1,13 @@
 // The pool: what's drawn over its picture, and how the pointer and the keys work in it.
 import ../rules/area { Area }
 import ../rules/mosaic { Spot, column_count }
-import ../rules/pitch { frequency, name_of, row_count }
+import ../rules/pitch { frequency, letter_of, name_of, row_count }
 import ../rules/sightline { tones_at }
 import ../rules/water { in_tiles }
 import ../state/studio
 import ../state/tools
 import ../state/transport
+import ../state/tuning
 import ./drip_markers { DripMarkers }
 import ./floor_canvas { FloorCanvas }
 import ./pointer { is_plain_press }
@@ -134,14 +135,22 @@ view ScanningLine() {
   </g>
 }
 
-// The rows of C and F are named, up the pool's left edge.
+// The rows of C and F are named, up the pool's left edge. A scale's rows are marked there too,
+// since tiles may hide the floor.
 pub view PitchScale() {
   <div class="pitches" aria-hidden="true">
     for row in [0, 7, 12, 19, 24, 31, 36, 43] {
-      <span style.bottom="{F64(row * 2 + 1) * 50.0 / F64(row_count)}%">{name_of(row)}</span>
+      <span style.bottom="{percent_up(row)}%">{name_of(row)}</span>
+    }
+    for row in 0..row_count {
+      if tuning.scale.mode != :any_note and tuning.scale.has(row) {
+        <i class.key={letter_of(row) == tuning.scale.key} style.bottom="{percent_up(row)}%"></i>
+      }
     }
   </div>
 }
+
+fn percent_up(row: Int) -> F64 { F64(row * 2 + 1) * 50.0 / F64(row_count) }
 
 // Says what the tool does or holds, and where it is.
 pub view Caption() {

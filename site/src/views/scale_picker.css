@@ -11,7 +11,7 @@
 .scale-picker > :global(button:hover) { background: var(--secondary); }
 .choice small { margin-inline-end: 0.25rem; font-size: inherit; font-weight: 400; color: var(--muted-foreground); }
 
-@media (width >= 60rem) and (height < 46rem) {
+@media (width >= 60rem) and (height < 49rem) {
   .scale-picker > :global(button) { height: 1.9rem; min-height: 0; }
 }
 
