@@ -11,6 +11,7 @@ import ./state/selecting
 import ./state/shelf
 import ./state/studio
 import ./state/tools
+import ./state/tuning
 import ./views/commands { Commands }
 import ./views/drip_panel { DripPanel }
 import ./views/help { Help }
@@ -29,7 +30,16 @@ const config = site.Config { wasm: ["site/src/rules/picture"] }
 // Only the tile tools, offers, a selection, Undo and Redo, and opening a piece may change the
 // tiles. A Draft's other methods are proved to leave them alone, so these are all the ways that
 // there are.
-claim never uses Draft.adjust_tiles except [tools.lay, offers.accept, studio.open_over, Draft.hold]
+claim never uses Draft.adjust_tiles except [
+  Draft.draw,
+  Draft.take_offers,
+  studio.open_over,
+  Draft.hold,
+]
+
+// New tiles come only through these two functions of the studio, which keep to the chosen scale.
+claim never uses Draft.draw except [studio.draw]
+claim never uses Draft.take_offers except [studio.take_offers]
 
 claim never uses Draft.hold except [
   selecting.drag_to,
@@ -43,6 +53,8 @@ claim never uses Draft.step_forward except [Commands, keys.press]
 claim never uses Draft.new except [studio.saved_draft]
 
 // And each of those is set off only by its own controls, a link or what's been saved.
+claim never uses studio.draw except [tools.lay]
+claim never uses studio.take_offers except [offers.accept]
 claim never uses tools.lay except [tools.move_to]
 claim never uses selecting.drag_to except [tools.move_to]
 claim never uses selecting.take_step except [SelectionBar, keys.press]
@@ -52,6 +64,10 @@ claim never uses tools.move_to except [pool.press_tool, pool.move_tool, pool.use
 claim never uses offers.accept except [OfferForm]
 claim never uses studio.open_over except [library.open]
 claim never uses library.open except [Commands, library.open_link, library.rescue]
+
+// Only its menus change the scale.
+claim never uses tuning.choose_mode except [ScalePicker]
+claim never uses tuning.choose_key except [ScalePicker]
 
 // Nothing else writes over the saved piece, or the files of those that are kept.
 claim never uses Storage.set except [studio.save, Storage.set_file]

@@ -1,7 +1,10 @@
 // The piece that's being worked on, and the steps that led to it.
 import extra/undo
 import ./area { Area, Shift }
+import ./mosaic { Spot, Tile, column_count, keeps_to }
+import ./offer { Style }
 import ./piece { Piece }
+import ./scale { Scale }
 import ./selection { Selection }
 
 // `before_gesture` is the piece as it was before a gesture that's still under way.
@@ -17,6 +20,8 @@ pub type Draft {
   // Nothing else changes a tile, whatever it's given to do. app.stet says who may call these.
   claim every method except [
     adjust_tiles,
+    draw,
+    take_offers,
     step_back,
     step_forward,
     move_selection,
@@ -45,6 +50,20 @@ pub fn Draft.adjust_tiles(edit self, make_change: fn(edit Piece)) {
   @let_go()
   @begin_gesture()
   make_change(edit @piece)
+}
+
+// These two are the only ways to make a new tile. Each is one of a gesture's changes.
+pub fn Draft.draw(edit self, spots: [Spot], tile: Tile?, scale: Scale) {
+  claim keeps_to(scale, old @piece.mosaic, @piece.mosaic)
+
+  @adjust_tiles(piece => piece.mosaic.draw(spots, tile, scale))
+}
+
+pub fn Draft.take_offers(edit self, start: Int, end: Int, style: Style, scale: Scale) {
+  require 0 <= start <= end <= column_count
+  claim keeps_to(scale, old @piece.mosaic, @piece.mosaic)
+
+  @adjust_tiles(piece => piece.take_offers(start, end, style, scale))
 }
 
 fn Draft.begin_gesture(edit self) {

@@ -78,9 +78,28 @@ pub fn Mosaic.set(edit self, spot: Spot, tile: Tile?) {
   @columns[spot.column][spot.row] = tile
 }
 
+// Outside the scale, a tile may have been lifted since, but none has been laid or altered.
+pub spec fn keeps_to(scale: Scale, before: Mosaic, after: Mosaic) -> Bool {
+  every spot: Spot {
+    scale.has(spot.row)
+      or after.tile_at(spot) is none
+      or after.tile_at(spot) == before.tile_at(spot)
+  }
+}
+
 // Lays a tile for each spot of a stroke, on the scale's nearest row. With none, it lifts the tiles
 // on those very spots.
 pub fn Mosaic.draw(edit self, spots: [Spot], tile: Tile?, scale: Scale) {
+  claim keeps_to(scale, old self, self)
+  claim every spot: Spot {
+    is_reached = any drawn in spots {
+      drawn.column == spot.column
+        and spot.row == if tile is none { drawn.row } else { scale.nearest(drawn.row) }
+    }
+
+    @tile_at(spot) == if is_reached { tile } else { (old self).tile_at(spot) }
+  }
+
   for spot in spots {
     @set(if tile is none { spot } else { spot.in_scale(scale) }, tile)
   }

@@ -1,6 +1,6 @@
 // All that an artist makes: the tiles, the drips, and how fast the line moves.
 import ./harmony { note_of }
-import ./mosaic { Mosaic, Spot, Tile, column_count }
+import ./mosaic { Mosaic, Spot, Tile, column_count, keeps_to }
 import ./offer { Style, offer_for, offers_between, with_tiles }
 import ./scale { Scale }
 import ./water { Drip }
@@ -97,6 +97,7 @@ pub fn Piece.take_offers(edit self, start: Int, end: Int, style: Style, scale: S
 
   claim @mosaic.tile_count() == (old @mosaic).tile_count() + offered.size
   claim identical(self, Piece { ..old self, mosaic: @mosaic })
+  claim keeps_to(scale, old @mosaic, @mosaic)
 
   for i in start..end {
     invariant @mosaic.tile_count()

@@ -38,7 +38,8 @@ pub fn set_outlined(is_on: Bool) { @is_outlined = is_on }
 
 pub fn accept() {
   (start, end) = @span
-  (chosen, scale) = (@style, tuning.scale)
-  studio.change_tiles(piece => piece.take_offers(start, end, chosen, scale))
+  studio.finish_gesture()
+  studio.take_offers(start, end, @style)
+  studio.finish_gesture()
   overtones.examine(overtones.examined)
 }

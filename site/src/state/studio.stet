@@ -3,10 +3,13 @@ import storage
 import ../rules/area { Area, Shift }
 import ../rules/draft { Draft }
 import ../rules/examples { Example }
+import ../rules/mosaic { Spot, Tile, column_count, keeps_to }
+import ../rules/offer { Style }
 import ../rules/piece { Piece }
 import ../rules/piece_code
 import ../rules/selection { Selection }
 import ./library
+import ./tuning
 
 // This is the area that outlasts a crash of the browser.
 live saved = storage.slot(
@@ -18,7 +21,7 @@ live saved = storage.slot(
   on.outside_change: take_up_saved(),
 )
 
-var draft = saved_draft()
+pub var draft = saved_draft()
 
 pub live piece = @draft.piece
 pub live selection = @draft.selection
@@ -88,23 +91,28 @@ pub fn adjust(make_change: fn(edit Piece)) {
   @draft.adjust(make_change)
 }
 
-// The same, for a change that may touch the tiles.
-pub fn adjust_tiles(make_change: fn(edit Piece)) { @draft.adjust_tiles(make_change) }
+// These two are also changes of a gesture, and any tiles that they lay keep to the scale.
+pub fn draw(spots: [Spot], tile: Tile?) {
+  claim keeps_to(tuning.scale, old @draft.piece.mosaic, @draft.piece.mosaic)
+
+  @draft.draw(spots, tile, tuning.scale)
+}
+
+pub fn take_offers(start: Int, end: Int, style: Style) {
+  require 0 <= start <= end <= column_count
+  claim keeps_to(tuning.scale, old @draft.piece.mosaic, @draft.piece.mosaic)
+
+  @draft.take_offers(start, end, style, tuning.scale)
+}
 
 pub fn finish_gesture() {
   if @draft.finish_gesture() { save() }
 }
 
-// These two make a change that's a step by itself.
+// Makes a change that's a step by itself.
 pub fn change(make_change: fn(edit Piece)) {
   finish_gesture()
   adjust(make_change)
-  finish_gesture()
-}
-
-pub fn change_tiles(make_change: fn(edit Piece)) {
-  finish_gesture()
-  adjust_tiles(make_change)
   finish_gesture()
 }
 
@@ -112,7 +120,9 @@ pub fn change_tiles(make_change: fn(edit Piece)) {
 pub fn open_over(mine: Piece, other: Piece) -> Bool {
   @saved.read_again()
   if @piece != mine { return false }
-  change_tiles(it => it = other)
+  finish_gesture()
+  @draft.adjust_tiles(it => it = other)
+  finish_gesture()
   true
 }
 

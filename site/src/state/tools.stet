@@ -83,8 +83,7 @@ pub fn move_to(column: Int, row: Int) {
 }
 
 fn lay(from: Spot, to: Spot, tile: Tile?) {
-  scale = tuning.scale
-  studio.adjust_tiles(piece => piece.mosaic.draw(spots_between(from, to), tile, scale))
+  studio.draw(spots_between(from, to), tile)
   @stroke = to
   @pointed = to
   overtones.examine(to.column)
