@@ -36,7 +36,8 @@ needs https or localhost. It works only at the top of its site, and needn't work
   to another row, where it would no longer be an overtone. So a vowel may come out thinner.
 - Tiles that are already laid stay as they are. A selection's moves, Paste, Repeat, Undo, Redo and
   opening a piece carry old tiles, and take no notice of the scale.
-- By keys, C opens the list of scales and K the list of keys.
+- By keys, C opens the menu of scales and K the menu of keys. A choice by pointer takes the focus to
+  the pool, so that the arrows work there next.
 
 ## The selection
 
@@ -106,6 +107,22 @@ needs https or localhost. It works only at the top of its site, and needn't work
 - Only tested: after a crash, in a hidden tab, and when a reload, another tab or another link
   interrupts its question.
 
+**While a scale is chosen, no new tile lands outside it.**
+- Proved for the whole page: a stroke and laying an offer, which are the only ways to make a new
+  tile, never lay or alter one on a row outside the scale that's chosen at that moment. This proof
+  also stops at state/studio.stet, as the one about ripples below does.
+- Proved: a stroke lays a tile for each of its spots, in that column and on the scale's nearest row
+  in the pool, or the lower in a tie. That's never more than two rows away, and nothing else
+  changes. Erase lifts just the spots that it crosses. Any note has every row.
+- Only tested: which rows each scale has, which spots a drag crosses, the cursor, its caption and
+  its arrows, that Drip and Select reach every row, and how the rows are shown.
+
+**Choosing a scale or a key never changes your piece or its sound.**
+- Proved: the two functions that make the choice leave the piece, the selection and the steps of
+  Undo as they were, and only the two menus call them.
+- Only tested: that the link and the downloaded sound are the same, that the keys which work a menu
+  do nothing else, and how long the choice lasts.
+
 **With still water, each column sounds exactly its lit rows.**
 - Proved: at each reading of the line, the player has a sine wave on each lit row of that column,
   at the row's own pitch, and the others are off. Once they've faded, a bare column is silence.
@@ -161,12 +178,14 @@ needs https or localhost. It works only at the top of its site, and needn't work
 
 **Suggested tiles lie on the rows nearest whole multiples of the detected note.**
 - Proved: each one does, with "nearest" measured in pitch, and none covers a tile. Fuller offers
-  each of the first eight harmonics that's bare and in the pool, unless it would change the note.
-- Proved: for the same columns and style, laying an offer changes just the spots that are marked for
-  an outline, each to the tile that was offered, and adds as many tiles as were counted.
+  each of the first eight harmonics that's bare, in the pool and in the scale, unless it would
+  change the note.
+- Proved: for the same columns, style and scale, laying an offer changes just the spots that are
+  marked for an outline, each to the tile that was offered, and adds as many tiles as were counted.
 - Checked on every call: an offer never changes its column's note.
 - Only tested: that it's also the nearest row in hertz, which tiles a vowel asks for, an offered
-  tile's brightness and glaze, and that the button and the outlines use the same columns and style.
+  tile's brightness and glaze, and that the button and the outlines use the same columns, style and
+  scale.
 
 **A column's note is the one that "What the brief left open" describes.**
 - Proved: a column has a note just when that rule says so, and the one that's named has the best
@@ -218,9 +237,9 @@ tested, on drips at random spots and by the walls, and on recordings.
   within a column.
 - An offer only fills bare rows, whatever the vowel. So once A3 has been made fuller, Ah, Oh and Oo
   have nothing to add.
-- A tile goes on the spot that would be under the pointer in still water. So paused water settles
-  when you reach in to lay or select tiles, and comes back when you play, move the line or pick a
-  drip.
+- A tile goes on the spot that would be under the pointer in still water, or the scale's nearest. So
+  paused water settles when you reach in to lay or select tiles, and comes back when you play, move
+  the line or pick a drip.
 
 ## The code
 
@@ -228,7 +247,7 @@ tested, on drips at random spots and by the walls, and on recordings.
   which is the one place where the water meets the floor. picture.stet runs as Wasm, and
   player.stet on the audio thread. Every change to the piece goes through draft.stet, and the claims
   at the top of site/src/app.stet say who may change its tiles. selection.stet works out a piece
-  from what's held and where.
+  from what's held and where, and scale.stet has the rows that new tiles keep to.
 - site/src/state has what the page knows, and site/src/views what it shows. library.stet opens a
   piece, and shelf.stet stores those that were replaced.
 - site/src/rules/proofs has lemmas, and proofs/found has proofs that took Stet a long search.
@@ -240,4 +259,5 @@ To check it, run `stet prove --thorough` and then `stet test --thorough --script
 It uses Stet's look, icons, dialogs, menus, toasts, tooltips, shortcuts and undo. It leaves out
 extra/zoomable and extra/gestures, since they pan on a drag, and here a drag lays or moves tiles. A
 phone gets a switch for larger tiles instead. It leaves out extra/data_table, since the drips are
-shown on a timeline, the kept pieces are items of a menu, and nothing is a table.
+shown on a timeline, the kept pieces are items of a menu, and nothing is a table. The key and the
+scale are menus, and not selects or comboboxes, which would take the letters that are shortcuts.
