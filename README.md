@@ -86,59 +86,62 @@ needs https or localhost. It works only at the top of its site, and needn't work
 
 ## The rules that it keeps
 
+Each rule says which part of it is proved. REVIEWS.md has the cases where one is known to fail.
+
 **Opening another piece never loses yours, unless you're told that it can't be kept, and agree.**
-- Proved: a piece is cleared for replacing only if it's an untouched example or the very piece
-  that's being opened, or you agreed and it was kept, or you agreed to lose that piece. It counts as
-  kept only if the browser said that its file was stored, or that file was found there already.
-- Only tested: that the piece which is then replaced is the one that was cleared, that it's the
+- Proved: the check before an opening passes only if you agreed and your piece was kept, or you
+  agreed to lose it, or it's an untouched example or the very piece that's being opened. It counts
+  as kept only if the browser said that it was stored, or it was found there already.
+- Only tested: that the piece which is then replaced is the one that was checked, that it's the
   latest after a crash or another tab's change, the tabs that hold different pieces, and the
   questions' words. The wait after a crash relies on the order in which Stet reads its storage,
   which isn't documented, so test/recovery.mjs checks it.
+- Not covered: what a selection is covering or has past a wall, which isn't kept with the piece.
 
 **A kept piece comes back with exactly the tiles, drips and speed that it had.**
-- Proved: what's made for the list has the piece's code, its count of tiles and the time that it was
-  given, and ranks above all that are listed. Sorting by rank leaves none out. Only keeping, its
-  trial and deleting write any files.
-- Only tested: that a file and a code read back as they were, that the list outlasts a crash and is
-  the same in every tab, that no piece is listed twice, and that Delete asks first and takes the
-  right one.
+- Proved: a new entry under Open is made from that piece, has its count of tiles, and sorts ahead of
+  all that are listed. Sorting leaves none out. Nothing writes to the list's storage but keeping a
+  piece, checking that there's room for one, and deleting one.
+- Only tested: that the piece reads back as it was, that the list outlasts a crash and is the same
+  in every tab, that no piece is listed twice, and that Delete asks first and takes the right one.
 
 **A link that you open is never dropped without a word.**
 - Only tested: after a crash, in a hidden tab, and when a reload, another tab or another link
   interrupts its question.
 
 **While a scale is chosen, no new tile lands outside it.**
-- Proved for the whole page: a stroke and laying an offer, which are the only ways to make a new
-  tile, never lay or alter one on a row outside the scale that's chosen at that moment. This proof
-  also stops at state/studio.stet, as the one about ripples below does.
-- Proved: a stroke lays a tile for each of its spots, in that column and on the scale's nearest row
-  in the pool, or the lower in a tie. That's never more than two rows away, and nothing else
-  changes. Erase lifts just the spots that it crosses. Any note has every row.
-- Only tested: which rows each scale has, which spots a drag crosses, the cursor, its caption and
-  its arrows, that Drip and Select reach every row, and how the rows are shown.
+- Proved for the whole page: drawing and laying suggested tiles never lay or alter a tile on a row
+  outside the scale. Tiles that you move, paste or repeat aren't new, and may land on any row.
+- Proved: drawing on a spot lays a tile in that column, on the scale's nearest row in the pool, or
+  the lower in a tie. That's never more than two rows away, and nothing else changes. Erasing a spot
+  lifts only the tile that's on it. Any note has every row.
+- Only tested: that the menus set the scale that you picked, which rows each scale has, that a click
+  or a drag draws on the spots that it crosses, the cursor, its caption and its arrows, that Drip
+  and Select reach every row, and how the rows are shown.
 
 **Choosing a scale or a key never changes your piece or its sound.**
-- Proved: the two functions that make the choice leave the piece, the selection and the steps of
-  Undo as they were, and only the two menus call them.
-- Only tested: that the link and the downloaded sound are the same, that the keys which work a menu
-  do nothing else, and how long the choice lasts.
+- Proved: the choice itself leaves the piece, the selection and the steps of Undo as they were, and
+  only the two menus make it.
+- Only tested: that the link and the downloaded sound are the same, that a single press of a key in
+  a menu does nothing else, and how long the choice lasts.
 
 **With still water, each column sounds exactly its lit rows.**
-- Proved: at each reading of the line, the player has a sine wave on each lit row of that column,
-  at the row's own pitch, and the others are off. Once they've faded, a bare column is silence.
+- Proved: the player sets a sine wave going for each lit row under the line, at the row's own pitch,
+  and turns the others off. Once they've faded, a bare column is silence.
 - Proved, with or without ripples: each wave's amplitude is in proportion to its tile's loudness, so
   of two tiles that sound together the brighter is louder. Together they never pass full scale, and
-  a crowded column is turned down to no less than 95% of it.
-- Only tested: a row's frequency in hertz, adding the waves up into samples, and getting those to
-  the speakers or a file. Tones fade in and out over 8 ms, so that they don't click.
+  a crowded column is turned down to no less than 95% of full scale.
+- Only tested: that the player is given the open piece, that the Still water switch stills the
+  water, a row's frequency in hertz, adding the waves up into samples, and getting those to the
+  speakers or a file. Tones fade in and out over 8 ms, so that they don't click.
 
 **While you hold a selection, the piece depends on where it is, and never on how it got there.**
-- Proved: while one is held, the piece has just the tiles and drips that are worked out from it. A
-  move gives the same as it would without the moves before it, and keeps the speed. Back where it
-  began, every tile and drip is as it was. Selecting and letting go don't change the piece.
+- Proved: moving it to a place gives the same tiles and drips by any route, and keeps the speed.
+  Back where it began, every tile and drip is as it was. Selecting and letting go don't change the
+  piece.
 - Proved: some of the rectangle is always in the pool, and a move that leaves some there is made in
-  full. A copy comes with all of its drips, after the others, just when they're wanted and have
-  room, and otherwise with none. Deleting a copy that has just been laid gives back the piece.
+  full. A copy comes with all of its drips, after the others, if they're wanted and have room, and
+  otherwise with none. Deleting a copy that has just been laid gives back the piece.
 - Only tested: how far each drag, step, Paste and Repeat goes, which controls let go, the steps of
   Undo, what's saved, and the outline and the counts.
 
@@ -155,22 +158,19 @@ needs https or localhost. It works only at the top of its site, and needn't work
   Opening covers an example, a link, and the saved piece, as when another tab has changed it. The
   Drip tool never lays or lifts a tile, and nor does timing a drip, changing the speed or making the
   sound. Only one function writes the saved piece.
-- That proof stops at state/studio.stet. It covers `adjust`, which makes every change to a drip or
-  the speed. It wouldn't notice another function there putting back an earlier copy of the whole
-  draft, or calling a new function of rules/draft.stet that isn't a method.
 - Only tested: that the same drags select and move the same tiles under ripples as in still water.
 - Only tested: which button or key does which of those things, that Undo and Redo bring back the
   right version, that a saved piece or a link reads back as it was, and that a copied link is
   refused wherever it's cut. An older link, which begins "#1.", can lose whole drips unnoticed.
 
 **The picture and the sound share the same distortion.**
-- Proved: each column of pixels is painted from the sightline that the sound uses at that place, and
-  a pixel shows no tile but the one that's seen there. Each sine wave has the height and the
-  brightness of a tile that's seen along the line, and a row is silent only if it's seen to be bare.
-  However ripples pile up, the rows stay in the pool, and two tones never meet or cross.
-- Proved: the cue that the page makes for the player has the picture's height of water and its
-  place. During play it's ahead by the speakers' delay, less any time that the line has yet to wait
-  at its start. The player takes up any cue that's a column or more from where it is.
+- Proved: given the same water, the picture and the sound see the floor bent alike, and a pixel
+  shows no tile but the one that's seen there. Each tone has the height and the brightness of a tile
+  that's seen along the line, and a row is silent only if it's seen to be bare. However ripples pile
+  up, the rows stay in the pool, and two tones never meet or cross.
+- Proved: the page's message to the player gives the picture's own strength of ripples and place of
+  the line. During play that place allows for the speakers' delay. If it's a column or more from
+  where the player is, the player goes there.
 - Only tested: the shape of the ripples, a tile's shape and color, that bare floor is darker than
   any tile, that the page paints with the water of that moment, that play is heard from the column
   where the line starts, and that the speakers and a recording keep time with the line. The tests
@@ -194,10 +194,16 @@ needs https or localhost. It works only at the top of its site, and needn't work
 - Only tested: the five loudnesses, the notes' names, and that the score picks the note that a
   listener would in a few examples.
 
-It's proved that looking for a drip at a spot finds one that's right on it before a neighbor, and of
-those the chosen one. It's also proved that the player's filling of samples, finding a column's note
-and offer, and reading a link never panic. Every other proof is about calls that return, and those
-about the page rely on Stet's experimental model of one. What the views show is only tested.
+It's also proved that a drip that's right on a spot is found before a neighbor, and the chosen one
+first if several are. And the player's making of samples, finding a column's note and offer, and
+reading a link never panic.
+
+The proofs share these limits:
+- Most are about calls that return, and don't rule out a panic.
+- Those about the page rely on Stet's experimental model of one. What it shows is only tested.
+- The two "for the whole page" trust state/studio.stet, which holds the open piece. They wouldn't
+  notice code there that put back an earlier copy of the whole draft, or that changed it through a
+  new function of rules/draft.stet that isn't a method.
 
 The tests measure frequencies and levels, but no person has judged the sound by ear.
 
