@@ -54,3 +54,67 @@ These look deliberate, or are known gaps. I saw each happen.
 - Is it all right that, when two tabs each lay a tile in the same moment, only one stays?
 - Is it all right that an older link, cut after its last full stop as in `#1.8.z1024e64z1984.`,
   opens without its drips, and with no word?
+
+## 2027-01-09, at ee03456
+
+I used the built page in Chromium, where the review above hadn't looked. Apart from the bugs below,
+all of this went as SPEC.md and README.md say:
+- The live sound, recorded on the audio thread. No column was skipped or repeated at the slowest or
+  fastest speed, nor at the fastest in a hidden tab, during a long stroke or on a slowed processor.
+  It followed a move, Undo, another tab's stroke, a suspended sound card and the Back button.
+- Crashes just after a stroke, three in a row, and after 300 pieces had been kept. Full and blocked
+  storage, a frozen tab, and links opened in two tabs at once.
+- Malformed links, shortcuts on other keyboard layouts, and a double tap on a kept piece's Delete.
+- The table of how far a drip bends a tone, for every spot and weight. That was on my own copy of
+  the ripples' formulas, and not on the page.
+
+I didn't try a real phone or another browser. I froze tabs, cleared data and cancelled touches
+through DevTools.
+
+### Bugs, worst first
+
+**1. After the browser's data is cleared, a tab that was asleep loses its piece to a link.**
+- Input: open `#2.8..z256e64z2752`, and draw 41 more tiles. Let that tab be frozen, as a browser
+  does to one in the background. Clear the site's data, open `#2.8..z1024j8z2040` in a second tab,
+  and return to the first.
+- Right: my 105 tiles are under Open. README.md says that when tabs hold different pieces "since the
+  browser's data was cleared", opening a piece keeps both. It does if the first tab stays awake.
+- Seen: the first tab has the link's 8 tiles, Undo is off, and nothing is kept. Neither tab asks or
+  says anything. It's the same if the first tab was left for another page, and I return by Back.
+
+**2. A tab whose save was once refused later wipes out what another tab has saved.**
+- Input: open `#2.8..z256e64z2752`, and the page in a second tab. Fill localStorage, and draw a
+  stroke in the first tab, which says that it couldn't be saved. Free the room. In the second tab
+  draw E♭4 across the pool, which is saved. A second or two later, lay one tile in the first.
+- Right: the second tab's 64 tiles stay, or are kept, or I'm told. README.md allows for a change
+  being lost between tabs only when both come "within a few milliseconds".
+- Seen: they're gone from both tabs, with no word. They aren't under Open, Undo is off in the second
+  tab, and Undo in the first doesn't bring them back.
+
+**3. A click just as the page opens after a crash loses the work that was about to come back.**
+- Input: in a new browser, open `#2.8..z256e64z2752`, draw 41 more tiles, and kill the browser three
+  seconds later. Open the page, and click the pool while it's still showing the koi.
+- Right: my 105 tiles come back, or are kept. README.md says that my piece is kept "even through a
+  crash", and it is if I don't click.
+- Seen: the piece is the koi and one tile. Mine isn't under Open or Undo, and nothing says so.
+- The moment is short: about a tenth of a second here, where a script hit it four times in four.
+  With the busy disk of test/recovery.mjs, a click 0.4 seconds after the koi appeared did it too.
+
+**4. A slider's change isn't saved if the touch is interrupted.** This is slight.
+- Input: at 390 by 844, open `#2.8..z256e64z2752`. Drag Speed to 16 by finger, and have the touch
+  cancelled, as a call or a system gesture would. Play for three seconds, pause, and reload.
+- Right: the speed is 16, as the slider and a copied link both had it. An interrupted stroke is kept.
+- Seen: it's 8. The slider for when a drip falls is left unsaved too, until the next change.
+
+### For the owner to decide
+
+I saw each of these happen.
+- Should the pool fit a phone that's on its side? At 844 by 390 it's 598 pixels tall, with the tools
+  below it. A swipe up it, to scroll, laid 16 tiles. Beside it, only thin margins scroll.
+- Should a double click on a question's button be harmless? At 1280 by 650, one on Cancel or Replace
+  also laid a tile in the pool beneath, so declining changed my piece.
+- Should Play sound the whole of its first column? From the start it sounds half: 0.17 seconds at the
+  slowest speed, where the others last 0.33.
+- Should choosing a drip turn Still water off? It does, and README.md doesn't say so.
+- Should the page work in high contrast? With forced colors, every swatch but the two chosen ones is
+  blank, and the bars of the lit harmonics vanish.
