@@ -3,21 +3,8 @@
 // a moment later. However a piece is opened in that moment, it's the latest work that's replaced,
 // and only once the artist has agreed.
 import { until, withSite } from "./support/chromium.mjs"
+import { slowDisk } from "./support/storage.mjs"
 import { click, crashAfter, expectPiece, linkB, pick, question } from "./support/visitor.mjs"
-
-// This runs in the page. It has the first database take a second to open, as on a busy disk.
-function slowDisk() {
-  const open = IDBFactory.prototype.open
-  IDBFactory.prototype.open = function (...parameters) {
-    IDBFactory.prototype.open = open
-    const request = open.apply(this, parameters)
-    request.addEventListener("success", event => {
-      event.stopImmediatePropagation()
-      setTimeout(() => request.dispatchEvent(new Event("success")), 1000)
-    }, { once: true })
-    return request
-  }
-}
 
 const byLink = { address: linkB, title: "the one in this link", piece: linkB }
 const byMenu = { address: "/", title: "“Empty pool”", piece: "/#2.8..z3072" }

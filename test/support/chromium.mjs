@@ -95,12 +95,12 @@ export function withPage(folder, address, prelude, use) {
   return withSite(folder, visit => visit(address, use, { prelude }))
 }
 
-export async function until(run, expression, wanted) {
+export async function until(run, expression, wanted, { pause = 100 } = {}) {
   let got
-  for (let tries = 0; tries < 400; tries++) {
+  for (let waited = 0; waited < 40_000; waited += pause) {
     got = JSON.stringify(await run(expression))
     if (got === JSON.stringify(wanted)) return
-    await sleep(100)
+    await sleep(pause)
   }
   throw Error(`${expression} gave ${got}, and not ${JSON.stringify(wanted)}`)
 }

@@ -8,6 +8,9 @@ export const linkA = "/#1.8.z256e64z2752."
 // A4 is in the first eight columns.
 export const linkB = "/#2.8..z1024j8z2040"
 
+// The first, with C5 in columns 1 to 41 as well.
+export const link105 = "/#2.8..z256e64z896e41z1815"
+
 export const question = `document.querySelector("dialog[open]")?.innerText.split("\\n")[0]`
 
 export const click = (run, label) => until(run, `press(${JSON.stringify(label)})`, true)
@@ -49,11 +52,22 @@ export async function dragThrough(run, command, spots) {
   })))
 }
 
-// Waits until the pool has the piece that `link` holds, by copying links to the open piece.
-export async function expectPiece(run, link) {
+// Waits until the pool has the piece that one of `links` holds, by copying links to the open piece.
+export async function expectPiece(run, ...links) {
   await run(`navigator.clipboard.writeText = async text => { window.copied = text }`)
   await run(`window.copied = ""`)
-  await until(run, `press("Copy a link") || press("Share"), copied.split("#")[1]`, link.slice(2))
+  await until(run, `{
+    press("Copy a link") || press("Share")
+    const links = ${JSON.stringify(links)}
+    links.includes(copied.slice(origin.length)) || copied
+  }`, true)
+}
+
+// Draws `link105`'s piece in a tab that's opening `linkA`.
+export async function make105(run, command) {
+  await expectPiece(run, "/#2.8..z256e64z2752")
+  await dragThrough(run, command, [[0, 19], [40, 19]])
+  await expectPiece(run, link105)
 }
 
 // Kills the browser three seconds after some work.
