@@ -47,7 +47,12 @@ var last_stored = @saved.found
 // Once the browser's data has been cleared, the open piece is the only copy.
 var is_cleared = false
 
+// Until this is true, the browser may have newer work than it has shown, which a save would erase.
+var is_caught_up = false
+
 fn save() {
+  proved require @is_caught_up
+
   @saved.set(piece_code.write(@piece))
   if not @saved.has_failed { note_stored() }
 }
@@ -82,6 +87,7 @@ pub fn catch_up() {
 
   // A tab that was frozen hasn't heard the others.
   @saved.read_again()
+  @is_caught_up = true
 }
 
 // Makes one of a gesture's changes. Undo takes back all of them, up to `finish_gesture`, at once.
