@@ -26,10 +26,15 @@ for (const prelude of ["", `(${slowDisk})()`]) {
   })
 }
 
-// If there was no crash, the click counts and is saved.
+// If there was no crash, the click counts. The page says so if it has to wait long to save it.
+const isWarning = `document.body.innerText.includes("Your changes aren't saved yet")`
 await withSite(process.env.SITE, async visit => {
   await visit(linkA, make105)
-  await visit("/", clickAtOnce, { prelude: `(${slowDisk})()` })
+  await visit("/", async (run, command) => {
+    await clickAtOnce(run, command)
+    await until(run, isWarning, true)
+    await until(run, isWarning, false)
+  }, { prelude: `(${slowDisk})(12_000)` })
   await visit("/", run => expectPiece(run, link106))
 })
 

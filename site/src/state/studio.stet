@@ -1,5 +1,6 @@
 // The piece that's open, and its history. Every change comes through here, and is saved.
 import storage
+import widgets/toasts
 import ../rules/area { Area, Shift }
 import ../rules/draft { Draft }
 import ../rules/examples { Example }
@@ -50,7 +51,33 @@ var is_cleared = false
 // Until this is true, the browser may have newer work than it has shown, which a save would erase.
 var is_caught_up = false
 
+task catch_up_at_start { await catch_up() }
+
 fn save() {
+  if @is_caught_up { store() } else { save_when_safe() }
+}
+
+// If work comes back meanwhile, it takes the place of the changes that were waiting.
+action save_when_safe() {
+  skip if running
+
+  while not @is_caught_up { await catch_up() }
+  store()
+}
+
+task warn_of_long_wait {
+  run while save_when_safe.running and not @is_caught_up
+
+  await sleep(3s)
+  _ = await toasts.show_with_button(
+    "Your changes aren't saved yet, since this browser's storage hasn't answered.",
+    "OK",
+    kind: :warning,
+    duration: 0s,
+  )
+}
+
+fn store() {
   proved require @is_caught_up
 
   @saved.set(piece_code.write(@piece))
