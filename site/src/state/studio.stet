@@ -54,15 +54,24 @@ var is_caught_up = false
 task catch_up_at_start { await catch_up() }
 
 fn save() {
-  if @is_caught_up { store() } else { save_when_safe() }
+  if not save_if_safe() { save_when_safe() }
+}
+
+// Returns false if it isn't safe yet.
+fn save_if_safe() -> Bool {
+  // A tab saves only once it has looked for a piece that it hasn't seen, and found none.
+  claim before store() { last unseen_piece() returned none }
+
+  if not @is_caught_up { return false }
+  store()
+  true
 }
 
 // If work comes back meanwhile, it takes the place of the changes that were waiting.
 action save_when_safe() {
   skip if running
 
-  while not @is_caught_up { await catch_up() }
-  store()
+  while not save_if_safe() { await catch_up() }
 }
 
 task warn_of_long_wait {
