@@ -72,6 +72,7 @@ claim never uses tuning.choose_key except [ScalePicker]
 // Nothing else writes over the saved piece, or the files of those that are kept.
 claim never uses Storage.set except [studio.store, Storage.set_file]
 claim never uses studio.store except [studio.save_if_safe]
+claim never uses studio.allow_saving_over except [library.set_aside]
 claim never uses Storage.set_file except [shelf.keep, shelf.can_keep, shelf.remove]
 claim never uses shelf.remove except [library.delete]
 

@@ -65,6 +65,32 @@ fn make_way_for(piece: Piece, title: Str) -> Piece? {
   if await agrees_to_lose(mine, title) { mine } else { none }
 }
 
+// Lets `piece` be saved over another tab's that this one hasn't followed, once that's safe or given
+// up. Returns false if the artist declines.
+pub fn set_aside(theirs: Piece, piece: Piece, title: Str) -> Bool {
+  claim if result {
+    theirs == piece
+      or (any example: Example { example.piece() == theirs })
+      or shelf.keep(theirs) returned true
+      or agrees_to_lose(theirs) returned true
+  }
+
+  if needs_keeping(theirs, piece) {
+    if await shelf.keep(theirs) {
+      count = tiles(theirs.mosaic.tile_count())
+      tell("Another tab had saved a different mosaic. That one, of {count}, is kept under Open.")
+    } else if not await agrees_to_lose(theirs, title) {
+      return false
+    }
+  }
+
+  studio.allow_saving_over(theirs)
+  true
+}
+
+// This stays until it's dismissed, since the artist may be looking at another tab.
+fn tell(notice: Str) { toasts.show(notice, duration: 0s) }
+
 pub action open(piece: Piece, title: Text) {
   queue if running
 
@@ -72,7 +98,7 @@ pub action open(piece: Piece, title: Text) {
   loop {
     mine = await make_way_for(piece, title) else return
     if studio.unseen_piece() is some(theirs) and needs_keeping(theirs, piece) {
-      if not await shelf.keep(theirs) and not await agrees_to_lose(theirs, title) { return }
+      if not await set_aside(theirs, piece, title) { return }
     }
 
     if studio.open_over(mine, piece) { break }

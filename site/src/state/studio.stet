@@ -29,10 +29,13 @@ pub live selection = @draft.selection
 pub live can_undo = @draft.can_undo()
 pub live can_redo = @draft.can_redo()
 
-fn saved_draft() -> Draft {
+fn saved_draft() -> Draft { Draft(stored_piece() else Example.koi.piece()) }
+
+// This asks the browser, since a slot whose save was refused stops following the other tabs.
+fn stored_piece() -> Piece? {
   // Earlier versions of the page saved the piece in another area.
-  code = @saved.found else Storage.get(:local, "piece") else ""
-  Draft(piece_code.parse(code) else Example.koi.piece())
+  piece_code.parse(Storage.get(:unsent, "piece") else "")
+    else piece_code.parse(Storage.get(:local, "piece") else "")
 }
 
 // The slot sets aside a text that this refuses, where it would otherwise save over it.
@@ -42,8 +45,8 @@ fn readable(code: Str) -> Text? {
 
 fn as_is(code: Text) -> Text { code }
 
-// The code that this tab last knew the browser to hold.
-var last_stored = @saved.found
+// The piece that this tab last knew the browser to hold.
+var last_stored = stored_piece()
 
 // Once the browser's data has been cleared, the open piece is the only copy.
 var is_cleared = false
@@ -62,16 +65,22 @@ fn save_if_safe() -> Bool {
   // A tab saves only once it has looked for a piece that it hasn't seen, and found none.
   claim before store() { last unseen_piece() returned none }
 
-  if not @is_caught_up { return false }
+  if unseen_piece() is not none or not @is_caught_up { return false }
   store()
   true
 }
 
-// If work comes back meanwhile, it takes the place of the changes that were waiting.
 action save_when_safe() {
   skip if running
 
-  while not save_if_safe() { await catch_up() }
+  // If a crash's work comes back, it takes the place of the changes that were waiting.
+  if not @is_caught_up { await catch_up() }
+  while not save_if_safe() {
+    if unseen_piece() is some(theirs)
+        and not await library.set_aside(theirs, @piece, "the one in this tab") {
+      return toasts.show("This tab's changes aren't saved.", kind: :warning)
+    }
+  }
 }
 
 task warn_of_long_wait {
@@ -94,7 +103,7 @@ fn store() {
 }
 
 fn note_stored() {
-  @last_stored = @saved.found
+  @last_stored = stored_piece()
   @is_cleared = @saved.found is none
 }
 
@@ -109,11 +118,13 @@ fn take_up_saved() {
   if only_copy is some(mine) { library.rescue(mine) }
 }
 
-// A slot whose save was refused stops following the other tabs. This is what they've saved since.
+// What another tab has saved, if this one hasn't followed it.
 pub fn unseen_piece() -> Piece? {
-  code = try Storage.get(:unsent, "piece")
-  if @saved.has_failed and code != @last_stored { piece_code.parse(code) } else { none }
+  theirs = stored_piece()
+  if theirs == @last_stored { none } else { theirs }
 }
+
+pub fn allow_saving_over(theirs: Piece) { @last_stored = theirs }
 
 // Waits until the open piece is the latest that was saved, by any tab or before a crash.
 pub fn catch_up() {
