@@ -49,27 +49,34 @@ function press(label) {
   return button !== undefined
 }
 
-// Starts Chromium, and ends it after `use`, which can run an expression in the page or send it a
-// command. A crash ends all of the browser's processes with no warning.
-async function visit(profile, url, use, { prelude = "", endsInCrash = false } = {}) {
-  const flags = ["--headless", "--no-sandbox", "--remote-debugging-pipe", `--user-data-dir=${profile}`]
-  const chromium = spawn(process.env.CHROME_PATH ?? "chromium", flags, {
+// Starts Chromium, and ends it after `use`, which can run an expression in the page, send it a
+// command or open another tab. A crash ends all of the browser's processes with no warning.
+async function visit(profile, url, use, { prelude = "", flags = [], endsInCrash = false } = {}) {
+  const usual = ["--headless", "--no-sandbox", "--remote-debugging-pipe", `--user-data-dir=${profile}`]
+  const chromium = spawn(process.env.CHROME_PATH ?? "chromium", [...usual, ...flags], {
     stdio: ["ignore", "ignore", "ignore", "pipe", "pipe"],
     timeout: 120_000,
     detached: endsInCrash,
   })
   const send = connect(chromium)
-  try {
+
+  async function openTab(address) {
     const { targetId } = await send("Target.createTarget", { url: "about:blank" })
     const { sessionId } = await send("Target.attachToTarget", { targetId, flatten: true })
-    await send("Page.enable", {}, sessionId)
-    await send("Page.addScriptToEvaluateOnNewDocument", { source: `${press}\n${prelude}` }, sessionId)
-    await send("Page.navigate", { url }, sessionId)
     const command = (method, params) => send(method, params, sessionId)
-    await use(async expression => {
+    await command("Page.enable")
+    await command("Page.addScriptToEvaluateOnNewDocument", { source: `${press}\n${prelude}` })
+    await command("Page.navigate", { url: new URL(address, url).href })
+    const run = async expression => {
       const options = { expression, userGesture: true, returnByValue: true }
       return (await command("Runtime.evaluate", options)).result.value
-    }, command)
+    }
+    return { run, command }
+  }
+
+  try {
+    const { run, command } = await openTab(url)
+    await use(run, command, openTab)
   } finally {
     if (endsInCrash) process.kill(-chromium.pid, "SIGKILL")
     else send("Browser.close")
