@@ -1,5 +1,8 @@
 // Another tab's change never costs the artist their work.
 import test_tabs { BrowserTab, css, wait }
+import ./rules/mosaic { Mosaic }
+import ./rules/piece { Piece }
+import ./rules/piece_code
 import ./visitor { copied_code, drag_through, listed, open_page, saved_code }
 
 with test_tabs
@@ -55,4 +58,54 @@ test "if that can't be kept, it's saved over only if the artist agrees" {
   first.click(if agrees { "Replace anyway" } else { "Cancel" })
   expect saved_code(first) == if agrees { piece_106 } else { piece_128 }
   expect first.is_visible("This tab's changes aren't saved.") == not agrees
+}
+
+fn clear_texts(tab: BrowserTab, is_heard: Bool) {
+  for key in tab.stored_keys(:local) { tab.store(:local, key, none, is_heard) }
+  for key in tab.stored_keys(:unsent) { tab.store(:unsent, key, none, is_heard) }
+}
+
+fn piece_in(tab: BrowserTab) -> Piece {
+  piece_code.parse(copied_code(tab)) else panic("a copied link can be read")
+}
+
+fn has_tiles_of(later: Piece, earlier: Piece) -> Bool {
+  later.mosaic == Mosaic.of(spot => earlier.mosaic.tile_at(spot) else later.mosaic.tile_at(spot))
+}
+
+type Clearing = not_cleared | heard | unheard
+type Actor = first_tab | latest_tab | new_tab
+type Change = tile | refused_tile | link
+data Turn { clearing: Clearing, actor: Actor, change: Change }
+
+// Each `number` makes a change of its own.
+fn make_change(tab: BrowserTab, change: Change, number: Int) {
+  if change == :link {
+    tab.visit("/#2.8..z{number + 1}jz{3070 - number}")
+    if tab.is_visible("Replace") { tab.click("Replace") }
+    return
+  }
+
+  tab.set_storage_full(change == :refused_tile)
+  drag_through(tab, [(number, 47)])
+  if tab.is_visible("Replace anyway") { tab.press("escape") }
+  tab.set_storage_full(false)
+}
+
+test "whatever tabs do, each one's tiles stay in its pool or go under Open" (
+  turns: (Turn, Turn, Turn),
+) {
+  set_time_limit(4m)
+  var tabs: List<BrowserTab> = [open_page(link_a)]
+  var pieces = tabs.map(piece_in)
+  for number, turn in [turns.0, turns.1, turns.2] {
+    if turn.clearing != :not_cleared { clear_texts(tabs[0], turn.clearing == :heard) }
+    if turn.actor == :new_tab { tabs.push(open_page()) }
+    make_change(tabs[if turn.actor == :first_tab { 0 } else { tabs.size - 1 }], turn.change, number)
+
+    before = replace(edit pieces, tabs.map(piece_in))
+    for index, piece in before {
+      expect has_tiles_of(pieces[index], piece) or is_kept(tabs[0], piece_code.write(piece))
+    }
+  }
 }
