@@ -19,7 +19,7 @@ const left = {
 // A browser may not hold on to a page that was left, and then Back loads it afresh.
 const leftAndDropped = { ...left, flags: ["--disable-back-forward-cache"] }
 
-const isTold = `document.body?.innerText.includes("that was here is kept under Open")`
+const isTold = `document.body?.innerText.includes("that was here is under Open")`
 
 for (const { sleep, wake, flags } of [frozen, left, leftAndDropped]) {
   await withSite(process.env.SITE, visit => visit(linkA, async (run, command, openTab) => {

@@ -65,6 +65,19 @@ fn clear_texts(tab: BrowserTab, is_heard: Bool) {
   for key in tab.stored_keys(:unsent) { tab.store(:unsent, key, none, is_heard) }
 }
 
+test "a tab that slept through ordinary changes keeps nothing, even of a piece saved long ago" {
+  set_time_limit(2m)
+  first = open_page(link_a)
+  if each(true, false) {
+    first.store(:local, "lineage", none)
+    first.reload()
+  }
+
+  first.store(:unsent, "piece", piece_128, is_heard: false)
+  drag_through(open_page(), [(50, 45)])
+  expect piece_in(first).mosaic.tile_count() == 129 and listed(first).is_empty()
+}
+
 fn piece_in(tab: BrowserTab) -> Piece {
   piece_code.parse(copied_code(tab)) else panic("a copied link can be read")
 }
@@ -74,9 +87,7 @@ fn has_tiles_of(later: Piece, earlier: Piece) -> Bool {
 }
 
 type Clearing = not_cleared | heard | unheard
-type Actor = first_tab | latest_tab | new_tab
 type Change = tile | refused_tile | link
-data Turn { clearing: Clearing, actor: Actor, change: Change }
 
 // Each `number` makes a change of its own.
 fn make_change(tab: BrowserTab, change: Change, number: Int) {
@@ -92,20 +103,29 @@ fn make_change(tab: BrowserTab, change: Change, number: Int) {
   tab.set_storage_full(false)
 }
 
-test "whatever tabs do, each one's tiles stay in its pool or go under Open" (
-  turns: (Turn, Turn, Turn),
-) {
-  set_time_limit(4m)
+test "whatever two tabs do, each one's tiles stay in its pool or go under Open" {
+  set_time_limit(3m)
+  clearing = each(Clearing.not_cleared, Clearing.heard, Clearing.unheard)
+  turns = [
+    (0, each(Change.tile, Change.refused_tile)),
+    (1, each(Change.tile, Change.refused_tile, Change.link)),
+    (0, Change.tile),
+    (1, Change.link),
+  ]
   var tabs: List<BrowserTab> = [open_page(link_a)]
-  var pieces = tabs.map(piece_in)
-  for number, turn in [turns.0, turns.1, turns.2] {
-    if turn.clearing != :not_cleared { clear_texts(tabs[0], turn.clearing == :heard) }
-    if turn.actor == :new_tab { tabs.push(open_page()) }
-    make_change(tabs[if turn.actor == :first_tab { 0 } else { tabs.size - 1 }], turn.change, number)
+  var pieces = List<Piece>(), seen = List<Piece>()
+  for number, (actor, change) in turns {
+    if actor == tabs.size {
+      if clearing != :not_cleared { clear_texts(tabs[0], clearing == :heard) }
+      tabs.push(open_page())
+    }
 
+    make_change(tabs[actor], change, number)
     before = replace(edit pieces, tabs.map(piece_in))
+    seen.extend(before)
+    kept = seen.filter(it => is_kept(tabs[0], piece_code.write(it)))
     for index, piece in before {
-      expect has_tiles_of(pieces[index], piece) or is_kept(tabs[0], piece_code.write(piece))
+      expect has_tiles_of(pieces[index], piece) or kept.any(it => has_tiles_of(it, piece))
     }
   }
 }

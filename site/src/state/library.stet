@@ -109,15 +109,38 @@ pub action open(piece: Piece, title: Text) {
 }
 
 // Another tab's piece has taken the place of one that it couldn't see, and so couldn't keep.
-pub action rescue(mine: Piece) {
+pub action rescue(mine: Piece, notice: Text) {
   queue if running
 
   if not needs_keeping(mine, studio.piece) { return }
   if await shelf.keep(mine) {
-    toasts.show("Another tab has changed the mosaic. The one that was here is under Open.")
+    tell(notice)
   } else if not await agrees_to_lose(mine, "the one from another tab") {
     open(mine, "the one that was here")
   }
+}
+
+// Back may load the page afresh, after the browser's data has been cleared. So a page that's left
+// notes its piece in its entry of the tab's history, which outlasts that.
+task rescue_on_return {
+  if not window.supports("navigation") { return }
+  navigation = window.navigation
+  window.on_pagehide(
+    _ => navigation.update_current_entry(state: "{studio.lineage} {piece_code.write(studio.piece)}")
+  )
+
+  if navigation.activation?.navigation_type == :traverse
+      and navigation.current_entry?.get_state()?.as_text() is some(note)
+      and note.cut(' ') is (lineage, some(code))
+      and piece_code.parse(code) is some(mine) {
+    await studio.catch_up()
+    if lineage != studio.lineage {
+      rescue(mine, "This browser's data was cleared. The mosaic that was here is under Open.")
+    }
+  }
+
+  // The listener lasts as long as this task.
+  await until false
 }
 
 pub fn open_kept(entry: Kept) {

@@ -1,4 +1,5 @@
 // The piece that's open, and its history. Every change comes through here, and is saved.
+import page
 import storage
 import widgets/toasts
 import ../rules/area { Area, Shift }
@@ -48,8 +49,13 @@ fn as_is(code: Text) -> Text { code }
 // The piece that this tab last knew the browser to hold.
 var last_stored = stored_piece()
 
-// Once the browser's data has been cleared, the open piece is the only copy.
-var is_cleared = false
+// Saves that each follow on from the last share a lineage, and clearing the browser's data ends it.
+// So even a tab that slept through that can tell that the saved piece didn't come from its own.
+pub var lineage = stored_lineage()
+
+fn stored_lineage() -> Text {
+  if @last_stored is none { page.uuid() } else { Storage.get(:local, "lineage") else "" }
+}
 
 // Until this is true, the browser may have newer work than it has shown, which a save would erase.
 var is_caught_up = false
@@ -98,24 +104,26 @@ task warn_of_long_wait {
 fn store() {
   proved require @is_caught_up
 
+  if stored_piece() is none { _ = Storage.set(:local, "lineage", page.uuid()) }
   @saved.set(piece_code.write(@piece))
   if not @saved.has_failed { note_stored() }
 }
 
 fn note_stored() {
   @last_stored = stored_piece()
-  @is_cleared = @saved.found is none
+  @lineage = stored_lineage()
 }
 
 // Another tab has changed the piece. Undo would now erase that tab's work, so the history goes.
 fn take_up_saved() {
-  only_copy = if @is_cleared { some(@piece) } else { none }
+  (mine, my_lineage, held) = (@piece, @lineage, @selection)
   note_stored()
-  if @is_cleared { return }
-  held = @selection
+  if @last_stored is none { return }
   @draft = saved_draft()
   if held is some(it) { @draft.hold_again(it) }
-  if only_copy is some(mine) { library.rescue(mine) }
+  if @lineage != my_lineage {
+    library.rescue(mine, "Another tab has changed the mosaic. The one that was here is under Open.")
+  }
 }
 
 // What another tab has saved, if this one hasn't followed it.
