@@ -3,20 +3,14 @@ import test_tabs { BrowserTab, css, wait }
 import ./rules/mosaic { Mosaic }
 import ./rules/piece { Piece }
 import ./rules/piece_code
-import ./visitor { copied_code, drag_through, listed, open_page, saved_code }
+import ./visitor {
+  copied_code, drag_through, is_kept, lasting_notices, listed, open_page, saved_code,
+}
 
 with test_tabs
 
 // A3 across the pool.
 const link_a = "/#2.8..z256e64z2752"
-
-fn is_kept(tab: BrowserTab, code: Str) -> Bool { tab.stored_file("kept/{code}") is not none }
-
-// What the tab still says a minute later, since it may not be looked at sooner.
-fn lasting_notices(tab: BrowserTab) -> List<Text> {
-  wait(1m)
-  tab.texts(css(".toast span"))
-}
 
 const piece_106 = "1.8.z256e64z896e41z1673ez141."
 const piece_128 = "1.8.z256e64z320e64z2368."

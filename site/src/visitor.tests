@@ -89,6 +89,14 @@ pub fn listed(tab: BrowserTab) -> List<Text> {
   titles[5..]
 }
 
+pub fn is_kept(tab: BrowserTab, code: Str) -> Bool { tab.stored_file("kept/{code}") is not none }
+
+// What the tab still says a minute later, since it may not be looked at sooner.
+pub fn lasting_notices(tab: BrowserTab) -> List<Text> {
+  wait(1m)
+  tab.texts(css(".toast span"))
+}
+
 pub fn copied_code(tab: BrowserTab) -> Text {
   tab.click("Share")
   tab.click("Copy a link")
