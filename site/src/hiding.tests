@@ -1,7 +1,8 @@
 // What a selection is hiding when another tab's change lets it go.
 import test_tabs { BrowserTab }
 import ./visitor {
-  drag_through, is_kept, lasting_notices, listed, open_and_select, open_page, saved_code,
+  click_times, drag_through, is_kept, lasting_notices, line_slider, listed, open_and_select,
+  open_page, point_at_spot, saved_code, summary,
 }
 
 with test_tabs
@@ -46,4 +47,79 @@ test "covered tiles are kept, and nothing is if nothing's hidden" {
     expect saved_code(first) == "1.8.z576e3z125h3z2223ez141."
     expect listed(first).is_empty() and lasting_notices(first).is_empty()
   }
+}
+
+// C4 in columns 1 to 3, a dimmer C4 in 5 to 7, and a drip that lands on bare floor at the bottom.
+const tiles = "z448e3zh3z2617"
+const piece = "1.8.{tiles}.1-0-1-medium"
+
+type Way =
+  | drip_past_wall
+  | two_moves
+  | during_a_drag
+  | changes_of_speed
+  | repeat
+  | paste_and_move
+  | paste_past_wall
+  | cut_and_paste
+  | there_and_back
+  | repeat_on_bare_floor
+
+// Begins with columns 1 to 4 selected, up to C4. Returns the pieces that should then be kept.
+fn hide(tab: BrowserTab, way: Way) -> List<Text> {
+  match way {
+    :drip_past_wall => tab.click("Down a row")
+    :two_moves => click_times(tab, "Right a column", 2)
+    :during_a_drag => {
+      point_at_spot(tab, 0, 7)
+      tab.pointer_down()
+      point_at_spot(tab, 4, 7)
+    }
+    :changes_of_speed => {
+      tab.type("Speed", "9")
+      tab.click("Down a row")
+      tab.type("Speed", "10")
+      open_page().type("Speed", "11")
+      return ["1.9.{tiles}.1-0-1-medium"]
+    }
+    :repeat => tab.click("Repeat")
+    :paste_and_move => {
+      paste_at(tab, "Copy", 9)
+      click_times(tab, "Left a column", 2)
+    }
+    :paste_past_wall => paste_at(tab, "Copy", 64)
+    :cut_and_paste => {
+      paste_at(tab, "Cut", 64)
+      return ["1.8.z452h3z2617.", piece]
+    }
+    :there_and_back => {
+      tab.click("Down a row")
+      tab.click("Up a row")
+      return []
+    }
+    :repeat_on_bare_floor => {
+      tab.click("Up a row")
+      tab.click("Repeat")
+      return []
+    }
+  }
+
+  [piece]
+}
+
+fn paste_at(tab: BrowserTab, taken_by: Str, column: Int) {
+  tab.click(taken_by)
+  tab.type(line_slider, "{column}")
+  tab.click("Paste")
+}
+
+test "however a selection hides something, the piece from before that is kept exactly" (way: Way) {
+  set_time_limit(2m)
+  tab = open_and_select("/#{piece}", (0, 0), (3, 7))
+  kept = hide(tab, way)
+  tab.store(:unsent, "piece", "1.8.e3z3069.")
+  if way == :during_a_drag { tab.pointer_up() }
+  expect summary(tab) == "" and listed(tab).size == kept.size
+  expect kept.all(code => is_kept(tab, code))
+  expect lasting_notices(tab).has(notice) == not kept.is_empty()
 }
