@@ -1,5 +1,5 @@
 // What a selection is hiding when another tab's change lets it go.
-import test_tabs { BrowserTab }
+import test_tabs { BrowserTab, css }
 import ./visitor {
   click_times, drag_through, is_kept, lasting_notices, line_slider, listed, open_and_select,
   open_page, point_at_spot, saved_code, summary,
@@ -21,7 +21,8 @@ test "overtones that are past the top are kept, as well as the piece that a link
   first.click("Select all")
   first.click("Up an octave")
   open_page(link_b).click("Replace")
-  expect listed(first) == ["Mosaic of 512 tiles", "Mosaic of 384 tiles"] and is_kept(first, full)
+  expect listed(first).sorted() == ["Mosaic of 384 tiles", "Mosaic of 512 tiles"]
+  expect is_kept(first, full)
 }
 
 test "a piece that's all past the wall is kept, and its tab says so" {
@@ -47,6 +48,18 @@ test "covered tiles are kept, and nothing is if nothing's hidden" {
     expect saved_code(first) == "1.8.z576e3z125h3z2223ez141."
     expect listed(first).is_empty() and lasting_notices(first).is_empty()
   }
+}
+
+test "if the browser won't keep what was hidden, the artist can have it back" {
+  tab = open_page(link_a)
+  tab.click("Select all")
+  tab.click("Down an octave")
+  tab.set_storage_full(true)
+  tab.store(:unsent, "piece", "1.8.e3z3069.")
+  expect tab.has_text(css("dialog"), "you'd lose your 64 tiles")
+  tab.click("Cancel")
+  tab.click("Replace anyway")
+  expect tab.is_visible("A3 in columns 1 to 64") and not tab.is_visible(notice)
 }
 
 // C4 in columns 1 to 3, a dimmer C4 in 5 to 7, and a drip that lands on bare floor at the bottom.
@@ -113,8 +126,9 @@ fn paste_at(tab: BrowserTab, taken_by: Str, column: Int) {
   tab.click("Paste")
 }
 
-test "however a selection hides something, the piece from before that is kept exactly" (way: Way) {
+test "however a selection hides something, the piece from before that is kept exactly" {
   set_time_limit(2m)
+  way = Way.all[each(0..Way.all.size)]
   tab = open_and_select("/#{piece}", (0, 0), (3, 7))
   kept = hide(tab, way)
   tab.store(:unsent, "piece", "1.8.e3z3069.")

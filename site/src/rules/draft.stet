@@ -42,7 +42,7 @@ pub fn Draft.can_redo(self) -> Bool { @history.can_redo() }
 pub fn Draft.adjust(edit self, make_change: fn(edit Piece)) {
   @begin_gesture()
   make_change(edit @piece)
-  if @selection is some(held) and not held.makes(@piece) { @selection = none }
+  @selection = @selection?.after_change_to(@piece)
 }
 
 // The same, for a change that may touch the tiles.
@@ -105,7 +105,7 @@ pub fn Draft.let_go(edit self) {
 
 // Holds a selection from an earlier draft, unless the tiles or the drips have changed since.
 pub fn Draft.hold_again(edit self, selection: Selection) {
-  if selection.makes(@piece) { @selection = selection }
+  @selection = selection.after_change_to(@piece)
 }
 
 // Each of these three is one of a gesture's changes.

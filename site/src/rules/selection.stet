@@ -13,16 +13,26 @@ pub data Entry { drip: Drip, is_held: Bool }
 
 // `held` has the held tiles where they were picked up, which is in `source`, and `beneath` has the
 // others. `schedule` has all the drips in order, as they are with no shift.
+//
+// `before` is the piece as it was before they were moved or laid. A copy may hold things that
+// aren't in that, as after a Cut, and then `origin` is the piece that they came from.
 pub type Selection {
   pub readonly source: Area,
   pub readonly shift: Shift,
   pub readonly held: Mosaic,
   pub readonly beneath: Mosaic,
   pub readonly schedule: List<Entry>,
+  pub readonly before: Piece,
+  origin: Piece? = none,
 }
   // Some of the rectangle always stays in the pool.
   claim @source.allows(@shift)
   claim @schedule.size <= most_drips
+
+  // Any tile that it may cover can be found in `before`.
+  claim every spot: Spot {
+    @beneath.tile_at(spot) is none or @beneath.tile_at(spot) == @before.mosaic.tile_at(spot)
+  }
 
 pub fn Selection.new(piece: Piece, area: Area, with_drips: Bool) -> Selection {
   claim result.makes(piece)
@@ -33,6 +43,7 @@ pub fn Selection.new(piece: Piece, area: Area, with_drips: Bool) -> Selection {
     held: Mosaic.of(spot => if area.has(spot) { piece.mosaic.tile_at(spot) } else { none }),
     beneath: Mosaic.of(spot => if area.has(spot) { none } else { piece.mosaic.tile_at(spot) }),
     schedule: piece.drips.map(drip => Entry { drip, is_held: with_drips and area.has(drip.spot) }),
+    before: piece,
   }
 }
 
@@ -41,7 +52,7 @@ pub fn Selection.new(piece: Piece, area: Area, with_drips: Bool) -> Selection {
 pub fn Selection.copy_over(self, piece: Piece, shift: Shift, with_drips: Bool) -> Selection {
   require @source.allows(shift)
   claim result.source == @source and result.shift == shift
-  claim result.held == @held and result.beneath == piece.mosaic
+  claim result.held == @held and result.beneath == piece.mosaic and result.before == piece
 
   // The piece's own drips keep their numbers. The copy's follow in order, all of them or none.
   spec comes_with_drips = with_drips and piece.drips.size + @count().drips <= most_drips
@@ -57,8 +68,28 @@ pub fn Selection.copy_over(self, piece: Piece, shift: Shift, with_drips: Bool) -
 
   copies = @schedule.filter(it => it.is_held)
   var schedule = piece.drips.map(drip => Entry { drip, is_held: false })
+  spec own = schedule
+  prove own.filter_map(it => it.shifted(shift)) == piece.drips
   if with_drips and schedule.size + copies.size <= most_drips { schedule.extend(copies) }
-  Selection { source: @source, shift, held: @held, beneath: piece.mosaic, schedule }
+  prove schedule.filter(it => not it.is_held) == own
+
+  origin = if @lies_whole_in(piece) { none } else { some(@origin else @before) }
+  Selection { ..self, shift, beneath: piece.mosaic, schedule, before: piece, origin }
+}
+
+fn Selection.lies_whole_in(self, piece: Piece) -> Bool {
+  not @is_past_wall()
+    and Mosaic.of(spot => @held_tile_over(spot) else piece.mosaic.tile_at(spot)) == piece.mosaic
+    and @schedule.all(
+      it => not it.is_held or (it.shifted(@shift) is some(drip) and piece.drips.has(drip))
+    )
+}
+
+// The selection once something else has changed the piece. Only a change of speed leaves it held.
+pub fn Selection.after_change_to(self, piece: Piece) -> Selection? {
+  if not @makes(piece) { return none }
+  is_unmoved = piece.mosaic == @before.mosaic and piece.drips == @before.drips
+  if is_unmoved { Selection { ..self, before: piece } } else { self }
 }
 
 // The shift that starts the rectangle at a column, on the rows where it is.
@@ -120,4 +151,26 @@ pub fn Selection.count_past_wall(self) -> Count {
     tiles: @held.tile_count() - Mosaic.of(spot => @held_tile_over(spot)).tile_count(),
     drips: @schedule.count(it => it.shifted(@shift) is none),
   }
+}
+
+fn Selection.is_past_wall(self) -> Bool { @count_past_wall() != Count { tiles: 0, drips: 0 } }
+
+fn Selection.is_covering(self) -> Bool {
+  showing =
+    Mosaic.of(spot => if @held_tile_over(spot) is none { @beneath.tile_at(spot) } else { none })
+  showing != @beneath
+}
+
+// The pieces that have whatever it's covering or has past a wall.
+pub fn Selection.pieces_with_hidden(self) -> List<Piece> {
+  // Each tile beneath is still in the pool, or else it's in one of these.
+  claim every spot: Spot {
+    tile = @beneath.tile_at(spot)
+    tile is none
+      or @mosaic().tile_at(spot) == tile
+      or any piece in result { piece.mosaic.tile_at(spot) == tile }
+  }
+
+  if @is_past_wall() and @origin is some(origin) { return [@before, origin] }
+  if @is_past_wall() or @is_covering() { [@before] } else { [] }
 }

@@ -74,6 +74,10 @@ fn expect_alike(selection: Selection, model: Model) {
     drips: model.drips.size - piece.drips.size,
   }
 
+  is_hiding = piece.mosaic.tile_count() < model.floor.tile_count() + model.tiles.size
+    or piece.drips.size < model.drips.size
+  expect selection.pieces_with_hidden().is_empty() == not is_hiding
+
   for index, it in model.drips.filter(it => is_in_pool(it.column, it.row)) {
     expect selection.holds_drip(index) == it.is_held
   }

@@ -10,6 +10,7 @@ import ../rules/kept { Kept }
 import ../rules/piece { Piece }
 import ../rules/piece_code
 import ../rules/recording
+import ../rules/selection { Selection }
 import ./overtones
 import ./shelf
 import ./studio
@@ -108,16 +109,34 @@ pub action open(piece: Piece, title: Text) {
   overtones.show(0)
 }
 
-// Another tab's piece has taken the place of one that it couldn't see, and so couldn't keep.
-pub action rescue(mine: Piece, notice: Text) {
+// The open piece has taken the place of one that it didn't come from, so nothing has kept that.
+pub fn rescue_replaced(mine: Piece, cause: Str) {
+  if needs_keeping(mine, studio.piece) {
+    rescue([mine], "{cause} The one that was here is under Open.")
+  }
+}
+
+pub fn rescue_hidden(dropped: Selection) {
+  rescue(
+    dropped.pieces_with_hidden(),
+    "Another tab's change let go of your selection. The mosaic with what it was hiding is kept under Open.",
+  )
+}
+
+action rescue(pieces: List<Piece>, notice: Text) {
   queue if running
 
-  if not needs_keeping(mine, studio.piece) { return }
-  if await shelf.keep(mine) {
-    tell(notice)
-  } else if not await agrees_to_lose(mine, "the one from another tab") {
-    open(mine, "the one that was here")
+  var is_all_kept = true
+  for mine in pieces {
+    // An example is under Open already.
+    if not is_own_work(mine) or await shelf.keep(mine) { continue }
+    is_all_kept = false
+    if not await agrees_to_lose(mine, "the one from another tab") {
+      open(mine, "the one that was here")
+    }
   }
+
+  if is_all_kept and not pieces.is_empty() { tell(notice) }
 }
 
 // Back may load the page afresh, after the browser's data has been cleared. So a page that's left
@@ -135,7 +154,7 @@ task rescue_on_return {
       and piece_code.parse(code) is some(mine) {
     await studio.catch_up()
     if lineage != studio.lineage {
-      rescue(mine, "This browser's data was cleared. The mosaic that was here is under Open.")
+      rescue_replaced(mine, "This browser's saved mosaic has been cleared.")
     }
   }
 

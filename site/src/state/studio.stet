@@ -120,9 +120,13 @@ fn take_up_saved() {
   note_stored()
   if @last_stored is none { return }
   @draft = saved_draft()
-  if held is some(it) { @draft.hold_again(it) }
+  if held is some(it) {
+    @draft.hold_again(it)
+    if @selection is none and @is_caught_up { library.rescue_hidden(it) }
+  }
+
   if @lineage != my_lineage {
-    library.rescue(mine, "Another tab has changed the mosaic. The one that was here is under Open.")
+    library.rescue_replaced(mine, "Another tab has changed the mosaic.")
   }
 }
 

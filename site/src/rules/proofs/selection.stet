@@ -35,6 +35,12 @@ pub proof fn comes_back(piece: Piece, area: Area, with_drips: Bool, detour: Shif
   claim Selection(piece, area, with_drips).moved_to(detour).moved_to(Shift {}).makes(piece)
 }
 
+// Whatever a move hides, what's kept for it is the very piece that was selected.
+pub proof fn keeps_what_was_selected(piece: Piece, area: Area, with_drips: Bool, shift: Shift) {
+  spec kept = Selection(piece, area, with_drips).moved_to(shift).pieces_with_hidden()
+  claim kept.is_empty() or kept == [piece]
+}
+
 pub proof fn moves_tiles(piece: Piece, area: Area, with_drips: Bool, shift: Shift, spot: Spot) {
   require area.allows(shift)
 
