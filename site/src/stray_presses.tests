@@ -1,6 +1,6 @@
 // A double click, a double tap or a held key that closes a menu or a question.
 import test_tabs { BrowserTab, css, open_blank_tab, wait }
-import ./visitor { drag_through, open_page, saved_code, scale_shown }
+import ./visitor { open_page, piece_p, saved_code, scale_shown, summary, tiles_saved }
 
 with test_tabs
 
@@ -16,20 +16,41 @@ fn hold(tab: BrowserTab, key: Str) {
 }
 
 fn ask_about_b() -> BrowserTab {
-  tab = open_page("/#{piece_a}")
-  tab.resize(1280, 650)
+  tab = open_piece(piece_a)
   tab.focus(css(".pool"))
   tab.visit("/#{piece_b}")
   tab
 }
 
-fn open_on_phone(code: Str) -> BrowserTab {
-  tab = open_blank_tab()
-  tab.add_touch_screen()
-  tab.resize(390, 844)
+fn open_piece(code: Str, is_phone: Bool = false, browser: Str = "tab") -> BrowserTab {
+  tab = open_blank_tab(browser)
+  if is_phone { tab.add_touch_screen() }
+  if is_phone { tab.resize(390, 844) } else { tab.resize(1280, 650) }
   tab.visit("/#{code}")
   tab.set_frame_rate(10)
   tab
+}
+
+// In pixels from the window's top left corner.
+fn middle_of(tab: BrowserTab, target: Str) -> (F64, F64) {
+  box = tab.bounding_box(target)
+  (box.x + box.width / 2.0, box.y + box.height / 2.0)
+}
+
+type Gesture = click | double_click | tap
+
+fn press_at(tab: BrowserTab, gesture: Gesture, x: F64, y: F64) {
+  front = if tab.count(css("dialog")) > 0 { css("dialog") } else { css(".app") }
+  box = tab.bounding_box(front)
+  if gesture == :tap {
+    tab.finger_down(front, x - box.x, y - box.y)
+    return tab.finger_up()
+  }
+
+  tab.point_at(front, x - box.x, y - box.y)
+  if gesture == :double_click { return tab.double_click(front) }
+  tab.pointer_down()
+  tab.pointer_up()
 }
 
 test "a double click on a question's button only answers it" {
@@ -55,15 +76,105 @@ test "holding Enter in a menu only chooses, and a fresh press lays a tile" {
 }
 
 test "a double tap in a phone's Key menu only chooses" {
-  tab = open_on_phone(three_tiles)
+  tab = open_piece(three_tiles, is_phone: true)
   tab.tap("Key C")
-  (item, pool) = (tab.bounding_box("E♭"), tab.bounding_box(css(".pool")))
-  tab.tap("E♭")
-  tab.finger_down(
-    css(".pool"),
-    item.x + item.width / 2.0 - pool.x + 9.0,
-    item.y + item.height / 2.0 - pool.y,
-  )
-  tab.finger_up()
+  (x, y) = middle_of(tab, "E♭")
+  press_at(tab, :tap, x, y)
+  press_at(tab, :tap, x + 20.0, y)
   expect scale_shown(tab) == "Key E♭, Scale Any note" and saved_code(tab) == three_tiles
+}
+
+// What's opened, and where a pointer then closes it.
+table Closing  | opener: Str          | closer: Str {
+  key          | "#key"               | "[role=menuitemradio]:nth-of-type(9)"
+  scale        | "#scale"             | "[role=menuitemradio]:nth-of-type(2)"
+  share        | "[aria-label=Share]" | "[role=menuitem]:first-of-type"
+  outside_menu | "[aria-label=Share]" | ".pool"
+  example      | "[aria-label=Open]"  | "[role=menuitem]:nth-of-type(5)"
+  question     | ""                   | "dialog .primary"
+  help         | "[aria-label=Help]"  | "dialog header button"
+}
+
+type Press = mouse | finger | key(Text)
+
+// Returns all that the page shows and has saved afterward. Any tool would change this pool.
+fn outcome(closing: Closing, press: Press, tool: Str, is_single: Bool) -> (Text, Text) {
+  tab = open_piece("1.8.h3072.", is_phone: press == :finger, browser: "{is_single}")
+  tab.press("ctrl+a")
+  tab.press(tool)
+  match closing {
+    :question => tab.visit("/#1.8.i3072.")
+    :key | :scale if press is :key(_) => tab.press(if closing == :key { "k" } else { "c" })
+    else => tab.click(css(closing.opener))
+  }
+
+  (x, y) = middle_of(tab, css(closing.closer))
+  match press {
+    :mouse if is_single => press_at(tab, :click, x, y)
+    :mouse => press_at(tab, :double_click, x, y)
+    :finger => for _ in 0..if is_single { 1 } else { 2 } { press_at(tab, :tap, x, y) }
+    :key(key) => if is_single { tab.press(key) } else { hold(tab, key) }
+  }
+
+  wait(1s)
+  (tab.screen(), saved_code(tab))
+}
+
+test "whatever it closes, and whatever the tool, it does just what a single press does" {
+  set_time_limit(2m)
+  presses: List<Press> = [:mouse, :finger, :key("enter"), :key("space"), :key("escape")]
+  (closing, press) = (each(0..Closing.all.size), each(0..presses.size))
+
+  // Each tool meets each closing, and each kind of press.
+  tool = ["t", "h", "e", "d", "v"][(closing + press) % 5]
+  expect outcome(Closing.all[closing], presses[press], tool, false)
+    == outcome(Closing.all[closing], presses[press], tool, true)
+}
+
+test "a double click or tap that dismisses a menu doesn't work the control beneath" {
+  set_time_limit(2m)
+  is_phone = each(false, true)
+  control = each("Delete", "Speed", "Drip 1 falls at column 2")
+  tab = open_piece(piece_p, is_phone)
+  tab.click("Select all")
+  (x, y) = middle_of(tab, control)
+  tab.click("Scale Any note")
+  if is_phone {
+    for _ in 0..2 { press_at(tab, :tap, x, y) }
+  } else {
+    press_at(tab, :double_click, x, y)
+  }
+
+  expect tab.count(css("[role=menu]")) == 0 and saved_code(tab) == piece_p and summary(tab) != ""
+}
+
+test "nor does it, or a held key, answer the next question" {
+  tab = ask_about_b()
+  tab.set_storage_full(true)
+  if each(true, false) {
+    tab.double_click("Replace")
+  } else {
+    tab.focus("Replace")
+    hold(tab, "enter")
+  }
+
+  expect tab.is_visible("Replace anyway")
+}
+
+test "a click elsewhere works at once, and one on the same spot after half a second" {
+  (across, pause, columns) = each((12.0, 0ms, 4), (0.0, 600ms, 4), (3.0, 400ms, 3))
+  tab = open_piece(three_tiles)
+  tab.visit("/#{piece_b}")
+  (x, y) = middle_of(tab, "Cancel")
+  press_at(tab, :click, x, y)
+  wait(pause)
+  press_at(tab, :click, x + across, y)
+  expect tiles_saved(tab).size == columns
+}
+
+test "a held arrow still goes down a menu, and across the pool once that has closed" {
+  tab = open_piece(three_tiles)
+  for key in ["v", "t", "k", "home"] { tab.press(key) }
+  for key in ["down", "enter", "right", "enter"] { hold(tab, key) }
+  expect scale_shown(tab) == "Key E, Scale Any note" and tiles_saved(tab)[3..] == ["37: F5"]
 }
