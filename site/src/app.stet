@@ -9,6 +9,7 @@ import ./state/library
 import ./state/offers
 import ./state/selecting
 import ./state/shelf
+import ./state/stray_presses
 import ./state/studio
 import ./state/tools
 import ./state/tuning
@@ -77,7 +78,12 @@ claim never uses Storage.set_file except [shelf.keep, shelf.can_keep, shelf.remo
 claim never uses shelf.remove except [library.delete]
 
 view Page() {
-  <div class="app dark" on.keydown={keys.press(event)} on.pointerdown={keys.note_pointer()}>
+  <div
+    class="app dark"
+    on.mount={stray_presses.listen()}
+    on.keydown={keys.press(event)}
+    on.pointerdown={keys.note_pointer()}
+  >
     <header>
       <h1>"Mosaic " <em>"under moving water"</em></h1>
       <Playback/>

@@ -136,7 +136,7 @@ test "a double click or tap that dismisses a menu doesn't work the control benea
   is_phone = each(false, true)
   control = each("Delete", "Speed", "Drip 1 falls at column 2")
   tab = open_piece(piece_p, is_phone)
-  tab.click("Select all")
+  tab.press("ctrl+a")
   (x, y) = middle_of(tab, control)
   tab.click("Scale Any note")
   if is_phone {
