@@ -54,6 +54,10 @@ needs https or localhost. It works only at the top of its site, and needn't work
   so does any other change to tiles or drips, in any tab. A change of speed doesn't. After that,
   only Undo brings back what was covered or left out. So an Escape that closes a menu, the help or
   a tooltip does nothing else.
+- Another tab's change empties Undo. So if the selection was covering a tile, or had a tile or a
+  drip past a wall, the piece from before you moved, pasted or repeated it is kept under Open, and
+  your tab says so. If a copy is past a wall and that piece lacks its original, as after a Cut, the
+  piece that it was taken from is kept too.
 - **Delete** removes what's held and uncovers what was beneath, and **Cut** copies it first.
   **Copy** takes all that's held, even past a wall, and the copy lasts until that tab is reloaded.
 - **Paste** lays the copy on the rows where it was copied, from the line's column. **Repeat** lays
@@ -81,12 +85,33 @@ needs https or localhost. It works only at the top of its site, and needn't work
 - A link stays in the address bar until you've answered its question, so a reload asks again. If it
   can't be read, the page says so until you dismiss that.
 - Tabs share the open piece. If they've come to hold different ones, since the browser's data was
-  cleared or it refused a save, opening a piece keeps both. But the browser has no lock on the open
-  piece, so if two tabs change it within a few milliseconds, only one change stays.
+  cleared or it refused a save, the next to save stays open. The other goes under Open, and a tab
+  says so until you dismiss that. A tab that was frozen, or left for another page, keeps its piece
+  when you return to it. But the browser has no lock on the open piece, so if two tabs change it
+  within a few milliseconds, only one change stays.
+- After a crash, your work comes back a moment after the page opens, and any change that you made in
+  that moment is dropped. If nothing comes back, the change is saved then. The page says so if that
+  takes over three seconds.
+
+## Closing a menu or a question
+
+- For half a second after a click or a tap closes a menu, a question or the help, another in the
+  same place is ignored, and starts that half second again. The same place is within 8 pixels, or
+  32 for a finger. A press anywhere else works at once.
+- A key that closes one does nothing more until it's released and pressed again.
+
+## Limits
+
+- Undo has 200 steps, and another tab's change empties it.
+- Reloading or closing a tab loses what its selection hides.
+- Choosing a drip turns Still water off.
+- A slider's interrupted touch isn't saved until the next change.
+- After a drag with Hold, the cursor shows the held row until the pointer moves.
+- The page isn't made for a phone on its side, or for forced colors.
 
 ## The rules that it keeps
 
-Each rule says which part of it is proved. REVIEWS.md has the cases where one is known to fail.
+Each rule says which part of it is proved. REVIEWS.md has what reviews of earlier versions found.
 
 **Opening another piece never loses yours, unless you're told that it can't be kept, and agree.**
 - Proved: the check before an opening passes only if you agreed and your piece was kept, or you
@@ -96,7 +121,25 @@ Each rule says which part of it is proved. REVIEWS.md has the cases where one is
   latest after a crash or another tab's change, the tabs that hold different pieces, and the
   questions' words. The wait after a crash relies on the order in which Stet reads its storage,
   which isn't documented, so test/recovery.mjs checks it.
-- Not covered: what a selection is covering or has past a wall, which isn't kept with the piece.
+- Not covered: what a selection in the same tab is hiding, which only Undo brings back.
+
+**Unless you're told, you never lose your piece to a crash, a link or another tab, nor what your
+selection hides to another tab.** Two tabs' changes within milliseconds are the exception.
+- Proved: a tab saves only after its wait for a crash's work, and only if its last look for a piece
+  that it hasn't seen found none. The check on such a piece passes only if it was kept, or you
+  agreed to lose it, or it's an untouched example or the very piece that's being saved.
+- Proved: each tile that a selection covers is still in the pool, or in a piece that it gives to be
+  kept. For a rectangle that you've selected and moved, that can only be the piece that you selected
+  it in.
+- Only tested: that the wait and the look find what they should, that a tab notices a clearing that
+  it slept through, that what's past a wall counts as hidden, that those pieces are then kept, that
+  nothing more is, and what the page says. If Back loads the page afresh, keeping its piece needs a
+  browser with the Navigation API.
+
+**A press that's meant for a menu or a question never lays or lifts a tile, adds a drip or changes
+your selection.**
+- Only tested: each menu, a question and the help, by mouse, finger and keys, against what a single
+  press does.
 
 **A kept piece comes back with exactly the tiles, drips and speed that it had.**
 - Proved: a new entry under Open is made from that piece, has its count of tiles, and sorts ahead of
@@ -255,10 +298,11 @@ tested, on drips at random spots and by the walls, and on recordings.
   at the top of site/src/app.stet say who may change its tiles. selection.stet works out a piece
   from what's held and where, and scale.stet has the rows that new tiles keep to.
 - site/src/state has what the page knows, and site/src/views what it shows. library.stet opens a
-  piece, and shelf.stet stores those that were replaced.
+  piece, and shelf.stet stores those that were replaced. stray_presses.stet stops the rest of a
+  press that has closed a menu or a dialog.
 - site/src/rules/proofs has lemmas, and proofs/found has proofs that took Stet a long search.
 - The page tests are in site/src. The scripts in test/ use a real Chromium, to listen to the built
-  page, to crash it and to fill its storage.
+  page, to crash or freeze it, and to fill or clear its storage.
 
 To check it, run `stet prove --thorough` and then `stet test --thorough --scripts`.
 

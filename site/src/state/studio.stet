@@ -122,6 +122,8 @@ fn take_up_saved() {
   @draft = saved_draft()
   if held is some(it) {
     @draft.hold_again(it)
+
+    // A move that came before a crash's work did is dropped, like any other early change.
     if @selection is none and @is_caught_up { library.rescue_hidden(it) }
   }
 
