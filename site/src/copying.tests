@@ -1,8 +1,9 @@
 // Delete, Cut, Copy, Paste and Repeat.
 import test_tabs { BrowserTab, css, wait }
+import ./pieces { code_phrase, link_phrase }
 import ./visitor {
-  click_times, drag_through, line_slider, link_p, notes_of, open_and_select, open_example,
-  open_page, open_phrase, piece_p, row_seen, saved_code, summary,
+  click_times, drag_through, line_slider, notes_of, open_and_select, open_example, open_page,
+  open_phrase, row_seen, saved_code, summary,
 }
 
 with test_tabs
@@ -34,11 +35,11 @@ test "Repeat fills the pool with a phrase and its drips, and then does nothing" 
     and summary(tab) == "Columns 57 to 64, C4 to E4: 6 tiles and 1 drip."
   expect whole_piece(tab) == "48 tiles and 8 drips."
   click_times(tab, "Undo", 7)
-  expect saved_code(tab) == piece_p
+  expect saved_code(tab) == code_phrase
 }
 
 test "with the switch off, Repeat copies only the tiles" {
-  tab = open_page(link_p)
+  tab = open_page(link_phrase)
   tab.click("Select")
   tab.click("With drips")
   drag_through(tab, [(7, 11), (0, 7)])
@@ -49,7 +50,7 @@ test "with the switch off, Repeat copies only the tiles" {
 
 test "Cut and Delete uncover what was beneath and let go, but only Cut copies" {
   set_time_limit(2m)
-  tab = open_and_select(link_p, (4, 11), (7, 11))
+  tab = open_and_select(link_phrase, (4, 11), (7, 11))
   drag_through(tab, [(5, 11), (1, 7)])
   expect saved_code(tab) == "1.8.z448h3z2621.1-7-61-medium"
   button = each("Cut", "Delete")
@@ -57,7 +58,7 @@ test "Cut and Delete uncover what was beneath and let go, but only Cut copies" {
   expect saved_code(tab) == "1.8.z448e3z2621." and summary(tab) == ""
   expect tab.is_enabled("Paste") == (button == "Cut")
   click_times(tab, "Undo", 2)
-  expect saved_code(tab) == piece_p
+  expect saved_code(tab) == code_phrase
 }
 
 test "a copy is pasted at the line into other pieces, without drips that have no room" {
@@ -90,7 +91,7 @@ test "a copy is pasted at the line into other pieces, without drips that have no
 
 test "Copy takes what's past a wall, and Repeat leaves the copy alone" {
   set_time_limit(2m)
-  tab = open_and_select(link_p, (4, 11), (7, 11))
+  tab = open_and_select(link_phrase, (4, 11), (7, 11))
   drag_through(tab, [(7, 11), (1, 12)])
   tab.click("Copy")
   tab.click("Up a row")

@@ -1,15 +1,12 @@
 // What a selection is hiding when another tab's change lets it go.
 import test_tabs { BrowserTab, css }
+import ./pieces { code_a, link_a, link_b, title_a }
 import ./visitor {
   click_times, drag_through, is_kept, lasting_notices, line_slider, listed, open_and_select,
   open_page, point_at_spot, saved_code, summary,
 }
 
 with test_tabs
-
-// A3 across the pool, and A4 in the first eight columns.
-const link_a = "/#2.8..z256e64z2752"
-const link_b = "/#2.8..z1024j8z2040"
 
 const notice = "Another tab's change let go of your selection. The mosaic with what it was hiding is kept under Open."
 
@@ -31,7 +28,7 @@ test "a piece that's all past the wall is kept, and its tab says so" {
   first.click("Select all")
   first.click("Down an octave")
   if each(true, false) { _ = open_page(link_b) } else { drag_through(open_page(), [(50, 45)]) }
-  expect listed(first) == ["Mosaic of 64 tiles"] and is_kept(first, "1.8.z256e64z2752.")
+  expect listed(first) == [title_a] and is_kept(first, code_a)
   expect lasting_notices(first) == [notice]
 }
 
@@ -64,7 +61,7 @@ test "if the browser won't keep what was hidden, the artist can have it back" {
 
 // C4 in columns 1 to 3, a dimmer C4 in 5 to 7, and a drip that lands on bare floor at the bottom.
 const tiles = "z448e3zh3z2617"
-const piece = "1.8.{tiles}.1-0-1-medium"
+const code_unmoved = "1.8.{tiles}.1-0-1-medium"
 
 type Way =
   | drip_past_wall
@@ -103,7 +100,7 @@ fn hide(tab: BrowserTab, way: Way) -> List<Text> {
     :paste_past_wall => paste_at(tab, "Copy", 64)
     :cut_and_paste => {
       paste_at(tab, "Cut", 64)
-      return ["1.8.z452h3z2617.", piece]
+      return ["1.8.z452h3z2617.", code_unmoved]
     }
     :there_and_back => {
       tab.click("Down a row")
@@ -117,7 +114,7 @@ fn hide(tab: BrowserTab, way: Way) -> List<Text> {
     }
   }
 
-  [piece]
+  [code_unmoved]
 }
 
 fn paste_at(tab: BrowserTab, taken_by: Str, column: Int) {
@@ -129,7 +126,7 @@ fn paste_at(tab: BrowserTab, taken_by: Str, column: Int) {
 test "however a selection hides something, the piece from before that is kept exactly" {
   set_time_limit(2m)
   way = Way.all[each(0..Way.all.size)]
-  tab = open_and_select("/#{piece}", (0, 0), (3, 7))
+  tab = open_and_select("/#{code_unmoved}", (0, 0), (3, 7))
   kept = hide(tab, way)
   tab.store(:unsent, "piece", "1.8.e3z3069.")
   if way == :during_a_drag { tab.pointer_up() }

@@ -1,15 +1,9 @@
 // The pieces that are kept under Open.
 import test_tabs { BrowserTab, css, open_blank_tab, wait }
+import ./pieces { link_a, link_b, title_a, title_b }
 import ./visitor { copied_code, drag_through, listed, open_example, open_page }
 
 with test_tabs
-
-// A3 across the pool, and A4 in the first eight columns.
-const link_a = "/#1.8.z256e64z2752."
-const link_b = "/#2.8..z1024j8z2040"
-
-const piece_a = "Mosaic of 64 tiles"
-const piece_b = "Mosaic of 8 tiles"
 
 fn replace_with(tab: BrowserTab, link: Str) {
   tab.visit(link)
@@ -29,8 +23,8 @@ test "hearing a link in a second tab leaves the artist's work under Open in the 
   expect second.is_visible("Yours will be kept under Open, in this browser, until you delete it.")
   second.click("Replace")
   second.close()
-  expect first.is_visible("A4 in columns 1 to 8") and listed(first) == [piece_a]
-  bring_back(first, piece_a)
+  expect first.is_visible("A4 in columns 1 to 8") and listed(first) == [title_a]
+  bring_back(first, title_a)
   expect first.is_visible("A3 in columns 1 to 64")
 }
 
@@ -51,8 +45,8 @@ test "a kept piece outlasts its tab, with its tiles, drips and speed" {
   replace_with(tab, link_b)
   tab.close()
   later = open_page()
-  expect later.is_visible("A4 in columns 1 to 8") and listed(later) == [piece_a]
-  bring_back(later, piece_a)
+  expect later.is_visible("A4 in columns 1 to 8") and listed(later) == [title_a]
+  bring_back(later, title_a)
   expect copied_code(later) == "2.16.20-9-16-heavy.z256e64z2752"
 }
 
@@ -60,13 +54,13 @@ test "each piece is listed once, the latest first, and changes to the open one d
   set_time_limit(2m)
   tab = open_page(link_a)
   for link in [link_b, link_a, link_b] { replace_with(tab, link) }
-  expect listed(tab) == [piece_a, piece_b]
+  expect listed(tab) == [title_a, title_b]
   tab.click("Erase")
   drag_through(tab, [(7, 16)])
-  expect tab.is_visible("A4 in columns 1 to 7") and listed(tab) == [piece_a, piece_b]
-  bring_back(tab, piece_b)
+  expect tab.is_visible("A4 in columns 1 to 7") and listed(tab) == [title_a, title_b]
+  bring_back(tab, title_b)
   expect tab.is_visible("A4 in columns 1 to 8")
-  expect listed(tab) == ["Mosaic of 7 tiles", piece_a, piece_b]
+  expect listed(tab) == ["Mosaic of 7 tiles", title_a, title_b]
 }
 
 test "pieces that differ only in a glaze, a drip or the speed are each kept" {
@@ -76,7 +70,7 @@ test "pieces that differ only in a glaze, a drip or the speed are each kept" {
     replace_with(tab, "/#2.{code}")
   }
 
-  expect listed(tab) == [piece_b, piece_b, piece_b, piece_b]
+  expect listed(tab) == [title_b, title_b, title_b, title_b]
 }
 
 test "pieces whose drips are in a different order are each kept" {
@@ -84,7 +78,7 @@ test "pieces whose drips are in a different order are each kept" {
   tab = open_page("/#2.8.1-1-1-light_2-2-2-heavy.z1024j8z2040")
   replace_with(tab, "/#2.8.2-2-2-heavy_1-1-1-light.z1024j8z2040")
   replace_with(tab, link_a)
-  expect listed(tab) == [piece_b, piece_b]
+  expect listed(tab) == [title_b, title_b]
 }
 
 test "each shows when it was last replaced, by the artist's own clock" {
@@ -141,8 +135,8 @@ test "a piece that's listed already is safe, however full the browser is" {
   tab = open_page(link_a)
   for link in [link_b, link_a] { replace_with(tab, link) }
   tab.set_storage_full(true)
-  bring_back(tab, piece_b)
-  expect tab.is_visible("A4 in columns 1 to 8") and listed(tab) == [piece_b, piece_a]
+  bring_back(tab, title_b)
+  expect tab.is_visible("A4 in columns 1 to 8") and listed(tab) == [title_b, title_a]
 }
 
 test "what another tab adds while the page is asking is kept too, even if this one missed it" {
@@ -164,7 +158,7 @@ test "when two tabs are both asking, each keeps the piece that it replaces" {
   second.click("Replace")
   first.click("Replace")
   for tab in [first, second] {
-    expect tab.is_visible("F3 in columns 1 to 3") and listed(tab) == [piece_b, piece_a]
+    expect tab.is_visible("F3 in columns 1 to 3") and listed(tab) == [title_b, title_a]
   }
 }
 
@@ -184,13 +178,13 @@ test "a piece is deleted by keys alone, once that's agreed, in every tab and for
   second = open_page()
   press_delete_on_last(tab)
   tab.press("enter")
-  expect tab.is_focused("Open") and listed(tab) == [piece_a, piece_b]
+  expect tab.is_focused("Open") and listed(tab) == [title_a, title_b]
   press_delete_on_last(tab)
   tab.press("tab")
   tab.press("enter")
-  expect listed(tab) == [piece_a] and listed(second) == [piece_a]
+  expect listed(tab) == [title_a] and listed(second) == [title_a]
   tab.reload()
-  expect listed(tab) == [piece_a] and tab.is_visible("A4 in columns 1 to 7")
+  expect listed(tab) == [title_a] and tab.is_visible("A4 in columns 1 to 7")
 }
 
 fn delete(tab: BrowserTab, tiles: Str) {
@@ -205,7 +199,7 @@ test "deleting the open piece's copy leaves the pool alone, even if the browser 
   for link in [link_b, link_a] { replace_with(tab, link) }
   tab.set_storage_full(true)
   delete(tab, "64 tiles")
-  expect listed(tab) == [piece_b] and tab.is_visible("A3 in columns 1 to 64")
+  expect listed(tab) == [title_b] and tab.is_visible("A3 in columns 1 to 64")
 }
 
 // People's browsers hold files like this one, so it has to go on being read.
@@ -242,7 +236,7 @@ test "after the browser's data is cleared, a link in another tab doesn't cost th
   first = open_page(link_b)
   first.store(:unsent, "piece", none)
   second = open_page(link_a)
-  expect first.is_visible("A3 in columns 1 to 64") and listed(second) == [piece_b]
+  expect first.is_visible("A3 in columns 1 to 64") and listed(second) == [title_b]
 }
 
 test "and if the browser won't keep that piece, the artist can have it back" {
@@ -267,7 +261,7 @@ test "when a refused save has left two tabs with different pieces, an opening ke
   second.click("Replace")
   expect first.is_visible("A4 in columns 1 to 9")
   bring_back(first, "Empty pool")
-  expect listed(second) == [piece_a, "Mosaic of 9 tiles", piece_b]
+  expect listed(second) == [title_a, "Mosaic of 9 tiles", title_b]
 }
 
 test "but in one tab, the older piece that a refused save left behind isn't listed" {

@@ -1,8 +1,8 @@
 // The page on screens of several sizes.
 import test_tabs { BrowserTab, css, open_blank_tab }
+import ./pieces { link_over_a3, link_phrase }
 import ./visitor {
-  line_slider, link_over_a3, link_p, middle_in_pool, open_example, open_page, pixel_of, saved_code,
-  scale_shown,
+  line_slider, middle_in_pool, open_example, open_page, pixel_of, saved_code, scale_shown,
 }
 
 with test_tabs
@@ -99,7 +99,7 @@ fn tap_in_sight(tab: BrowserTab, button: Str, times: Int) {
 
 test "on a phone a phrase is repeated by touch, with no scrolling" {
   set_time_limit(2m)
-  tab = select_on_phone(link_p, 11.0)
+  tab = select_on_phone(link_phrase, 11.0)
   tap_in_sight(tab, "Repeat", 3)
   expect saved_code(tab)
     == "1.8.z448e3z5e3z5e3z5e3z233h3z5h3z5h3z5h3z2337.5-11-1-medium_13-11-9-medium_21-11-17-medium_29-11-25-medium"
@@ -118,7 +118,7 @@ test "on a phone a row is stepped and dragged over another by touch, with no scr
 
 test "on a phone a scale is chosen by touch, with the pool and the selection's buttons in sight" {
   set_time_limit(2m)
-  tab = select_on_phone(link_p, 11.0)
+  tab = select_on_phone(link_phrase, 11.0)
   for target in ["Key C", "B", "Scale Any note", "Pentatonic"] {
     box = tab.bounding_box(target)
     expect box.y >= 0.0 and box.y + box.height <= 844.0

@@ -1,9 +1,9 @@
 // Moving a selection. In a code, each row has 64 spots, and C4 is row 7.
 import test_tabs { css, wait }
+import ./pieces { code_a, code_phrase, link_a, link_over_a3, link_phrase }
 import ./visitor {
-  brightness_of, click_times, drag_through, line_slider, link_over_a3, link_p, middle_in_pool,
-  notes_of, open_and_select, open_page, open_phrase, piece_p, pitches_on_line, point_at_spot,
-  row_seen, saved_code, summary,
+  brightness_of, click_times, drag_through, line_slider, middle_in_pool, notes_of, open_and_select,
+  open_page, open_phrase, pitches_on_line, point_at_spot, row_seen, saved_code, summary,
 }
 
 with test_tabs
@@ -20,12 +20,12 @@ test "a drag moves and transposes a phrase with its drip, as one step" {
   expect summary(tab) == "Columns 17 to 24, G4 to B4: 6 tiles and 1 drip."
   expect middle_in_pool(tab, css(".selection")) == (20.0, 16.5) and tab.value(line_slider) == "1"
   tab.click("Undo")
-  expect saved_code(tab) == piece_p and summary(tab) == ""
+  expect saved_code(tab) == code_phrase and summary(tab) == ""
 }
 
 test "the same drags give the same tiles under heavy ripples, during play" {
   set_time_limit(2m)
-  tab = open_page(link_p)
+  tab = open_page(link_phrase)
   tab.click("Heavy")
   tab.click("Select")
   tab.type(line_slider, "3")
@@ -47,7 +47,7 @@ test "covered tiles come back, and bare spots cover nothing" {
 
 test "overtones that go past the top are left out, until they come back or the page is reloaded" {
   set_time_limit(2m)
-  tab = open_page("/#1.8.z256e64z2752.")
+  tab = open_page(link_a)
   tab.click("Lay 448 suggested tiles")
   full = saved_code(tab)
   tab.click("Select all")
@@ -68,7 +68,7 @@ test "overtones that go past the top are left out, until they come back or the p
 
 test "a drip's fall goes round the loop, and the drip comes back from past the wall" {
   set_time_limit(2m)
-  tab = open_and_select(link_p, (4, 11), (7, 11))
+  tab = open_and_select(link_phrase, (4, 11), (7, 11))
   click_times(tab, "Left a column", 3)
   expect saved_code(tab) == "1.8.z448e3z254h3z2364.2-11-62-medium"
   click_times(tab, "Left a column", 3)
@@ -76,7 +76,7 @@ test "a drip's fall goes round the loop, and the drip comes back from past the w
   expect summary(tab)
     == "Columns 1 to 2, E4: 3 tiles and 1 drip. 2 tiles and 1 drip are past the wall."
   click_times(tab, "Right a column", 6)
-  expect saved_code(tab) == piece_p
+  expect saved_code(tab) == code_phrase
 }
 
 test "a drag stops with some of the rectangle in the pool, and a step beyond that does nothing" {
@@ -89,7 +89,7 @@ test "a drag stops with some of the rectangle in the pool, and a step beyond tha
   tab.click("Down an octave")
   expect summary(tab) == at_wall
   tab.click("Undo")
-  expect saved_code(tab) == piece_p
+  expect saved_code(tab) == code_phrase
 }
 
 test "a drag that ends where it began isn't a step, and a move keeps a new speed" {
@@ -114,13 +114,12 @@ test "changing the switch selects what's now in the rectangle, and what was cove
 test "a drag ends when Undo or another tab lets the selection go" {
   set_time_limit(2m)
   tab = open_phrase()
-  theirs = "1.8.z256e64z2752."
   is_undone = each(true, false)
   point_at_spot(tab, 3, 9)
   tab.pointer_down()
   point_at_spot(tab, 13, 9)
-  if is_undone { tab.press("ctrl+z") } else { tab.store(:unsent, "piece", theirs) }
+  if is_undone { tab.press("ctrl+z") } else { tab.store(:unsent, "piece", code_a) }
   point_at_spot(tab, 23, 9)
   tab.pointer_up()
-  expect summary(tab) == "" and saved_code(tab) == if is_undone { piece_p } else { theirs }
+  expect summary(tab) == "" and saved_code(tab) == if is_undone { code_phrase } else { code_a }
 }

@@ -1,5 +1,6 @@
 // Another tab's change never costs the artist their work.
 import test_tabs { BrowserTab, css, wait }
+import ./pieces { link_a }
 import ./rules/mosaic { Mosaic }
 import ./rules/piece { Piece }
 import ./rules/piece_code
@@ -9,13 +10,10 @@ import ./visitor {
 
 with test_tabs
 
-// A3 across the pool.
-const link_a = "/#2.8..z256e64z2752"
+const code_106 = "1.8.z256e64z896e41z1673ez141."
+const code_128 = "1.8.z256e64z320e64z2368."
 
-const piece_106 = "1.8.z256e64z896e41z1673ez141."
-const piece_128 = "1.8.z256e64z320e64z2368."
-
-// The first tab has 105 tiles that it couldn't save, and the second has saved `piece_128` since.
+// The first tab has 105 tiles that it couldn't save, and the second has saved `code_128` since.
 fn part_ways() -> (BrowserTab, BrowserTab) {
   first = open_page(link_a)
   second = open_page()
@@ -37,7 +35,7 @@ test "a tab whose save was once refused keeps what another has saved since, and 
   first.reload()
   for tab in [first, second] {
     expect copied_code(tab) == "2.8..z256e64z896e41z1673ez141"
-    expect listed(tab) == ["Mosaic of 128 tiles"] and is_kept(tab, piece_128)
+    expect listed(tab) == ["Mosaic of 128 tiles"] and is_kept(tab, code_128)
   }
 }
 
@@ -50,7 +48,7 @@ test "if that can't be kept, it's saved over only if the artist agrees" {
   expect first.has_text(css("dialog"), "you'd lose your 128 tiles")
   first.set_storage_full(false)
   first.click(if agrees { "Replace anyway" } else { "Cancel" })
-  expect saved_code(first) == if agrees { piece_106 } else { piece_128 }
+  expect saved_code(first) == if agrees { code_106 } else { code_128 }
   expect first.is_visible("This tab's changes aren't saved.") == not agrees
 }
 
@@ -67,7 +65,7 @@ test "a tab that slept through ordinary changes keeps nothing, even of a piece s
     first.reload()
   }
 
-  first.store(:unsent, "piece", piece_128, is_heard: false)
+  first.store(:unsent, "piece", code_128, is_heard: false)
   drag_through(open_page(), [(50, 45)])
   expect piece_in(first).mosaic.tile_count() == 129 and listed(first).is_empty()
 }

@@ -1,5 +1,6 @@
 // Keeping a piece.
 import test_tabs { css, wait }
+import ./pieces { code_old, link_old }
 import ./visitor { brightness_of, drag_through, line_slider, open_page }
 
 with test_tabs
@@ -56,7 +57,7 @@ test "a saved piece that can't be read is set aside, and not lost" {
 
 test "a piece that an earlier version of the page saved is opened, until there's a newer one" {
   tab = open_page()
-  tab.store(:local, "piece", "1.5.z1024e3z2045.")
+  tab.store(:local, "piece", code_old)
   tab.reload()
   expect tab.is_visible("A4 in columns 1 to 3")
   drag_through(tab, [(3, 16)])
@@ -65,7 +66,7 @@ test "a piece that an earlier version of the page saved is opened, until there's
 }
 
 test "the open piece stays when the browser's data is cleared, and the next change saves it" {
-  tab = open_page("/#1.5.z1024e3z2045.")
+  tab = open_page(link_old)
   tab.store(:unsent, "piece", none)
   expect tab.is_visible("A4 in columns 1 to 3")
   drag_through(tab, [(3, 16)])

@@ -1,17 +1,14 @@
 // Choosing a scale, and what that leaves alone.
 import test_tabs { BrowserTab, css, wait }
+import ./pieces { code_sharp, link_sharp }
+import ./rules/piece_code
 import ./visitor {
   brightness_of, choose_key, choose_scale, click_times, copied_code, download_samples, drag_through,
-  middle_in_pool, notes_of, pixel_of, open_and_select, open_example, open_page, saved_code,
+  middle_in_pool, notes_of, open_and_select, open_example, open_page, pixel_of, saved_code,
   scale_shown, summary,
 }
-import ./rules/piece_code
 
 with test_tabs
-
-// C♯4 in columns 1 to 3.
-const link = "/#2.8..z512e3z2557"
-const piece = "1.8.z512e3z2557."
 
 test "there are twelve keys and four scales, and the page starts with C and Any note" {
   tab = open_page()
@@ -28,17 +25,17 @@ test "there are twelve keys and four scales, and the page starts with C and Any 
 
 test "a scale leaves the piece, its link and its sound as they were" {
   set_time_limit(2m)
-  tab = open_page(link)
+  tab = open_page(link_sharp)
   sound = download_samples(tab)
   choose_scale(tab, "C", "Major")
-  expect saved_code(tab) == piece and "/#{copied_code(tab)}" == link
+  expect saved_code(tab) == code_sharp and "/#{copied_code(tab)}" == link_sharp
   expect download_samples(tab) == sound and tab.downloads().size == 2
   expect notes_of(tab) == ["C♯4 in columns 1 to 3"]
 }
 
 test "a selection outlasts a change of key, and carries its tiles outside the scale" {
   set_time_limit(2m)
-  tab = open_page(link)
+  tab = open_page(link_sharp)
   choose_scale(tab, "C", "Major")
   tab.click("Select")
   drag_through(tab, [(0, 8), (3, 8)])
@@ -50,14 +47,14 @@ test "a selection outlasts a change of key, and carries its tiles outside the sc
   expect saved_code(tab) == "1.8.z512e3z129e3z2425."
   expect notes_of(tab) == ["C♯4 in columns 1 to 3", "E♭4 in columns 5 to 7"]
   click_times(tab, "Undo", 3)
-  expect saved_code(tab) == piece and scale_shown(tab) == "Key G, Scale Major"
+  expect saved_code(tab) == code_sharp and scale_shown(tab) == "Key G, Scale Major"
   click_times(tab, "Redo", 3)
   expect saved_code(tab) == "1.8.z512e3z129e3z2425."
 }
 
 test "a drag and Paste carry tiles outside the scale too" {
   set_time_limit(2m)
-  tab = open_and_select(link, (0, 8), (2, 8))
+  tab = open_and_select(link_sharp, (0, 8), (2, 8))
   choose_scale(tab, "C", "Major")
   tab.click("Copy")
   drag_through(tab, [(1, 8), (5, 10)])
@@ -80,21 +77,21 @@ test "the choice outlasts opening a piece, but not a reload, and is one tab's ow
 }
 
 test "keys choose a scale without moving a selection or letting it go" {
-  tab = open_and_select(link, (0, 8), (3, 8))
+  tab = open_and_select(link_sharp, (0, 8), (3, 8))
   for key in ["k", "e", "down", "enter", "c", "end", "up", "enter", "k", "d", "escape"] {
     tab.press(key)
   }
 
-  expect scale_shown(tab) == "Key E, Scale Minor" and saved_code(tab) == piece
+  expect scale_shown(tab) == "Key E, Scale Minor" and saved_code(tab) == code_sharp
   expect summary(tab) == "Columns 1 to 4, C♯4: 3 tiles and 0 drips."
   expect tab.is_focused(css(".pool"))
 }
 
 test "Tab reaches the menus, which leave the page its shortcuts once they've closed" {
-  tab = open_and_select(link, (0, 8), (3, 8))
+  tab = open_and_select(link_sharp, (0, 8), (3, 8))
   tab.focus("Delete")
   for key in ["tab", "down", "g", "enter", "tab", "space", "p", "enter"] { tab.press(key) }
-  expect scale_shown(tab) == "Key G, Scale Pentatonic" and saved_code(tab) == piece
+  expect scale_shown(tab) == "Key G, Scale Pentatonic" and saved_code(tab) == code_sharp
   expect summary(tab) != ""
   tab.press("e")
   expect tab.attribute("Erase", "aria-pressed") == "true"
@@ -111,7 +108,7 @@ fn light_rows(tab: BrowserTab) -> List<Int> {
 
 test "the floor and the pool's edge show the scale's rows, and old tiles are as bright as ever" {
   set_time_limit(2m)
-  tab = open_page(link)
+  tab = open_page(link_sharp)
   expect light_rows(tab).size == 12 and tab.count(css(".pitches i")) == 0
   choose_scale(tab, "G", "Pentatonic")
   expect light_rows(tab) == [9, 11, 14, 16, 18] and brightness_of(tab, 0, 8) == 5

@@ -1,5 +1,6 @@
 // Drawing while a scale is chosen. C4 is row 7, and C5 is row 19.
 import test_tabs { BrowserTab, css }
+import ./pieces { link_sharp }
 import ./visitor {
   choose_scale, drag_through, notes_of, open_example, open_page, point_at_spot, saved_code, summary,
   tiles_saved,
@@ -73,7 +74,7 @@ test "a tile stays in the pool at its walls, and Any note takes no notice of the
 
 test "Erase, Drip and Select reach a row outside the scale, and Tile leaves its old tiles alone" {
   set_time_limit(2m)
-  tab = open_page("/#2.8..z512e3z2557")
+  tab = open_page(link_sharp)
   choose_scale(tab, "C", "Major")
   tab.click("Erase")
   drag_through(tab, [(0, 8)])

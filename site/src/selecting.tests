@@ -1,8 +1,9 @@
 // Selecting, and letting go.
 import test_tabs { css, wait }
+import ./pieces { link_phrase }
 import ./visitor {
-  copied_code, drag_through, line_slider, link_p, middle_in_pool, open_example, open_page,
-  open_phrase, point_at_spot, summary,
+  copied_code, drag_through, line_slider, middle_in_pool, open_example, open_page, open_phrase,
+  point_at_spot, summary,
 }
 
 with test_tabs
@@ -11,7 +12,7 @@ const phrase = "Columns 1 to 8, C4 to E4: 6 tiles and 1 drip."
 
 test "a rectangle is dragged out from any corner, and that changes nothing" {
   set_time_limit(2m)
-  tab = open_page(link_p)
+  tab = open_page(link_phrase)
   tab.click("Select")
   for corners in [[(7, 11), (0, 7)], [(0, 7), (7, 11)], [(0, 11), (7, 7)], [(7, 7), (-3, 11)]] {
     drag_through(tab, corners)
@@ -21,7 +22,7 @@ test "a rectangle is dragged out from any corner, and that changes nothing" {
     expect summary(tab) == "" and tab.count(css(".selection")) == 0
   }
 
-  expect "/#{copied_code(tab)}" == link_p and tab.value(line_slider) == "1"
+  expect "/#{copied_code(tab)}" == link_phrase and tab.value(line_slider) == "1"
 
   // The only step was opening the link.
   tab.click("Undo")
@@ -54,7 +55,7 @@ test "drips are held while the switch is on, and if they land in the rectangle" 
 
 test "another tool, Undo, Redo and any other change to tiles or drips let it go" {
   set_time_limit(3m)
-  tab = open_page(link_p)
+  tab = open_page(link_phrase)
   for control in [
     "Erase",
     "Glaze: jade",
@@ -77,7 +78,7 @@ test "opening a piece lets it go, even the same one, but declining to doesn't" {
   open_example(tab, "Empty pool")
   tab.click("Cancel")
   expect summary(tab) == phrase
-  tab.visit(link_p)
+  tab.visit(link_phrase)
   expect summary(tab) == ""
 }
 
@@ -109,7 +110,7 @@ test "another tab lets it go by changing a tile or a drip, but not the speed" {
 }
 
 test "a rectangle stops following the pointer once another tool is chosen" {
-  tab = open_page(link_p)
+  tab = open_page(link_phrase)
   tab.click("Select")
   point_at_spot(tab, 7, 11)
   tab.pointer_down()
@@ -117,5 +118,5 @@ test "a rectangle stops following the pointer once another tool is chosen" {
   point_at_spot(tab, 0, 7)
   tab.pointer_up()
   wait(500ms)
-  expect summary(tab) == "" and "/#{copied_code(tab)}" == link_p
+  expect summary(tab) == "" and "/#{copied_code(tab)}" == link_phrase
 }

@@ -1,8 +1,7 @@
 // Working a selection by keys alone.
 import test_tabs { BrowserTab, css, wait }
-import ./visitor {
-  line_slider, link_over_a3, link_p, open_page, open_phrase, piece_p, saved_code, summary,
-}
+import ./pieces { code_phrase, link_over_a3, link_phrase }
+import ./visitor { line_slider, open_page, open_phrase, saved_code, summary }
 
 with test_tabs
 
@@ -23,7 +22,7 @@ fn select_by_keys(address: Str, rows: Int) -> BrowserTab {
 
 test "a phrase is selected and repeated" {
   set_time_limit(2m)
-  tab = select_by_keys(link_p, 5)
+  tab = select_by_keys(link_phrase, 5)
   expect summary(tab) == "Columns 1 to 8, C4 to E4: 6 tiles and 1 drip."
   tab.press("shift+left")
   expect summary(tab) == "Columns 1 to 7, C4 to E4: 6 tiles and 1 drip."
@@ -46,17 +45,17 @@ test "a row is stepped down over another, and Shift then begins a new rectangle"
 
 test "each of the other buttons has a key" {
   set_time_limit(2m)
-  tab = open_page(link_p)
+  tab = open_page(link_phrase)
   for key in ["ctrl+a", "pageup", "right", "right", "left", "up"] { tab.press(key) }
   expect saved_code(tab) == "1.8.z1281e3z257h3z1528.6-24-2-medium"
   for key in ["pagedown", "down", "ctrl+x"] { tab.press(key) }
   expect saved_code(tab) == "1.8.z3072."
   for key in ["t", "ctrl+v"] { tab.press(key) }
-  expect saved_code(tab) == piece_p
+  expect saved_code(tab) == code_phrase
   for key in ["w", "ctrl+c", "delete"] { tab.press(key) }
   expect saved_code(tab) == "1.8.z3072.5-11-1-medium" and not tab.is_checked("With drips")
   for key in ["w", "ctrl+v", "escape", "delete"] { tab.press(key) }
-  expect saved_code(tab) == piece_p and summary(tab) == ""
+  expect saved_code(tab) == code_phrase and summary(tab) == ""
   for key in ["ctrl+a", "backspace"] { tab.press(key) }
   expect saved_code(tab) == "1.8.z3072."
 }
@@ -76,7 +75,7 @@ test "a slider keeps its arrow keys, until Paste takes the focus to the pool" {
   tab = open_phrase()
   tab.press("ctrl+c")
   tab.press_in(line_slider, "right")
-  expect saved_code(tab) == piece_p and tab.value(line_slider) == "2"
+  expect saved_code(tab) == code_phrase and tab.value(line_slider) == "2"
   tab.press("ctrl+v")
   tab.press("right")
   expect summary(tab) == "Columns 3 to 10, C4 to E4: 6 tiles and 1 drip."
@@ -100,7 +99,7 @@ test "the keys still work after a button has disabled itself" {
   tab = open_phrase()
   tab.press_in("Cut", "enter")
   tab.press("ctrl+v")
-  expect saved_code(tab) == piece_p
+  expect saved_code(tab) == code_phrase
 }
 
 test "Escape hides a tooltip first, and then lets go" {

@@ -1,14 +1,12 @@
 // The examples, links and recordings.
 import test_tabs { BrowserTab, css, open_tab, wait }
+import ./pieces { code_old, link_b, link_old, title_old }
 import ./rules/ear { hertz_heard, rows_heard }
 import ./visitor {
   brightness_of, copied_code, download_samples, drag_through, listed, open_example, open_page,
 }
 
 with test_tabs
-
-// An A4 in the first three columns, with no drips.
-const link = "/#1.5.z1024e3z2045."
 
 test "one example replaces another without a question" {
   tab = open_page()
@@ -33,7 +31,7 @@ test "the artist's own work is replaced only if they agree, and Undo brings it b
 }
 
 test "a link opens its piece once, so a reload keeps the changes to it" {
-  tab = open_page(link)
+  tab = open_page(link_old)
   expect tab.is_visible("A4 in columns 1 to 3") and tab.value("Speed") == "5"
   drag_through(tab, [(3, 16)])
   tab.reload()
@@ -43,7 +41,7 @@ test "a link opens its piece once, so a reload keeps the changes to it" {
 test "a link asks before it replaces the artist's own work" {
   tab = open_page()
   drag_through(tab, [(1, 10)])
-  tab.visit(link)
+  tab.visit(link_old)
   expect tab.is_visible("Replace your mosaic with the one in this link?")
   tab.click("Cancel")
   expect brightness_of(tab, 1, 10) == 5
@@ -57,7 +55,7 @@ test "a link that was cut short says so, and changes nothing" {
 
 test "a copied link brings the piece to a friend" {
   set_time_limit(2m)
-  tab = open_page(link)
+  tab = open_page(link_old)
   drag_through(tab, [(3, 16)])
   tab.click("Share")
   tab.click("Copy a link")
@@ -85,13 +83,13 @@ test "the recording is one lap, and warbles unless the water is stilled" {
 
 // Opens the link's piece from among those that are kept.
 fn bring_back(tab: BrowserTab) {
-  open_example(tab, "Mosaic of 3 tiles")
+  open_example(tab, title_old)
   if tab.is_visible("Replace") { tab.click("Replace") }
 }
 
 test "work that was replaced can be brought back, even after a change in another tab" {
   set_time_limit(2m)
-  first = open_page(link)
+  first = open_page(link_old)
   second = open_page()
   open_example(second, "Empty pool")
   second.click("Replace")
@@ -108,7 +106,7 @@ test "and so it can whatever else happens before the page is left" {
     Meanwhile.other_tab, Meanwhile.long_session, Meanwhile.another_piece, Meanwhile.undo_and_redraw,
     Meanwhile.cleared_data,
   )
-  tab = open_page(link)
+  tab = open_page(link_old)
   open_example(tab, "Empty pool")
   tab.click("Replace")
   match meanwhile {
@@ -128,37 +126,37 @@ test "and so it can whatever else happens before the page is left" {
   }
 
   bring_back(tab)
-  expect tab.stored(:unsent, "piece") == "1.5.z1024e3z2045."
+  expect tab.stored(:unsent, "piece") == code_old
 }
 
 test "only the artist's own pieces are kept under Open, and each just once" {
   set_time_limit(2m)
-  tab = open_page(link)
+  tab = open_page(link_old)
   for _ in 0..2 {
     open_example(tab, "Bare tune")
     tab.click("Replace")
     bring_back(tab)
   }
 
-  expect listed(tab) == ["Mosaic of 3 tiles"]
+  expect listed(tab) == [title_old]
 }
 
 test "a link works when a chat app takes any punctuation at its end for the sentence's" {
-  var code = copied_code(open_page(link))
+  var code = copied_code(open_page(link_old))
   while code.ends_with(".") { code.truncate(code.size - 1) }
   friend = open_tab("/#{code}", browser: "friend")
   expect friend.is_visible("A4 in columns 1 to 3")
 }
 
 test "a link that has lost as many letters as one drip takes is refused too" {
-  code = copied_code(open_page("{link}1-16-0-light_2-16-9-heavy"))
+  code = copied_code(open_page("{link_old}1-16-0-light_2-16-9-heavy"))
   friend = open_tab("/#{code[..code.size - "_2-16-9-heavy".size]}", browser: "friend")
   expect friend.is_visible("This link's mosaic can't be read. It may have been cut short.")
 }
 
 test "a tab that has missed another's work asks before it replaces that, and Undo brings it back" {
   tab = open_page()
-  tab.store(:unsent, "piece", "1.5.z1024e3z2045.", is_heard: false)
+  tab.store(:unsent, "piece", code_old, is_heard: false)
   open_example(tab, "Empty pool")
   tab.click("Replace")
   tab.click("Undo")
@@ -169,9 +167,9 @@ const link_question = "Replace your mosaic with the one in this link?"
 
 test "a link stays in the address until it's answered, so a reload asks again" {
   (answer, note) = each(("Replace", "A4 in columns 1 to 8"), ("Cancel", "A4 in columns 1 to 3"))
-  tab = open_page(link)
-  tab.visit("/#2.8..z1024j8z2040")
-  expect tab.is_visible(link_question) and tab.address() == "/#2.8..z1024j8z2040"
+  tab = open_page(link_old)
+  tab.visit(link_b)
+  expect tab.is_visible(link_question) and tab.address() == link_b
   tab.reload()
   expect tab.is_visible(link_question)
   tab.click(answer)
@@ -186,8 +184,8 @@ test "whatever interrupts a link's question, the link can still be opened" {
     Interruption.reload, Interruption.other_tab, Interruption.other_link,
     Interruption.unreadable_link,
   )
-  tab = open_page(link)
-  tab.visit("/#2.8..z1024j8z2040")
+  tab = open_page(link_old)
+  tab.visit(link_b)
   match interruption {
     :reload => tab.reload()
     :other_tab => tab.store(:unsent, "piece", "1.8.e64z3008.")

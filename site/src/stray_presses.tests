@@ -1,13 +1,9 @@
 // A double click, a double tap or a held key that closes a menu or a question.
 import test_tabs { BrowserTab, css, open_blank_tab, wait }
-import ./visitor { open_page, piece_p, saved_code, scale_shown, summary, tiles_saved }
+import ./pieces { code_a, code_b, code_phrase, code_sharp, link_b, link_sharp }
+import ./visitor { open_page, saved_code, scale_shown, summary, tiles_saved }
 
 with test_tabs
-
-// A3 across the pool, A4 in the first eight columns, and C♯4 in the first three.
-const piece_a = "1.8.z256e64z2752."
-const piece_b = "1.8.z1024j8z2040."
-const three_tiles = "1.8.z512e3z2557."
 
 fn hold(tab: BrowserTab, key: Str) {
   tab.key_down(key)
@@ -16,9 +12,9 @@ fn hold(tab: BrowserTab, key: Str) {
 }
 
 fn ask_about_b() -> BrowserTab {
-  tab = open_piece(piece_a)
+  tab = open_piece(code_a)
   tab.focus(css(".pool"))
-  tab.visit("/#{piece_b}")
+  tab.visit(link_b)
   tab
 }
 
@@ -54,34 +50,34 @@ fn press_at(tab: BrowserTab, gesture: Gesture, x: F64, y: F64) {
 }
 
 test "a double click on a question's button only answers it" {
-  (answer, piece) = each(("Cancel", piece_a), ("Replace", piece_b))
+  (answer, code) = each(("Cancel", code_a), ("Replace", code_b))
   tab = ask_about_b()
   tab.double_click(answer)
-  expect saved_code(tab) == piece and tab.count(css("dialog")) == 0
+  expect saved_code(tab) == code and tab.count(css("dialog")) == 0
 }
 
 test "and so does holding Enter on Cancel" {
   tab = ask_about_b()
   hold(tab, "enter")
-  expect saved_code(tab) == piece_a and tab.count(css("dialog")) == 0
+  expect saved_code(tab) == code_a and tab.count(css("dialog")) == 0
 }
 
 test "holding Enter in a menu only chooses, and a fresh press lays a tile" {
-  tab = open_page("/#{three_tiles}")
+  tab = open_page(link_sharp)
   for key in ["v", "t", "c", "p"] { tab.press(key) }
   hold(tab, "enter")
-  expect scale_shown(tab) == "Key C, Scale Pentatonic" and saved_code(tab) == three_tiles
+  expect scale_shown(tab) == "Key C, Scale Pentatonic" and saved_code(tab) == code_sharp
   tab.press("enter")
   expect saved_code(tab) == "1.8.z512e3z989ez1567."
 }
 
 test "a double tap in a phone's Key menu only chooses" {
-  tab = open_piece(three_tiles, is_phone: true)
+  tab = open_piece(code_sharp, is_phone: true)
   tab.tap("Key C")
   (x, y) = middle_of(tab, "E♭")
   press_at(tab, :tap, x, y)
   press_at(tab, :tap, x + 20.0, y)
-  expect scale_shown(tab) == "Key E♭, Scale Any note" and saved_code(tab) == three_tiles
+  expect scale_shown(tab) == "Key E♭, Scale Any note" and saved_code(tab) == code_sharp
 }
 
 // What's opened, and where a pointer then closes it.
@@ -135,7 +131,7 @@ test "a double click or tap that dismisses a menu doesn't work the control benea
   set_time_limit(2m)
   is_phone = each(false, true)
   control = each("Delete", "Speed", "Drip 1 falls at column 2")
-  tab = open_piece(piece_p, is_phone)
+  tab = open_piece(code_phrase, is_phone)
   tab.press("ctrl+a")
   (x, y) = middle_of(tab, control)
   tab.click("Scale Any note")
@@ -145,7 +141,9 @@ test "a double click or tap that dismisses a menu doesn't work the control benea
     press_at(tab, :double_click, x, y)
   }
 
-  expect tab.count(css("[role=menu]")) == 0 and saved_code(tab) == piece_p and summary(tab) != ""
+  expect tab.count(css("[role=menu]")) == 0
+    and saved_code(tab) == code_phrase
+    and summary(tab) != ""
 }
 
 test "nor does it, or a held key, answer the next question" {
@@ -163,8 +161,8 @@ test "nor does it, or a held key, answer the next question" {
 
 test "a click elsewhere works at once, and one on the same spot after half a second" {
   (across, pause, columns) = each((12.0, 0ms, 4), (0.0, 600ms, 4), (3.0, 400ms, 3))
-  tab = open_piece(three_tiles)
-  tab.visit("/#{piece_b}")
+  tab = open_piece(code_sharp)
+  tab.visit(link_b)
   (x, y) = middle_of(tab, "Cancel")
   press_at(tab, :click, x, y)
   wait(pause)
@@ -173,7 +171,7 @@ test "a click elsewhere works at once, and one on the same spot after half a sec
 }
 
 test "a held arrow still goes down a menu, and across the pool once that has closed" {
-  tab = open_piece(three_tiles)
+  tab = open_piece(code_sharp)
   for key in ["v", "t", "k", "home"] { tab.press(key) }
   for key in ["down", "enter", "right", "enter"] { hold(tab, key) }
   expect scale_shown(tab) == "Key E, Scale Any note" and tiles_saved(tab)[3..] == ["37: F5"]

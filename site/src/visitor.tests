@@ -1,17 +1,11 @@
 // Helpers that use the page, and read it, as a person would.
 import test_tabs { BrowserTab, css, open_tab, wait }
+import ./pieces { link_phrase }
 import ./rules/ear { samples_of }
 import ./rules/piece_code
 import ./rules/pitch { name_of }
 
 pub const line_slider = "Scanning line's column"
-
-// C4 in columns 1 to 3, a dimmer E4 of another glaze in 5 to 7, and a drip that lands on that.
-pub const link_p = "/#2.8.5-11-1-medium.z448e3z257h3z2361"
-pub const piece_p = "1.8.z448e3z257h3z2361.5-11-1-medium"
-
-// A3 across the pool, and a dim C4 in columns 1 to 3.
-pub const link_over_a3 = "/#2.8..z256e64z128h3z2621"
 
 // Painting the pool takes real time, so tests have few frames.
 pub fn open_page(address: Str = "/") -> BrowserTab {
@@ -123,8 +117,8 @@ pub fn open_and_select(address: Str, from: (Int, Int), to: (Int, Int)) -> Browse
   tab
 }
 
-// Opens `link_p`, and selects its columns 1 to 8 from the top right corner.
-pub fn open_phrase() -> BrowserTab { open_and_select(link_p, (7, 11), (0, 7)) }
+// Opens `link_phrase`, and selects its columns 1 to 8 from the top right corner.
+pub fn open_phrase() -> BrowserTab { open_and_select(link_phrase, (7, 11), (0, 7)) }
 
 pub fn click_times(tab: BrowserTab, target: Str, times: Int) {
   for _ in 0..times { tab.click(target) }
