@@ -2,8 +2,8 @@
 import test_tabs { BrowserTab, css, wait }
 import ./pieces { code_phrase, link_phrase }
 import ./visitor {
-  click_times, drag_through, line_slider, notes_of, open_and_select, open_example, open_page,
-  open_phrase, row_seen, saved_code, summary,
+  click_times, drag_through, line_slider, notes_of, open_and_select, open_page, open_phrase,
+  replace_from_menu, row_seen, saved_code, summary,
 }
 
 with test_tabs
@@ -65,8 +65,7 @@ test "a copy is pasted at the line into other pieces, without drips that have no
   set_time_limit(3m)
   tab = open_phrase()
   tab.click("Copy")
-  open_example(tab, "Empty pool")
-  tab.click("Replace")
+  replace_from_menu(tab, "Empty pool")
   tab.click("Tile")
   tab.type(line_slider, "33")
   tab.click("Paste")
@@ -74,8 +73,7 @@ test "a copy is pasted at the line into other pieces, without drips that have no
   expect saved_code(tab) == "1.8.z480e3z257h3z2329.37-11-33-medium"
   expect tab.attribute("Select", "aria-pressed") == "true"
 
-  open_example(tab, "Rain on a chord")
-  tab.click("Replace")
+  replace_from_menu(tab, "Rain on a chord")
   (rain, drips) = (saved_code(tab), saved_drips(tab))
   tab.click("Paste")
   expect drips.size == 12 and saved_drips(tab) == drips

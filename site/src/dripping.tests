@@ -2,6 +2,7 @@
 import test_tabs { BrowserTab, css, wait }
 import ./visitor {
   brightness_of, drag_through, line_slider, open_page, pitches_on_line, pixel_of, point_at_spot,
+  saved_code,
 }
 
 with test_tabs
@@ -103,7 +104,7 @@ test "a drip that's dragged with the keys goes over another, and leaves that one
   tab.click("Drip")
   tab.focus(css(".pool"))
   for _ in 0..8 { tab.press("shift+right") }
-  expect tab.stored(:unsent, "piece") == "1.8.z3072.40-24-1-light_35-24-2-heavy"
+  expect saved_code(tab) == "1.8.z3072.40-24-1-light_35-24-2-heavy"
 }
 
 test "a press on the middle of a marker chooses that drip, and not its neighbor" {
@@ -126,7 +127,7 @@ test "a drag along the strip ends when the focus leaves, as its release may neve
   tab.focus("Play")
   tab.point_at(css(".lane"), along_strip(tab, 30), 15.0)
   expect tab.is_visible("Drip 1 falls at column 21")
-  expect tab.stored(:unsent, "piece") == "1.8.z3072.32-24-20-light"
+  expect saved_code(tab) == "1.8.z3072.32-24-20-light"
 }
 
 type Surface = strip | pool
@@ -166,7 +167,7 @@ test "wherever a drip is dragged, it stays where its own pointer left it, and is
   }
 
   dragged = if surface == :strip { "10-24-20" } else { "20-24-10" }
-  expect tab.stored(:unsent, "piece") == "1.8.z3072.{dragged}-light_50-5-50-heavy"
+  expect saved_code(tab) == "1.8.z3072.{dragged}-light_50-5-50-heavy"
 }
 
 test "a drag along the strip doesn't pass to another drip when Undo takes its own away" {

@@ -3,7 +3,7 @@ import test_tabs { BrowserTab, css }
 import ./pieces { code_a, link_a, link_b, title_a }
 import ./visitor {
   click_times, drag_through, is_kept, lasting_notices, line_slider, listed, open_and_select,
-  open_page, point_at_spot, saved_code, summary,
+  open_page, point_at_spot, save_elsewhere, saved_code, summary,
 }
 
 with test_tabs
@@ -52,7 +52,7 @@ test "if the browser won't keep what was hidden, the artist can have it back" {
   tab.click("Select all")
   tab.click("Down an octave")
   tab.set_storage_full(true)
-  tab.store(:unsent, "piece", "1.8.e3z3069.")
+  save_elsewhere(tab, "1.8.e3z3069.")
   expect tab.has_text(css("dialog"), "you'd lose your 64 tiles")
   tab.click("Cancel")
   tab.click("Replace anyway")
@@ -128,7 +128,7 @@ test "however a selection hides something, the piece from before that is kept ex
   way = Way.all[each(0..Way.all.size)]
   tab = open_and_select("/#{code_unmoved}", (0, 0), (3, 7))
   kept = hide(tab, way)
-  tab.store(:unsent, "piece", "1.8.e3z3069.")
+  save_elsewhere(tab, "1.8.e3z3069.")
   if way == :during_a_drag { tab.pointer_up() }
   expect summary(tab) == "" and listed(tab).size == kept.size
   expect kept.all(code => is_kept(tab, code))

@@ -1,19 +1,12 @@
 // The pieces that are kept under Open.
 import test_tabs { BrowserTab, css, open_blank_tab, wait }
 import ./pieces { link_a, link_b, title_a, title_b }
-import ./visitor { copied_code, drag_through, listed, open_example, open_page }
+import ./visitor {
+  clear_saved_piece, copied_code, drag_through, listed, open_from_menu, open_page, replace_by_link,
+  replace_from_menu, save_elsewhere,
+}
 
 with test_tabs
-
-fn replace_with(tab: BrowserTab, link: Str) {
-  tab.visit(link)
-  tab.click("Replace")
-}
-
-fn bring_back(tab: BrowserTab, title: Str) {
-  open_example(tab, title)
-  tab.click("Replace")
-}
 
 test "hearing a link in a second tab leaves the artist's work under Open in the first" {
   set_time_limit(2m)
@@ -24,7 +17,7 @@ test "hearing a link in a second tab leaves the artist's work under Open in the 
   second.click("Replace")
   second.close()
   expect first.is_visible("A4 in columns 1 to 8") and listed(first) == [title_a]
-  bring_back(first, title_a)
+  replace_from_menu(first, title_a)
   expect first.is_visible("A3 in columns 1 to 64")
 }
 
@@ -42,23 +35,23 @@ test "a kept piece outlasts its tab, with its tiles, drips and speed" {
   drag_through(tab, [(20, 9)])
   tab.click("Heavy")
   tab.type("Speed", "16")
-  replace_with(tab, link_b)
+  replace_by_link(tab, link_b)
   tab.close()
   later = open_page()
   expect later.is_visible("A4 in columns 1 to 8") and listed(later) == [title_a]
-  bring_back(later, title_a)
+  replace_from_menu(later, title_a)
   expect copied_code(later) == "2.16.20-9-16-heavy.z256e64z2752"
 }
 
 test "each piece is listed once, the latest first, and changes to the open one don't touch it" {
   set_time_limit(2m)
   tab = open_page(link_a)
-  for link in [link_b, link_a, link_b] { replace_with(tab, link) }
+  for link in [link_b, link_a, link_b] { replace_by_link(tab, link) }
   expect listed(tab) == [title_a, title_b]
   tab.click("Erase")
   drag_through(tab, [(7, 16)])
   expect tab.is_visible("A4 in columns 1 to 7") and listed(tab) == [title_a, title_b]
-  bring_back(tab, title_b)
+  replace_from_menu(tab, title_b)
   expect tab.is_visible("A4 in columns 1 to 8")
   expect listed(tab) == ["Mosaic of 7 tiles", title_a, title_b]
 }
@@ -67,7 +60,7 @@ test "pieces that differ only in a glaze, a drip or the speed are each kept" {
   set_time_limit(2m)
   tab = open_page(link_b)
   for code in ["8..z1024e8z2040", "8.1-1-1-light.z1024j8z2040", "9..z1024j8z2040", "8..z3072"] {
-    replace_with(tab, "/#2.{code}")
+    replace_by_link(tab, "/#2.{code}")
   }
 
   expect listed(tab) == [title_b, title_b, title_b, title_b]
@@ -76,8 +69,8 @@ test "pieces that differ only in a glaze, a drip or the speed are each kept" {
 test "pieces whose drips are in a different order are each kept" {
   set_time_limit(2m)
   tab = open_page("/#2.8.1-1-1-light_2-2-2-heavy.z1024j8z2040")
-  replace_with(tab, "/#2.8.2-2-2-heavy_1-1-1-light.z1024j8z2040")
-  replace_with(tab, link_a)
+  replace_by_link(tab, "/#2.8.2-2-2-heavy_1-1-1-light.z1024j8z2040")
+  replace_by_link(tab, link_a)
   expect listed(tab) == [title_b, title_b]
 }
 
@@ -88,7 +81,7 @@ test "each shows when it was last replaced, by the artist's own clock" {
   tab.visit(link_a)
   for link in [link_b, link_a, link_b] {
     wait(12h)
-    replace_with(tab, link)
+    replace_by_link(tab, link)
   }
 
   tab.click("Open")
@@ -124,7 +117,7 @@ test "changes that the browser wouldn't save are still there after a Cancel" {
   tab = open_page(link_b)
   tab.set_storage_full(true)
   drag_through(tab, [(8, 16)])
-  open_example(tab, "Empty pool")
+  open_from_menu(tab, "Empty pool")
   expect tab.has_text(css("dialog"), "you'd lose your 9 tiles")
   tab.click("Cancel")
   expect tab.is_visible("A4 in columns 1 to 9")
@@ -133,9 +126,9 @@ test "changes that the browser wouldn't save are still there after a Cancel" {
 test "a piece that's listed already is safe, however full the browser is" {
   set_time_limit(2m)
   tab = open_page(link_a)
-  for link in [link_b, link_a] { replace_with(tab, link) }
+  for link in [link_b, link_a] { replace_by_link(tab, link) }
   tab.set_storage_full(true)
-  bring_back(tab, title_b)
+  replace_from_menu(tab, title_b)
   expect tab.is_visible("A4 in columns 1 to 8") and listed(tab) == [title_b, title_a]
 }
 
@@ -144,7 +137,7 @@ test "what another tab adds while the page is asking is kept too, even if this o
   is_heard = each(true, false)
   tab = open_page(link_a)
   tab.visit(link_b)
-  tab.store(:unsent, "piece", "1.8.z256e65z2751.", is_heard)
+  save_elsewhere(tab, "1.8.z256e65z2751.", is_heard)
   tab.click("Replace")
   if not is_heard { tab.click("Replace") }
   expect tab.is_visible("A4 in columns 1 to 8") and listed(tab)[0] == "Mosaic of 65 tiles"
@@ -172,7 +165,7 @@ fn press_delete_on_last(tab: BrowserTab) {
 test "a piece is deleted by keys alone, once that's agreed, in every tab and for good" {
   set_time_limit(2m)
   tab = open_page(link_a)
-  for link in [link_b, link_a, link_b] { replace_with(tab, link) }
+  for link in [link_b, link_a, link_b] { replace_by_link(tab, link) }
   tab.click("Erase")
   drag_through(tab, [(7, 16)])
   second = open_page()
@@ -196,7 +189,7 @@ fn delete(tab: BrowserTab, tiles: Str) {
 test "deleting the open piece's copy leaves the pool alone, even if the browser is full" {
   set_time_limit(2m)
   tab = open_page(link_a)
-  for link in [link_b, link_a] { replace_with(tab, link) }
+  for link in [link_b, link_a] { replace_by_link(tab, link) }
   tab.set_storage_full(true)
   delete(tab, "64 tiles")
   expect listed(tab) == [title_b] and tab.is_visible("A3 in columns 1 to 64")
@@ -234,16 +227,16 @@ test "with 30 pieces listed, the last can be reached, opened and deleted" {
 test "after the browser's data is cleared, a link in another tab doesn't cost this one its piece" {
   set_time_limit(2m)
   first = open_page(link_b)
-  first.store(:unsent, "piece", none)
+  clear_saved_piece(first)
   second = open_page(link_a)
   expect first.is_visible("A3 in columns 1 to 64") and listed(second) == [title_b]
 }
 
 test "and if the browser won't keep that piece, the artist can have it back" {
   tab = open_page(link_b)
-  tab.store(:unsent, "piece", none)
+  clear_saved_piece(tab)
   tab.set_storage_full(true)
-  tab.store(:unsent, "piece", "1.8.z3072.")
+  save_elsewhere(tab, "1.8.z3072.")
   expect tab.is_visible(
     "Your mosaic can't be kept. Replace it with the one from another tab anyway?"
   )
@@ -260,7 +253,7 @@ test "when a refused save has left two tabs with different pieces, an opening ke
   second = open_page(link_a)
   second.click("Replace")
   expect first.is_visible("A4 in columns 1 to 9")
-  bring_back(first, "Empty pool")
+  replace_from_menu(first, "Empty pool")
   expect listed(second) == [title_a, "Mosaic of 9 tiles", title_b]
 }
 
@@ -269,14 +262,14 @@ test "but in one tab, the older piece that a refused save left behind isn't list
   tab.set_storage_full(true)
   drag_through(tab, [(8, 16)])
   tab.set_storage_full(false)
-  bring_back(tab, "Empty pool")
+  replace_from_menu(tab, "Empty pool")
   expect listed(tab) == ["Mosaic of 9 tiles"]
 }
 
 test "work that's shared between tabs isn't listed, once it's being saved again" {
   set_time_limit(2m)
   first = open_page(link_b)
-  first.store(:unsent, "piece", none)
+  clear_saved_piece(first)
   drag_through(first, [(8, 16)])
   second = open_page()
   drag_through(second, [(9, 16)])

@@ -1,8 +1,8 @@
 // The page on screens of several sizes.
-import test_tabs { BrowserTab, css, open_blank_tab }
+import test_tabs { BrowserTab, css }
 import ./pieces { link_over_a3, link_phrase }
 import ./visitor {
-  line_slider, middle_in_pool, open_example, open_page, pixel_of, saved_code, scale_shown,
+  Device, line_slider, middle_in_pool, open_from_menu, open_page, pixel_of, saved_code, scale_shown,
 }
 
 with test_tabs
@@ -53,12 +53,8 @@ fn expect_all_in_sight(tab: BrowserTab, width: F64, height: F64) {
 
 test "at 1280 by 650 the page doesn't scroll, and the pool stays put when something is selected" {
   set_time_limit(2m)
-  tab = open_blank_tab()
-  if each(false, true) { tab.add_touch_screen() }
-  tab.resize(1280, 650)
-  tab.visit("/")
-  tab.set_frame_rate(10)
-  open_example(tab, each("Koi pond", "Rain on a chord"))
+  tab = open_page(device: each(Device.laptop, Device.touch_laptop))
+  open_from_menu(tab, each("Koi pond", "Rain on a chord"))
   pool = tab.bounding_box(css(".pool"))
   for control in [
     "Tile", "Drip", "Select", "Select all", "Up an octave", "Up an octave", "Scale Any note",
@@ -73,11 +69,7 @@ test "at 1280 by 650 the page doesn't scroll, and the pool stays put when someth
 
 // Selects columns 1 to 8 with a finger, from a row down to C4.
 fn select_on_phone(address: Str, top: F64) -> BrowserTab {
-  tab = open_blank_tab()
-  tab.add_touch_screen()
-  tab.resize(390, 844)
-  tab.visit(address)
-  tab.set_frame_rate(10)
+  tab = open_page(address, device: :phone)
   tab.tap("Select")
   swipe(tab, (7.5, top + 0.5), (0.5, 7.5))
   tab

@@ -3,7 +3,8 @@ import test_tabs { css, wait }
 import ./pieces { code_a, code_phrase, link_a, link_over_a3, link_phrase }
 import ./visitor {
   brightness_of, click_times, drag_through, line_slider, middle_in_pool, notes_of, open_and_select,
-  open_page, open_phrase, pitches_on_line, point_at_spot, row_seen, saved_code, summary,
+  open_page, open_phrase, pitches_on_line, point_at_spot, row_seen, save_elsewhere, saved_code,
+  summary,
 }
 
 with test_tabs
@@ -118,7 +119,7 @@ test "a drag ends when Undo or another tab lets the selection go" {
   point_at_spot(tab, 3, 9)
   tab.pointer_down()
   point_at_spot(tab, 13, 9)
-  if is_undone { tab.press("ctrl+z") } else { tab.store(:unsent, "piece", code_a) }
+  if is_undone { tab.press("ctrl+z") } else { save_elsewhere(tab, code_a) }
   point_at_spot(tab, 23, 9)
   tab.pointer_up()
   expect summary(tab) == "" and saved_code(tab) == if is_undone { code_phrase } else { code_a }

@@ -2,7 +2,7 @@
 import test_tabs { BrowserTab, css, wait }
 import ./visitor {
   brightness_of, brightness_seen, choose_scale, drag_through, notes_of, open_page, pitches_on_line,
-  tiles_saved,
+  saved_code, tiles_saved,
 }
 
 with test_tabs
@@ -68,8 +68,7 @@ test "a column with no note is offered nothing, though the rest of the pool stil
 
 // The letter of each spot in the saved piece, along each row from the bottom. A bare one is "z".
 fn spots_saved(tab: BrowserTab) -> List<u8> {
-  [_, _, tiles, _] =
-    (tab.stored(:unsent, "piece") else "").split('.').list() else panic("no piece is saved")
+  [_, _, tiles, _] = saved_code(tab).split('.').list() else panic("no piece is saved")
 
   var spots = List<u8>(), at = 0
   while at < tiles.size {

@@ -5,7 +5,8 @@ import ./rules/mosaic { Mosaic }
 import ./rules/piece { Piece }
 import ./rules/piece_code
 import ./visitor {
-  copied_code, drag_through, is_kept, lasting_notices, listed, open_page, saved_code,
+  clear_texts, copied_code, drag_through, is_kept, lasting_notices, listed, open_page,
+  save_elsewhere, saved_code,
 }
 
 with test_tabs
@@ -52,11 +53,6 @@ test "if that can't be kept, it's saved over only if the artist agrees" {
   expect first.is_visible("This tab's changes aren't saved.") == not agrees
 }
 
-fn clear_texts(tab: BrowserTab, is_heard: Bool) {
-  for key in tab.stored_keys(:local) { tab.store(:local, key, none, is_heard) }
-  for key in tab.stored_keys(:unsent) { tab.store(:unsent, key, none, is_heard) }
-}
-
 test "a tab that slept through ordinary changes keeps nothing, even of a piece saved long ago" {
   set_time_limit(2m)
   first = open_page(link_a)
@@ -65,7 +61,7 @@ test "a tab that slept through ordinary changes keeps nothing, even of a piece s
     first.reload()
   }
 
-  first.store(:unsent, "piece", code_128, is_heard: false)
+  save_elsewhere(first, code_128, is_heard: false)
   drag_through(open_page(), [(50, 45)])
   expect piece_in(first).mosaic.tile_count() == 129 and listed(first).is_empty()
 }
@@ -108,7 +104,7 @@ test "whatever two tabs do, each one's tiles stay in its pool or go under Open" 
   var pieces = List<Piece>(), seen = List<Piece>()
   for number, (actor, change) in turns {
     if actor == tabs.size {
-      if clearing != :not_cleared { clear_texts(tabs[0], clearing == :heard) }
+      if clearing != :not_cleared { clear_texts(tabs[0], is_heard: clearing == :heard) }
       tabs.push(open_page())
     }
 

@@ -1,7 +1,10 @@
 // Keeping a piece.
 import test_tabs { css, wait }
 import ./pieces { code_old, link_old }
-import ./visitor { brightness_of, drag_through, line_slider, open_page }
+import ./visitor {
+  brightness_of, clear_saved_piece, drag_through, line_slider, open_page, save_elsewhere,
+  saved_code,
+}
 
 with test_tabs
 
@@ -22,7 +25,7 @@ test "ripples never alter the stored tiles" {
   tab = open_page()
   tab.type("Speed", "16")
   drag_through(tab, [(1, 10)])
-  tiles = tab.stored(:unsent, "piece")?.split('.').list()
+  tiles = saved_code(tab).split('.').list()
   tab.set_frame_rate(4)
   tab.click("Play")
   wait(4s)
@@ -30,8 +33,8 @@ test "ripples never alter the stored tiles" {
   tab.click("Pause")
   tab.type(line_slider, "40")
   tab.type("When the drip falls", "30")
-  expect tiles is some([_, _, before, old_drips])
-    and tab.stored(:unsent, "piece")?.split('.').list() is some([_, _, after, new_drips])
+  expect tiles is [_, _, before, old_drips]
+    and saved_code(tab).split('.').list() is [_, _, after, new_drips]
     and after == before
     and new_drips != old_drips
 }
@@ -48,7 +51,7 @@ test "two tabs work on one piece, and Undo in one can't erase the other's tiles"
 
 test "a saved piece that can't be read is set aside, and not lost" {
   tab = open_page()
-  tab.store(:unsent, "piece", "2.from a later version")
+  save_elsewhere(tab, "2.from a later version")
   tab.reload()
   drag_through(tab, [(1, 10)])
   expect brightness_of(tab, 0, 0) == 5
@@ -67,8 +70,8 @@ test "a piece that an earlier version of the page saved is opened, until there's
 
 test "the open piece stays when the browser's data is cleared, and the next change saves it" {
   tab = open_page(link_old)
-  tab.store(:unsent, "piece", none)
+  clear_saved_piece(tab)
   expect tab.is_visible("A4 in columns 1 to 3")
   drag_through(tab, [(3, 16)])
-  expect tab.stored(:unsent, "piece") == "1.5.z1024e4z2044."
+  expect saved_code(tab) == "1.5.z1024e4z2044."
 }

@@ -4,7 +4,7 @@ import ./pieces { code_sharp, link_sharp }
 import ./rules/piece_code
 import ./visitor {
   brightness_of, choose_key, choose_scale, click_times, copied_code, download_samples, drag_through,
-  middle_in_pool, notes_of, open_and_select, open_example, open_page, pixel_of, saved_code,
+  middle_in_pool, notes_of, open_and_select, open_from_menu, open_page, pixel_of, saved_code,
   scale_shown, summary,
 }
 
@@ -67,7 +67,7 @@ test "the choice outlasts opening a piece, but not a reload, and is one tab's ow
   set_time_limit(2m)
   tab = open_page()
   choose_scale(tab, "A", "Minor")
-  open_example(tab, "Five vowels")
+  open_from_menu(tab, "Five vowels")
   code = copied_code(tab)
   expect piece_code.parse(code)?.mosaic.tile_count() == 347
   expect scale_shown(tab) == "Key A, Scale Minor"

@@ -2,15 +2,15 @@
 import test_tabs { BrowserTab, css }
 import ./pieces { link_sharp }
 import ./visitor {
-  choose_scale, drag_through, notes_of, open_example, open_page, point_at_spot, saved_code, summary,
-  tiles_saved,
+  choose_scale, drag_through, notes_of, open_from_menu, open_page, point_at_spot, saved_code,
+  summary, tiles_saved,
 }
 
 with test_tabs
 
 fn open_empty(key: Str, mode: Str) -> BrowserTab {
   tab = open_page()
-  open_example(tab, "Empty pool")
+  open_from_menu(tab, "Empty pool")
   choose_scale(tab, key, mode)
   tab
 }

@@ -2,7 +2,7 @@
 import test_tabs { css, wait }
 import ./pieces { link_phrase }
 import ./visitor {
-  copied_code, drag_through, line_slider, middle_in_pool, open_example, open_page, open_phrase,
+  copied_code, drag_through, line_slider, middle_in_pool, open_from_menu, open_page, open_phrase,
   point_at_spot, summary,
 }
 
@@ -75,7 +75,7 @@ test "another tool, Undo, Redo and any other change to tiles or drips let it go"
 test "opening a piece lets it go, even the same one, but declining to doesn't" {
   set_time_limit(2m)
   tab = open_phrase()
-  open_example(tab, "Empty pool")
+  open_from_menu(tab, "Empty pool")
   tab.click("Cancel")
   expect summary(tab) == phrase
   tab.visit(link_phrase)

@@ -1,18 +1,19 @@
 // The examples, links and recordings.
-import test_tabs { BrowserTab, css, open_tab, wait }
+import test_tabs { css, wait }
 import ./pieces { code_old, link_b, link_old, title_old }
 import ./rules/ear { hertz_heard, rows_heard }
 import ./visitor {
-  brightness_of, copied_code, download_samples, drag_through, listed, open_example, open_page,
+  brightness_of, clear_saved_piece, copied_code, download_samples, drag_through, listed,
+  open_from_menu, open_page, replace_from_menu, save_elsewhere, saved_code,
 }
 
 with test_tabs
 
 test "one example replaces another without a question" {
   tab = open_page()
-  open_example(tab, "Five vowels")
+  open_from_menu(tab, "Five vowels")
   expect tab.texts(css(".notes button")) == ["F3", "A3", "C4", "A3", "G3", "F3"]
-  open_example(tab, "Empty pool")
+  open_from_menu(tab, "Empty pool")
   expect tab.count(css(".notes button, .drop, .scanner circle")) == 0
 }
 
@@ -20,11 +21,10 @@ test "the artist's own work is replaced only if they agree, and Undo brings it b
   set_time_limit(2m)
   tab = open_page()
   drag_through(tab, [(1, 10)])
-  open_example(tab, "Empty pool")
+  open_from_menu(tab, "Empty pool")
   tab.click("Cancel")
   expect brightness_of(tab, 1, 10) == 5
-  open_example(tab, "Empty pool")
-  tab.click("Replace")
+  replace_from_menu(tab, "Empty pool")
   expect brightness_of(tab, 1, 10) == 0
   tab.click("Undo")
   expect brightness_of(tab, 1, 10) == 5
@@ -57,11 +57,9 @@ test "a copied link brings the piece to a friend" {
   set_time_limit(2m)
   tab = open_page(link_old)
   drag_through(tab, [(3, 16)])
-  tab.click("Share")
-  tab.click("Copy a link")
-  (_, code) = (tab.copied() else "").cut('#')
+  code = copied_code(tab)
   expect code == "2.5..z1024e4z2044"
-  friend = open_tab("/#{code else ""}", browser: "friend")
+  friend = open_page("/#{code}", browser: "friend")
   expect friend.is_visible("A4 in columns 1 to 4")
 }
 
@@ -81,20 +79,13 @@ test "the recording is one lap, and warbles unless the water is stilled" {
   expect still[44_100..88_000].chunks(500).all(it => hertz_heard(it, 22_050.0).is_near(440.0, 0.5))
 }
 
-// Opens the link's piece from among those that are kept.
-fn bring_back(tab: BrowserTab) {
-  open_example(tab, title_old)
-  if tab.is_visible("Replace") { tab.click("Replace") }
-}
-
 test "work that was replaced can be brought back, even after a change in another tab" {
   set_time_limit(2m)
   first = open_page(link_old)
   second = open_page()
-  open_example(second, "Empty pool")
-  second.click("Replace")
+  replace_from_menu(second, "Empty pool")
   first.type("Speed", "9")
-  bring_back(second)
+  replace_from_menu(second, title_old)
   expect second.is_visible("A4 in columns 1 to 3")
 }
 
@@ -107,35 +98,34 @@ test "and so it can whatever else happens before the page is left" {
     Meanwhile.cleared_data,
   )
   tab = open_page(link_old)
-  open_example(tab, "Empty pool")
-  tab.click("Replace")
+  replace_from_menu(tab, "Empty pool")
   match meanwhile {
-    :other_tab => tab.store(:unsent, "piece", "1.8.e64z3008.")
+    :other_tab => save_elsewhere(tab, "1.8.e64z3008.")
     :long_session => for step in 0..200 { tab.type("Speed", "{3 + step % 2}") }
     :another_piece => {
       drag_through(tab, [(1, 10)])
-      open_example(tab, "Bare tune")
-      tab.click("Replace")
+      replace_from_menu(tab, "Bare tune")
     }
     :undo_and_redraw => {
       tab.click("Undo")
       tab.click("Undo")
       drag_through(tab, [(1, 10)])
     }
-    :cleared_data => tab.store(:unsent, "piece", none)
+    :cleared_data => clear_saved_piece(tab)
   }
 
-  bring_back(tab)
-  expect tab.stored(:unsent, "piece") == code_old
+  // These two leave an untouched example in the pool, so the page doesn't ask.
+  open_from_menu(tab, title_old)
+  if meanwhile is not :another_piece | :cleared_data { tab.click("Replace") }
+  expect saved_code(tab) == code_old
 }
 
 test "only the artist's own pieces are kept under Open, and each just once" {
   set_time_limit(2m)
   tab = open_page(link_old)
   for _ in 0..2 {
-    open_example(tab, "Bare tune")
-    tab.click("Replace")
-    bring_back(tab)
+    replace_from_menu(tab, "Bare tune")
+    open_from_menu(tab, title_old)
   }
 
   expect listed(tab) == [title_old]
@@ -144,21 +134,20 @@ test "only the artist's own pieces are kept under Open, and each just once" {
 test "a link works when a chat app takes any punctuation at its end for the sentence's" {
   var code = copied_code(open_page(link_old))
   while code.ends_with(".") { code.truncate(code.size - 1) }
-  friend = open_tab("/#{code}", browser: "friend")
+  friend = open_page("/#{code}", browser: "friend")
   expect friend.is_visible("A4 in columns 1 to 3")
 }
 
 test "a link that has lost as many letters as one drip takes is refused too" {
   code = copied_code(open_page("{link_old}1-16-0-light_2-16-9-heavy"))
-  friend = open_tab("/#{code[..code.size - "_2-16-9-heavy".size]}", browser: "friend")
+  friend = open_page("/#{code[..code.size - "_2-16-9-heavy".size]}", browser: "friend")
   expect friend.is_visible("This link's mosaic can't be read. It may have been cut short.")
 }
 
 test "a tab that has missed another's work asks before it replaces that, and Undo brings it back" {
   tab = open_page()
-  tab.store(:unsent, "piece", code_old, is_heard: false)
-  open_example(tab, "Empty pool")
-  tab.click("Replace")
+  save_elsewhere(tab, code_old, is_heard: false)
+  replace_from_menu(tab, "Empty pool")
   tab.click("Undo")
   expect tab.is_visible("A4 in columns 1 to 3")
 }
@@ -188,7 +177,7 @@ test "whatever interrupts a link's question, the link can still be opened" {
   tab.visit(link_b)
   match interruption {
     :reload => tab.reload()
-    :other_tab => tab.store(:unsent, "piece", "1.8.e64z3008.")
+    :other_tab => save_elsewhere(tab, "1.8.e64z3008.")
     :other_link => {
       tab.visit("/#2.8..e64z3008")
       tab.click("Cancel")

@@ -1,7 +1,7 @@
 // A double click, a double tap or a held key that closes a menu or a question.
-import test_tabs { BrowserTab, css, open_blank_tab, wait }
-import ./pieces { code_a, code_b, code_phrase, code_sharp, link_b, link_sharp }
-import ./visitor { open_page, saved_code, scale_shown, summary, tiles_saved }
+import test_tabs { BrowserTab, css, wait }
+import ./pieces { code_a, code_b, code_phrase, code_sharp, link_a, link_b, link_phrase, link_sharp }
+import ./visitor { Device, open_page, saved_code, scale_shown, summary, tiles_saved }
 
 with test_tabs
 
@@ -12,18 +12,9 @@ fn hold(tab: BrowserTab, key: Str) {
 }
 
 fn ask_about_b() -> BrowserTab {
-  tab = open_piece(code_a)
+  tab = open_page(link_a, device: :laptop)
   tab.focus(css(".pool"))
   tab.visit(link_b)
-  tab
-}
-
-fn open_piece(code: Str, is_phone: Bool = false, browser: Str = "tab") -> BrowserTab {
-  tab = open_blank_tab(browser)
-  if is_phone { tab.add_touch_screen() }
-  if is_phone { tab.resize(390, 844) } else { tab.resize(1280, 650) }
-  tab.visit("/#{code}")
-  tab.set_frame_rate(10)
   tab
 }
 
@@ -72,7 +63,7 @@ test "holding Enter in a menu only chooses, and a fresh press lays a tile" {
 }
 
 test "a double tap in a phone's Key menu only chooses" {
-  tab = open_piece(code_sharp, is_phone: true)
+  tab = open_page(link_sharp, device: :phone)
   tab.tap("Key C")
   (x, y) = middle_of(tab, "E♭")
   press_at(tab, :tap, x, y)
@@ -95,7 +86,8 @@ type Press = mouse | finger | key(Text)
 
 // Returns all that the page shows and has saved afterward. Any tool would change this pool.
 fn outcome(closing: Closing, press: Press, tool: Str, is_single: Bool) -> (Text, Text) {
-  tab = open_piece("1.8.h3072.", is_phone: press == :finger, browser: "{is_single}")
+  device = if press == :finger { Device.phone } else { Device.laptop }
+  tab = open_page("/#1.8.h3072.", device, browser: "{is_single}")
   tab.press("ctrl+a")
   tab.press(tool)
   match closing {
@@ -129,13 +121,13 @@ test "whatever it closes, and whatever the tool, it does just what a single pres
 
 test "a double click or tap that dismisses a menu doesn't work the control beneath" {
   set_time_limit(2m)
-  is_phone = each(false, true)
+  device = each(Device.laptop, Device.phone)
   control = each("Delete", "Speed", "Drip 1 falls at column 2")
-  tab = open_piece(code_phrase, is_phone)
+  tab = open_page(link_phrase, device)
   tab.press("ctrl+a")
   (x, y) = middle_of(tab, control)
   tab.click("Scale Any note")
-  if is_phone {
+  if device == :phone {
     for _ in 0..2 { press_at(tab, :tap, x, y) }
   } else {
     press_at(tab, :double_click, x, y)
@@ -161,7 +153,7 @@ test "nor does it, or a held key, answer the next question" {
 
 test "a click elsewhere works at once, and one on the same spot after half a second" {
   (across, pause, columns) = each((12.0, 0ms, 4), (0.0, 600ms, 4), (3.0, 400ms, 3))
-  tab = open_piece(code_sharp)
+  tab = open_page(link_sharp, device: :laptop)
   tab.visit(link_b)
   (x, y) = middle_of(tab, "Cancel")
   press_at(tab, :click, x, y)
@@ -171,7 +163,7 @@ test "a click elsewhere works at once, and one on the same spot after half a sec
 }
 
 test "a held arrow still goes down a menu, and across the pool once that has closed" {
-  tab = open_piece(code_sharp)
+  tab = open_page(link_sharp, device: :laptop)
   for key in ["v", "t", "k", "home"] { tab.press(key) }
   for key in ["down", "enter", "right", "enter"] { hold(tab, key) }
   expect scale_shown(tab) == "Key E, Scale Any note" and tiles_saved(tab)[3..] == ["37: F5"]

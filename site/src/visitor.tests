@@ -1,5 +1,5 @@
 // Helpers that use the page, and read it, as a person would.
-import test_tabs { BrowserTab, css, open_tab, wait }
+import test_tabs { BrowserTab, css, open_blank_tab, wait }
 import ./pieces { link_phrase }
 import ./rules/ear { samples_of }
 import ./rules/piece_code
@@ -7,9 +7,22 @@ import ./rules/pitch { name_of }
 
 pub const line_slider = "Scanning line's column"
 
-// Painting the pool takes real time, so tests have few frames.
-pub fn open_page(address: Str = "/") -> BrowserTab {
-  tab = open_tab(address)
+// The usual device has whatever window the tests' browser starts with.
+pub table Device | size: (Int, Int)? | has_touch: Bool {
+  usual          | none              | false
+  laptop         | (1280, 650)       | false
+  touch_laptop   | (1280, 650)       | true
+  phone          | (390, 844)        | true
+}
+
+// Tabs share their storage if they're in the same `browser`.
+pub fn open_page(address: Str = "/", device: Device = :usual, browser: Str = "tab") -> BrowserTab {
+  tab = open_blank_tab(browser)
+  if device.has_touch { tab.add_touch_screen() }
+  if device.size is some((width, height)) { tab.resize(width, height) }
+  tab.visit(address)
+
+  // Painting the pool takes real time, so tests have few frames.
   tab.set_frame_rate(10)
   tab
 }
@@ -70,9 +83,21 @@ pub fn row_seen(tab: BrowserTab, row: Int, start: Int, end: Int) -> List<Int> {
   List.filled_by(end - start, i => brightness_of(tab, start + i, row))
 }
 
-pub fn open_example(tab: BrowserTab, title: Str) {
+// Chooses an example or a kept piece under Open.
+pub fn open_from_menu(tab: BrowserTab, title: Str) {
   tab.click("Open")
   tab.click(css("[role=menuitem]", showing: title))
+}
+
+// These two open a piece over the artist's own, and agree to that.
+pub fn replace_from_menu(tab: BrowserTab, title: Str) {
+  open_from_menu(tab, title)
+  tab.click("Replace")
+}
+
+pub fn replace_by_link(tab: BrowserTab, link: Str) {
+  tab.visit(link)
+  tab.click("Replace")
 }
 
 // The titles of the pieces that are under Open, after the five examples.
@@ -125,6 +150,19 @@ pub fn click_times(tab: BrowserTab, target: Str, times: Int) {
 }
 
 pub fn saved_code(tab: BrowserTab) -> Text { tab.stored(:unsent, "piece") else "" }
+
+// Saves a piece as another tab would. A tab that's asleep doesn't hear of it.
+pub fn save_elsewhere(tab: BrowserTab, code: Str, is_heard: Bool = true) {
+  tab.store(:unsent, "piece", code, is_heard)
+}
+
+pub fn clear_saved_piece(tab: BrowserTab) { tab.store(:unsent, "piece", none) }
+
+// Clears the saved piece and its lineage, as clearing the site's data does.
+pub fn clear_texts(tab: BrowserTab, is_heard: Bool = true) {
+  for key in tab.stored_keys(:local) { tab.store(:local, key, none, is_heard) }
+  for key in tab.stored_keys(:unsent) { tab.store(:unsent, key, none, is_heard) }
+}
 
 // The notes that the strip names.
 pub fn notes_of(tab: BrowserTab) -> List<Text> {

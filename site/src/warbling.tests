@@ -1,8 +1,8 @@
 // What's heard and seen when a drip lands on a flat tone.
-import test_tabs { BrowserTab, css, open_tab, wait }
+import test_tabs { BrowserTab, css, wait }
 import ./rules/ear { warble_heard }
 import ./visitor {
-  brightness_seen, copied_code, download_samples, drag_through, line_slider, open_example,
+  brightness_seen, copied_code, download_samples, drag_through, line_slider, open_from_menu,
   open_page, pitches_on_line,
 }
 
@@ -19,7 +19,7 @@ const medium_drip_link = "2.8.24-16-20-medium.z1024e64z1984"
 test "a click on a held tone makes it warble, once the drip has fallen" {
   set_time_limit(2m)
   tab = open_page()
-  open_example(tab, "Empty pool")
+  open_from_menu(tab, "Empty pool")
   tab.click("Hold")
   drag_through(tab, [(0, 16), (63, 16)])
   tab.click("Drip")
@@ -83,7 +83,7 @@ test "the bead rides on the stripe during play too" {
 test "with still water, a drip on a tone changes neither the recording nor the link" {
   set_time_limit(2m)
   with_no_drip = download_samples(open_page("/#{held_a4}"))
-  tab = open_tab("/#{dripped_on}-medium", browser: "other")
+  tab = open_page("/#{dripped_on}-medium", browser: "other")
   tab.click("Still water")
   wait(500ms)
   expect download_samples(tab) == with_no_drip
