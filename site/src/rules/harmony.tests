@@ -1,4 +1,4 @@
-import ./columns { bright_rows, column_of }
+import ./builders { bright_rows, column_of }
 import ./mosaic { Brightness }
 import ./pitch { Row }
 

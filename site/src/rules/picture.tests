@@ -1,3 +1,4 @@
+import ./builders { held_on, mosaic_where }
 import ./colors { luminance_of }
 import ./mosaic { Glaze, Mosaic, Spot, Tile, column_count }
 import ./pitch { row_count }
@@ -15,22 +16,7 @@ test "in still water a tile is painted in its own square, and nowhere else" {
   }
 }
 
-fn mosaic_where(is_lit: fn(Int, Int) -> Bool) -> Mosaic {
-  var mosaic = Mosaic()
-  for column in 0..column_count {
-    for row in 0..row_count {
-      if is_lit(column, row) {
-        mosaic.set(Spot { column, row }, Tile { brightness: 5, glaze: :gold })
-      }
-    }
-  }
-
-  mosaic
-}
-
 const pixels_per_row = 64
-
-fn held_on(row: Int) -> Mosaic { mosaic_where((_, it) => it == row) }
 
 // The pixels up the middle of a column, from the lowest.
 fn column_painted(mosaic: Mosaic, water: Water, column: Int) -> List<u32> {

@@ -11,7 +11,7 @@ test "a code names each tile and drip" {
   expect write_link(piece) == "2.12.3-47-63-heavy_0-0-0-light.z65e2uz3004"
 }
 
-fn piece_of(example: Example, tiles: [(Spot, Tile?)], drips: [Drip]) -> Piece {
+fn altered(example: Example, tiles: [(Spot, Tile?)], drips: [Drip]) -> Piece {
   var piece = example.piece()
   for (spot, tile) in tiles { piece.mosaic.set(spot, tile) }
   for drip in drips { piece.add_drip(drip) }
@@ -24,7 +24,7 @@ test "a piece reads back as it was" (
   drips: List<Drip>,
   speed: Speed,
 ) {
-  var piece = piece_of(example, tiles, drips)
+  var piece = altered(example, tiles, drips)
   piece.speed = speed
   expect parse(write(piece)) == piece
   expect parse(write_link(piece)) == piece
@@ -36,7 +36,7 @@ test "a link ends in a letter or a digit, and is refused wherever it's cut" (
   drips: List<Drip>,
 ) {
   set_time_limit(2m)
-  code = write_link(piece_of(example, tiles, drips))
+  code = write_link(altered(example, tiles, drips))
   for size in 0..code.size { expect parse(code[..size]) is none }
   expect code[code.size - 1] is 'a'..='z' | '0'..='9'
 }

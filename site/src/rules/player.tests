@@ -1,19 +1,14 @@
+import ./builders { mosaic_where, piece_of }
 import ./ear { hertz_heard, rows_heard }
-import ./mosaic { Spot, Tile }
+import ./mosaic { Spot }
 import ./pitch { frequency }
 import ./water { Drip, middle_of }
 
 const rate = 8000.0
 
 // A piece whose columns last a quarter of a second.
-fn piece_with(spots: [(Int, Int)]) -> Piece {
-  var piece = Piece()
-  piece.speed = 4
-  for (column, row) in spots {
-    piece.mosaic.set(Spot { column, row }, Tile { brightness: 5, glaze: :gold })
-  }
-
-  piece
+fn slow_piece(spots: [(Int, Int)]) -> Piece {
+  piece_of(mosaic_where((column, row) => spots.has((column, row))), speed: 4)
 }
 
 fn player_of(piece: Piece, cue: Cue) -> Player {
@@ -33,7 +28,7 @@ fn Player.next(edit self, count: Size) -> List<F32> {
 fn Player.next_rows(edit self) -> List<Int> { rows_heard(@next(2000)[130..], rate) }
 
 test "with still water each column sounds exactly its lit rows, and the last leads to the first" {
-  piece = piece_with([(63, 20), (0, 16), (0, 47), (2, 28), (2, 29)])
+  piece = slow_piece([(63, 20), (0, 16), (0, 47), (2, 28), (2, 29)])
   var player = player_of(piece, Cue { motion: :scanning, place: 63.0 * 256.0 })
   expect player.next_rows() == [20]
   expect player.next_rows() == [16, 47]
@@ -42,14 +37,14 @@ test "with still water each column sounds exactly its lit rows, and the last lea
 }
 
 test "a held line stays on its column, and a silent one makes no sound" {
-  var player = player_of(piece_with([(1, 20), (2, 30)]), Cue { motion: :holding, place: 500.0 })
+  var player = player_of(slow_piece([(1, 20), (2, 30)]), Cue { motion: :holding, place: 500.0 })
   expect player.next_rows() == [20] and player.next_rows() == [20]
   player.follow(Cue { motion: :silent, place: 500.0 })
   expect player.next(2000)[130..].all(sample => sample == 0.0)
 }
 
 test "a ripple bends the samples to the pitch at which the tile is seen, unless the water is stilled" {
-  var piece = piece_with([(32, 20)])
+  var piece = slow_piece([(32, 20)])
   piece.add_drip(Drip { spot: Spot { column: 32, row: 30 }, falls_at: 23, weight: :heavy })
   time = middle_of(32)
   seen = tones_at(time, piece.mosaic, Water.at(time, piece.drips, 1.0))[20] else panic("it's lit")
@@ -62,7 +57,7 @@ test "a ripple bends the samples to the pitch at which the tile is seen, unless 
 }
 
 test "a cue that's a little off is ignored, even across the end, but a jump is followed" {
-  var player = player_of(piece_with([]), Cue { motion: :scanning, place: 10.0 })
+  var player = player_of(slow_piece([]), Cue { motion: :scanning, place: 10.0 })
   player.follow(Cue { motion: :scanning, place: F64(pool_width) - 10.0 })
   expect player.cue.place == 10.0
   player.follow(Cue { motion: :scanning, place: 266.0 })
@@ -78,7 +73,7 @@ test "a jump of one column is followed at any speed" (speed: Speed) {
 }
 
 test "a tone fades in over 8 ms, and out over as many" {
-  var player = player_of(piece_with([(0, 47)]), Cue { motion: :holding })
+  var player = player_of(slow_piece([(0, 47)]), Cue { motion: :holding })
   rising = player.next(128)
   player.follow(Cue { motion: :silent })
   falling = player.next(128)
@@ -87,7 +82,7 @@ test "a tone fades in over 8 ms, and out over as many" {
 }
 
 test "the samples are the same however they're asked for" (counts: List<u8>) {
-  var piece = piece_with([(0, 20), (1, 30), (1, 31)])
+  var piece = slow_piece([(0, 20), (1, 30), (1, 31)])
   piece.add_drip(Drip { spot: Spot { column: 1, row: 25 }, falls_at: 60, weight: :heavy })
   var in_parts = player_of(piece, Cue { motion: :scanning, place: 200.0 })
   var at_once = copy in_parts

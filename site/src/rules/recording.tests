@@ -1,24 +1,19 @@
 // A recording has to keep time with the picture, and bend just as far.
+import ./builders { held_on, mosaic_where, piece_of }
 import ./ear { hertz_heard, samples_of }
-import ./mosaic { Spot, Tile }
+import ./mosaic { Spot }
 import ./piece { Speed }
 import ./pitch { frequency }
 import ./sightline { tones_at }
 import ./water { Drip, Water, Weight, pool_width }
 
 const rate = F64(sample_rate)
-const bright = Tile { brightness: 5, glaze: :gold }
 
 fn row_in(column: Int) -> Int { 24 + column * 7 % 24 }
 
 test "with still water, each 64th of a recording has its own column's row" {
   set_time_limit(2m)
-  var piece = Piece()
-  piece.speed = each(3, 7, 16)
-  for column in 0..column_count {
-    piece.mosaic.set(Spot { column, row: row_in(column) }, bright)
-  }
-
+  piece = piece_of(mosaic_where((column, row) => row == row_in(column)), speed: each(3, 7, 16))
   samples = samples_of(wav_of(piece, 1.0))
   for column in 0..column_count {
     // The last column's tone may go on for 16 ms, until it has been read again and faded.
@@ -34,10 +29,7 @@ test "all through a recording, a tone has the pitch at which it's seen" (
   speed: Speed,
 ) {
   set_time_limit(2m)
-  var piece = Piece()
-  piece.speed = speed
-  for column in 0..column_count { piece.mosaic.set(Spot { column, row: 40 }, bright) }
-  piece.add_drip(Drip { spot, falls_at: max(spot.column - 4, 0), weight })
+  piece = piece_of(held_on(40), [Drip { spot, falls_at: max(spot.column - 4, 0), weight }], speed)
   samples = samples_of(wav_of(piece, 1.0))
 
   // The line is read every 8 ms, and the tone takes until the next reading to glide there.

@@ -1,14 +1,6 @@
-import ./mosaic { Tile, column_count }
+import ./builders { held_on }
+import ./mosaic { Tile }
 import ./water { Drip }
-
-fn one_long_tone(row: Row) -> Mosaic {
-  var mosaic = Mosaic()
-  for column in 0..column_count {
-    mosaic.set(Spot { column, row }, Tile { brightness: 4, glaze: :gold })
-  }
-
-  mosaic
-}
 
 test "in still water a column sounds its own rows, from its first grain to its last" {
   var mosaic = Mosaic()
@@ -24,7 +16,7 @@ test "in still water a column sounds its own rows, from its first grain to its l
 }
 
 test "a ripple turns a flat tone into a warble, which then settles" {
-  mosaic = one_long_tone(20)
+  mosaic = held_on(20)
   drip = Drip { spot: Spot { column: 18, row: 30 }, falls_at: 8, weight: :medium }
   var pitches = List<F64>()
   for time in 0..pool_width by 32 {

@@ -1,7 +1,7 @@
 // How far a drip swings the flat tones near it, wherever it lands.
+import ./builders { held_on, mosaic_where, piece_of }
 import ./ear { Warble, samples_of, warble_heard }
-import ./mosaic { Spot, Tile, column_count }
-import ./piece { Piece }
+import ./mosaic { Spot, column_count }
 import ./pitch { Row, frequency, row_count }
 import ./recording { wav_of }
 import ./sightline { tones_at }
@@ -24,21 +24,9 @@ fn clicked(column: Int, row: Int, weight: Weight) -> Drip {
   Drip { spot: Spot { column, row }, falls_at: max(column - 4, 0), weight }
 }
 
-fn held_under(rows: [Row], drips: [Drip]) -> Piece {
-  var piece = Piece()
-  for row in rows {
-    for column in 0..column_count {
-      piece.mosaic.set(Spot { column, row }, Tile { brightness: 5, glaze: :gold })
-    }
-  }
-
-  for drip in drips { piece.add_drip(drip) }
-  piece
-}
-
 // Each row's warble over a lap, read about as seldom as the player does at its fastest.
 fn warbles_under(drip: Drip) -> List<Warble> {
-  piece = held_under(List.filled_by(row_count, row => Row(row)), [drip])
+  piece = piece_of(mosaic_where((_, _) => true), [drip])
   var cents = List.filled(row_count, List<F64>())
   for time in 0..pool_width by 32 {
     for row, tone in tones_at(time, piece.mosaic, Water.at(time, piece.drips, 1.0)) {
@@ -96,7 +84,7 @@ test "a drip that falls sooner or later still warbles" (spot: Spot, lead: Lead, 
 
 // The warble of one held tone, measured from the samples of its recording.
 fn recorded(row: Row, drips: [Drip]) -> Warble {
-  samples = samples_of(wav_of(held_under([row], drips), 1.0))
+  samples = samples_of(wav_of(piece_of(held_on(row), drips), 1.0))
   warble_heard(samples[..8 * 22_050], frequency(F64(row)))
 }
 
