@@ -1,3 +1,4 @@
+// The scanning line and the water, and the page as a whole.
 import test_tabs { wait }
 import ./visitor { brightness_of, brightness_seen, line_slider, open_page, pitches_on_line }
 

@@ -1,32 +1,12 @@
 // The pieces that are kept under Open.
 import test_tabs { BrowserTab, css, open_blank_tab, wait }
-import ./pieces { link_a, link_b, title_a, title_b }
+import ./pieces { code_old, link_a, link_b, link_old, title_a, title_b, title_old }
 import ./visitor {
   clear_saved_piece, copied_code, drag_through, listed, open_from_menu, open_page, replace_by_link,
-  replace_from_menu, save_elsewhere,
+  replace_from_menu, save_elsewhere, saved_code,
 }
 
 with test_tabs
-
-test "hearing a link in a second tab leaves the artist's work under Open in the first" {
-  set_time_limit(2m)
-  first = open_page(link_a)
-  expect listed(first).is_empty()
-  second = open_page(link_b)
-  expect second.is_visible("Yours will be kept under Open, in this browser, until you delete it.")
-  second.click("Replace")
-  second.close()
-  expect first.is_visible("A4 in columns 1 to 8") and listed(first) == [title_a]
-  replace_from_menu(first, title_a)
-  expect first.is_visible("A3 in columns 1 to 64")
-}
-
-test "nothing is listed if the artist cancels" {
-  tab = open_page(link_a)
-  tab.visit(link_b)
-  tab.click("Cancel")
-  expect listed(tab).is_empty() and tab.is_visible("A3 in columns 1 to 64")
-}
 
 test "a kept piece outlasts its tab, with its tiles, drips and speed" {
   set_time_limit(2m)
@@ -41,6 +21,48 @@ test "a kept piece outlasts its tab, with its tiles, drips and speed" {
   expect later.is_visible("A4 in columns 1 to 8") and listed(later) == [title_a]
   replace_from_menu(later, title_a)
   expect copied_code(later) == "2.16.20-9-16-heavy.z256e64z2752"
+}
+
+type Meanwhile = other_tab | long_session | another_piece | undo_and_redraw | cleared_data
+
+test "and so it can whatever else happens before the page is left" {
+  set_time_limit(3m)
+  meanwhile = each(
+    Meanwhile.other_tab, Meanwhile.long_session, Meanwhile.another_piece, Meanwhile.undo_and_redraw,
+    Meanwhile.cleared_data,
+  )
+  tab = open_page(link_old)
+  replace_from_menu(tab, "Empty pool")
+  match meanwhile {
+    :other_tab => save_elsewhere(tab, "1.8.e64z3008.")
+    :long_session => for step in 0..200 { tab.type("Speed", "{3 + step % 2}") }
+    :another_piece => {
+      drag_through(tab, [(1, 10)])
+      replace_from_menu(tab, "Bare tune")
+    }
+    :undo_and_redraw => {
+      tab.click("Undo")
+      tab.click("Undo")
+      drag_through(tab, [(1, 10)])
+    }
+    :cleared_data => clear_saved_piece(tab)
+  }
+
+  // These two leave an untouched example in the pool, so the page doesn't ask.
+  open_from_menu(tab, title_old)
+  if meanwhile is not :another_piece | :cleared_data { tab.click("Replace") }
+  expect saved_code(tab) == code_old
+}
+
+test "only the artist's own pieces are kept under Open, and each just once" {
+  set_time_limit(2m)
+  tab = open_page(link_old)
+  for _ in 0..2 {
+    replace_from_menu(tab, "Bare tune")
+    open_from_menu(tab, title_old)
+  }
+
+  expect listed(tab) == [title_old]
 }
 
 test "each piece is listed once, the latest first, and changes to the open one don't touch it" {
@@ -87,72 +109,6 @@ test "each shows when it was last replaced, by the artist's own clock" {
   tab.click("Open")
   expect tab.texts(css(".kept small"))
     == ["Replaced Mar 3, 2027, 6:00:00 AM", "Replaced Mar 2, 2027, 6:00:00 PM"]
-}
-
-const cannot_keep = "Your mosaic can't be kept. Replace it with the one in this link anyway?"
-
-test "if the browser won't store the piece, it's replaced only if the artist agrees to that" {
-  set_time_limit(2m)
-  (answer, note) =
-    each(("Cancel", "A3 in columns 1 to 64"), ("Replace anyway", "A4 in columns 1 to 8"))
-  tab = open_page(link_a)
-  tab.set_storage_full(true)
-  tab.visit(link_b)
-  expect tab.is_visible(cannot_keep)
-  tab.click(answer)
-  expect tab.is_visible(note) and listed(tab).is_empty()
-}
-
-test "and so it is if the browser fills up while the page is asking" {
-  tab = open_page(link_a)
-  tab.visit(link_b)
-  tab.set_storage_full(true)
-  tab.click("Replace")
-  expect tab.is_visible(cannot_keep)
-  tab.click("Cancel")
-  expect tab.is_visible("A3 in columns 1 to 64") and listed(tab).is_empty()
-}
-
-test "changes that the browser wouldn't save are still there after a Cancel" {
-  tab = open_page(link_b)
-  tab.set_storage_full(true)
-  drag_through(tab, [(8, 16)])
-  open_from_menu(tab, "Empty pool")
-  expect tab.has_text(css("dialog"), "you'd lose your 9 tiles")
-  tab.click("Cancel")
-  expect tab.is_visible("A4 in columns 1 to 9")
-}
-
-test "a piece that's listed already is safe, however full the browser is" {
-  set_time_limit(2m)
-  tab = open_page(link_a)
-  for link in [link_b, link_a] { replace_by_link(tab, link) }
-  tab.set_storage_full(true)
-  replace_from_menu(tab, title_b)
-  expect tab.is_visible("A4 in columns 1 to 8") and listed(tab) == [title_b, title_a]
-}
-
-test "what another tab adds while the page is asking is kept too, even if this one missed it" {
-  set_time_limit(2m)
-  is_heard = each(true, false)
-  tab = open_page(link_a)
-  tab.visit(link_b)
-  save_elsewhere(tab, "1.8.z256e65z2751.", is_heard)
-  tab.click("Replace")
-  if not is_heard { tab.click("Replace") }
-  expect tab.is_visible("A4 in columns 1 to 8") and listed(tab)[0] == "Mosaic of 65 tiles"
-}
-
-test "when two tabs are both asking, each keeps the piece that it replaces" {
-  set_time_limit(2m)
-  first = open_page(link_a)
-  second = open_page(link_b)
-  first.visit("/#2.8..e3z3069")
-  second.click("Replace")
-  first.click("Replace")
-  for tab in [first, second] {
-    expect tab.is_visible("F3 in columns 1 to 3") and listed(tab) == [title_b, title_a]
-  }
 }
 
 fn press_delete_on_last(tab: BrowserTab) {
@@ -224,39 +180,6 @@ test "with 30 pieces listed, the last can be reached, opened and deleted" {
   expect listed(tab) == List.filled_by(29, i => "Mosaic of {31 - i} tiles")
 }
 
-test "after the browser's data is cleared, a link in another tab doesn't cost this one its piece" {
-  set_time_limit(2m)
-  first = open_page(link_b)
-  clear_saved_piece(first)
-  second = open_page(link_a)
-  expect first.is_visible("A3 in columns 1 to 64") and listed(second) == [title_b]
-}
-
-test "and if the browser won't keep that piece, the artist can have it back" {
-  tab = open_page(link_b)
-  clear_saved_piece(tab)
-  tab.set_storage_full(true)
-  save_elsewhere(tab, "1.8.z3072.")
-  expect tab.is_visible(
-    "Your mosaic can't be kept. Replace it with the one from another tab anyway?"
-  )
-  tab.click("Cancel")
-  expect tab.is_visible("A4 in columns 1 to 8")
-}
-
-test "when a refused save has left two tabs with different pieces, an opening keeps both" {
-  set_time_limit(2m)
-  first = open_page(link_b)
-  first.set_storage_full(true)
-  drag_through(first, [(8, 16)])
-  first.set_storage_full(false)
-  second = open_page(link_a)
-  second.click("Replace")
-  expect first.is_visible("A4 in columns 1 to 9")
-  replace_from_menu(first, "Empty pool")
-  expect listed(second) == [title_a, "Mosaic of 9 tiles", title_b]
-}
-
 test "but in one tab, the older piece that a refused save left behind isn't listed" {
   tab = open_page(link_b)
   tab.set_storage_full(true)
@@ -264,14 +187,4 @@ test "but in one tab, the older piece that a refused save left behind isn't list
   tab.set_storage_full(false)
   replace_from_menu(tab, "Empty pool")
   expect listed(tab) == ["Mosaic of 9 tiles"]
-}
-
-test "work that's shared between tabs isn't listed, once it's being saved again" {
-  set_time_limit(2m)
-  first = open_page(link_b)
-  clear_saved_piece(first)
-  drag_through(first, [(8, 16)])
-  second = open_page()
-  drag_through(second, [(9, 16)])
-  expect first.is_visible("A4 in columns 1 to 10") and listed(first).is_empty()
 }

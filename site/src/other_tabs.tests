@@ -1,15 +1,92 @@
-// Another tab's change never costs the artist their work.
+// Tabs share the open piece, and one's change never costs the artist their work in another.
 import test_tabs { BrowserTab, css, wait }
-import ./pieces { link_a }
+import ./pieces { code_old, link_a, link_b, link_old, title_a, title_b, title_old }
 import ./rules/mosaic { Mosaic }
 import ./rules/piece { Piece }
 import ./rules/piece_code
 import ./visitor {
-  clear_texts, copied_code, drag_through, is_kept, lasting_notices, listed, open_page,
-  save_elsewhere, saved_code,
+  brightness_of, clear_texts, copied_code, drag_through, is_kept, lasting_notices, listed,
+  open_page, replace_from_menu, save_elsewhere, saved_code,
 }
 
 with test_tabs
+
+test "two tabs work on one piece, and Undo in one can't erase the other's tiles" {
+  set_time_limit(2m)
+  first = open_page()
+  second = open_page()
+  drag_through(first, [(1, 10)])
+  drag_through(second, [(2, 10)])
+  expect brightness_of(first, 2, 10) == 5 and brightness_of(second, 1, 10) == 5
+  expect first.is_disabled("Undo") and second.is_enabled("Undo")
+}
+
+test "hearing a link in a second tab leaves the artist's work under Open in the first" {
+  set_time_limit(2m)
+  first = open_page(link_a)
+  expect listed(first).is_empty()
+  second = open_page(link_b)
+  expect second.is_visible("Yours will be kept under Open, in this browser, until you delete it.")
+  second.click("Replace")
+  second.close()
+  expect first.is_visible("A4 in columns 1 to 8") and listed(first) == [title_a]
+  replace_from_menu(first, title_a)
+  expect first.is_visible("A3 in columns 1 to 64")
+}
+
+test "work that was replaced can be brought back, even after a change in another tab" {
+  set_time_limit(2m)
+  first = open_page(link_old)
+  second = open_page()
+  replace_from_menu(second, "Empty pool")
+  first.type("Speed", "9")
+  replace_from_menu(second, title_old)
+  expect second.is_visible("A4 in columns 1 to 3")
+}
+
+test "a tab that has missed another's work asks before it replaces that, and Undo brings it back" {
+  tab = open_page()
+  save_elsewhere(tab, code_old, is_heard: false)
+  replace_from_menu(tab, "Empty pool")
+  tab.click("Undo")
+  expect tab.is_visible("A4 in columns 1 to 3")
+}
+
+test "what another tab adds while the page is asking is kept too, even if this one missed it" {
+  set_time_limit(2m)
+  is_heard = each(true, false)
+  tab = open_page(link_a)
+  tab.visit(link_b)
+  save_elsewhere(tab, "1.8.z256e65z2751.", is_heard)
+  tab.click("Replace")
+  if not is_heard { tab.click("Replace") }
+  expect tab.is_visible("A4 in columns 1 to 8") and listed(tab)[0] == "Mosaic of 65 tiles"
+}
+
+test "when two tabs are both asking, each keeps the piece that it replaces" {
+  set_time_limit(2m)
+  first = open_page(link_a)
+  second = open_page(link_b)
+  first.visit("/#2.8..e3z3069")
+  second.click("Replace")
+  first.click("Replace")
+  for tab in [first, second] {
+    expect tab.is_visible("F3 in columns 1 to 3") and listed(tab) == [title_b, title_a]
+  }
+}
+
+test "when a refused save has left two tabs with different pieces, an opening keeps both" {
+  set_time_limit(2m)
+  first = open_page(link_b)
+  first.set_storage_full(true)
+  drag_through(first, [(8, 16)])
+  first.set_storage_full(false)
+  second = open_page(link_a)
+  second.click("Replace")
+  expect first.is_visible("A4 in columns 1 to 9")
+  replace_from_menu(first, "Empty pool")
+  expect listed(second) == [title_a, "Mosaic of 9 tiles", title_b]
+}
 
 const code_106 = "1.8.z256e64z896e41z1673ez141."
 const code_128 = "1.8.z256e64z320e64z2368."

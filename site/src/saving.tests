@@ -1,10 +1,7 @@
-// Keeping a piece.
+// Saving the open piece, in one tab.
 import test_tabs { css, wait }
-import ./pieces { code_old, link_old }
-import ./visitor {
-  brightness_of, clear_saved_piece, drag_through, line_slider, open_page, save_elsewhere,
-  saved_code,
-}
+import ./pieces { code_old }
+import ./visitor { brightness_of, drag_through, line_slider, open_page, save_elsewhere, saved_code }
 
 with test_tabs
 
@@ -39,16 +36,6 @@ test "ripples never alter the stored tiles" {
     and new_drips != old_drips
 }
 
-test "two tabs work on one piece, and Undo in one can't erase the other's tiles" {
-  set_time_limit(2m)
-  first = open_page()
-  second = open_page()
-  drag_through(first, [(1, 10)])
-  drag_through(second, [(2, 10)])
-  expect brightness_of(first, 2, 10) == 5 and brightness_of(second, 1, 10) == 5
-  expect first.is_disabled("Undo") and second.is_enabled("Undo")
-}
-
 test "a saved piece that can't be read is set aside, and not lost" {
   tab = open_page()
   save_elsewhere(tab, "2.from a later version")
@@ -66,12 +53,4 @@ test "a piece that an earlier version of the page saved is opened, until there's
   drag_through(tab, [(3, 16)])
   tab.reload()
   expect tab.is_visible("A4 in columns 1 to 4")
-}
-
-test "the open piece stays when the browser's data is cleared, and the next change saves it" {
-  tab = open_page(link_old)
-  clear_saved_piece(tab)
-  expect tab.is_visible("A4 in columns 1 to 3")
-  drag_through(tab, [(3, 16)])
-  expect saved_code(tab) == "1.5.z1024e4z2044."
 }

@@ -1,0 +1,44 @@
+// A tab's piece outlasts the clearing of the browser's data.
+import test_tabs
+import ./pieces { link_a, link_b, link_old, title_b }
+import ./visitor { clear_saved_piece, drag_through, listed, open_page, save_elsewhere, saved_code }
+
+with test_tabs
+
+test "the open piece stays when the browser's data is cleared, and the next change saves it" {
+  tab = open_page(link_old)
+  clear_saved_piece(tab)
+  expect tab.is_visible("A4 in columns 1 to 3")
+  drag_through(tab, [(3, 16)])
+  expect saved_code(tab) == "1.5.z1024e4z2044."
+}
+
+test "work that's shared between tabs isn't listed, once it's being saved again" {
+  set_time_limit(2m)
+  first = open_page(link_b)
+  clear_saved_piece(first)
+  drag_through(first, [(8, 16)])
+  second = open_page()
+  drag_through(second, [(9, 16)])
+  expect first.is_visible("A4 in columns 1 to 10") and listed(first).is_empty()
+}
+
+test "after the browser's data is cleared, a link in another tab doesn't cost this one its piece" {
+  set_time_limit(2m)
+  first = open_page(link_b)
+  clear_saved_piece(first)
+  second = open_page(link_a)
+  expect first.is_visible("A3 in columns 1 to 64") and listed(second) == [title_b]
+}
+
+test "and if the browser won't keep that piece, the artist can have it back" {
+  tab = open_page(link_b)
+  clear_saved_piece(tab)
+  tab.set_storage_full(true)
+  save_elsewhere(tab, "1.8.z3072.")
+  expect tab.is_visible(
+    "Your mosaic can't be kept. Replace it with the one from another tab anyway?"
+  )
+  tab.click("Cancel")
+  expect tab.is_visible("A4 in columns 1 to 8")
+}
