@@ -120,7 +120,7 @@ Each rule says which part of it is proved. REVIEWS.md has what reviews of earlie
 - Only tested: that the piece which is then replaced is the one that was checked, that it's the
   latest after a crash or another tab's change, the tabs that hold different pieces, and the
   questions' words. The wait after a crash relies on the order in which Stet reads its storage,
-  which isn't documented, so test/recovery.mjs checks it.
+  which isn't documented, so test/crash_then_open_another.mjs checks it.
 - Not covered: what a selection in the same tab is hiding, which only Undo brings back.
 
 **Unless you're told, you never lose your piece to a crash, a link or another tab, nor what your

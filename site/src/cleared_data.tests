@@ -13,7 +13,7 @@ test "the open piece stays when the browser's data is cleared, and the next chan
   expect saved_code(tab) == "1.5.z1024e4z2044."
 }
 
-test "work that's shared between tabs isn't listed, once it's being saved again" {
+test "work that's saved again after a clearing is shared between tabs, and isn't listed" {
   set_time_limit(2m)
   first = open_page(link_b)
   clear_saved_piece(first)
@@ -31,7 +31,7 @@ test "after the browser's data is cleared, a link in another tab doesn't cost th
   expect first.is_visible("A3 in columns 1 to 64") and listed(second) == [title_b]
 }
 
-test "and if the browser won't keep that piece, the artist can have it back" {
+test "after a clearing, a piece that's replaced and can't be kept can be had back" {
   tab = open_page(link_b)
   clear_saved_piece(tab)
   tab.set_storage_full(true)

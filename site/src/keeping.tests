@@ -25,7 +25,7 @@ test "a kept piece outlasts its tab, with its tiles, drips and speed" {
 
 type Meanwhile = other_tab | long_session | another_piece | undo_and_redraw | cleared_data
 
-test "and so it can whatever else happens before the page is left" {
+test "replaced work can be brought back, whatever else happens before the page is left" {
   set_time_limit(3m)
   meanwhile = each(
     Meanwhile.other_tab, Meanwhile.long_session, Meanwhile.another_piece, Meanwhile.undo_and_redraw,
@@ -96,7 +96,7 @@ test "pieces whose drips are in a different order are each kept" {
   expect listed(tab) == [title_b, title_b]
 }
 
-test "each shows when it was last replaced, by the artist's own clock" {
+test "each kept piece shows when it was last replaced, by the artist's own clock" {
   set_time_limit(2m)
   tab = open_blank_tab()
   tab.set_time_zone("Asia/Tokyo")
@@ -180,7 +180,7 @@ test "with 30 pieces listed, the last can be reached, opened and deleted" {
   expect listed(tab) == List.filled_by(29, i => "Mosaic of {31 - i} tiles")
 }
 
-test "but in one tab, the older piece that a refused save left behind isn't listed" {
+test "the older piece that a tab's own refused save left behind isn't listed" {
   tab = open_page(link_b)
   tab.set_storage_full(true)
   drag_through(tab, [(8, 16)])

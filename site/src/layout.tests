@@ -7,7 +7,7 @@ import ./visitor {
 
 with test_tabs
 
-test "it fits from a small phone to a desktop" {
+test "the page fits from a small phone to a desktop" {
   set_time_limit(2m)
   tab = open_page()
   for (width, height) in [(320, 640), (390, 800), (800, 1100), (1024, 700), (1920, 1080)] {

@@ -29,7 +29,7 @@ test "the artist's own work is replaced only if they agree, and Undo brings it b
   expect brightness_of(tab, 1, 10) == 5
 }
 
-test "nothing is listed if the artist cancels" {
+test "nothing is listed under Open if the artist cancels an opening" {
   tab = open_page(link_a)
   tab.visit(link_b)
   tab.click("Cancel")
@@ -50,7 +50,7 @@ test "if the browser won't store the piece, it's replaced only if the artist agr
   expect tab.is_visible(note) and listed(tab).is_empty()
 }
 
-test "and so it is if the browser fills up while the page is asking" {
+test "if the browser fills up during the question, the page asks again before it loses the piece" {
   tab = open_page(link_a)
   tab.visit(link_b)
   tab.set_storage_full(true)

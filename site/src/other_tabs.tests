@@ -117,7 +117,7 @@ test "a tab whose save was once refused keeps what another has saved since, and 
   }
 }
 
-test "if that can't be kept, it's saved over only if the artist agrees" {
+test "another tab's piece that can't be kept is saved over only if the artist agrees" {
   set_time_limit(2m)
   agrees = each(true, false)
   (first, _) = part_ways()

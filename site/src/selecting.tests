@@ -53,7 +53,7 @@ test "drips are held while the switch is on, and if they land in the rectangle" 
   expect summary(tab) == "Columns 1 to 5, C4 to C♯5: 4 tiles and 0 drips."
 }
 
-test "another tool, Undo, Redo and any other change to tiles or drips let it go" {
+test "another tool, Undo, Redo and any other change to tiles or drips let a selection go" {
   set_time_limit(3m)
   tab = open_page(link_phrase)
   for control in [
@@ -72,7 +72,7 @@ test "another tool, Undo, Redo and any other change to tiles or drips let it go"
   }
 }
 
-test "opening a piece lets it go, even the same one, but declining to doesn't" {
+test "opening a piece lets a selection go, even the same one, but declining to doesn't" {
   set_time_limit(2m)
   tab = open_phrase()
   open_from_menu(tab, "Empty pool")
@@ -82,7 +82,7 @@ test "opening a piece lets it go, even the same one, but declining to doesn't" {
   expect summary(tab) == ""
 }
 
-test "it's still held after what changes no tile or drip" {
+test "a selection is still held after what changes no tile or drip" {
   set_time_limit(2m)
   tab = open_phrase()
   for control in ["Select", "Medium", "Still water", "Next column", "Play", "Pause"] {
@@ -94,7 +94,7 @@ test "it's still held after what changes no tile or drip" {
   expect summary(tab) == phrase
 }
 
-test "another tab lets it go by changing a tile or a drip, but not the speed" {
+test "another tab lets a selection go by changing a tile or a drip, but not the speed" {
   set_time_limit(3m)
   first = open_phrase()
   second = open_page()

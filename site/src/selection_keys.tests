@@ -43,7 +43,7 @@ test "a row is stepped down over another, and Shift then begins a new rectangle"
   expect summary(tab) == "Column 8, C4 to C♯4: 0 tiles and 0 drips."
 }
 
-test "each of the other buttons has a key" {
+test "keys select all, step, cut, copy, paste, delete, let go and switch With drips" {
   set_time_limit(2m)
   tab = open_page(link_phrase)
   for key in ["ctrl+a", "pageup", "right", "right", "left", "up"] { tab.press(key) }

@@ -47,7 +47,7 @@ test "a double click on a question's button only answers it" {
   expect saved_code(tab) == code and tab.count(css("dialog")) == 0
 }
 
-test "and so does holding Enter on Cancel" {
+test "holding Enter on a question's Cancel only answers it" {
   tab = ask_about_b()
   hold(tab, "enter")
   expect saved_code(tab) == code_a and tab.count(css("dialog")) == 0
@@ -108,7 +108,7 @@ fn outcome(closing: Closing, press: Press, tool: Str, is_single: Bool) -> (Text,
   (tab.screen(), saved_code(tab))
 }
 
-test "whatever it closes, and whatever the tool, it does just what a single press does" {
+test "with any tool, a double or held press that closes something acts as a single one" {
   set_time_limit(2m)
   presses: List<Press> = [:mouse, :finger, :key("enter"), :key("space"), :key("escape")]
   (closing, press) = (each(0..Closing.all.size), each(0..presses.size))
@@ -138,7 +138,7 @@ test "a double click or tap that dismisses a menu doesn't work the control benea
     and summary(tab) != ""
 }
 
-test "nor does it, or a held key, answer the next question" {
+test "a double click or a held key that answers one question doesn't answer the next" {
   tab = ask_about_b()
   tab.set_storage_full(true)
   if each(true, false) {
@@ -151,7 +151,7 @@ test "nor does it, or a held key, answer the next question" {
   expect tab.is_visible("Replace anyway")
 }
 
-test "a click elsewhere works at once, and one on the same spot after half a second" {
+test "after an answer, a click elsewhere works at once, and on the same spot in half a second" {
   (across, pause, columns) = each((12.0, 0ms, 4), (0.0, 600ms, 4), (3.0, 400ms, 3))
   tab = open_page(link_sharp, device: :laptop)
   tab.visit(link_b)

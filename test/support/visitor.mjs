@@ -3,7 +3,7 @@ import { setTimeout as sleep } from "node:timers/promises"
 import { until } from "./chromium.mjs"
 
 // A3 is held all the way across.
-export const linkA = "/#1.8.z256e64z2752."
+export const linkA = "/#2.8..z256e64z2752"
 
 // A4 is in the first eight columns.
 export const linkB = "/#2.8..z1024j8z2040"
@@ -65,7 +65,7 @@ export async function expectPiece(run, ...links) {
 
 // Draws `link105`'s piece in a tab that's opening `linkA`.
 export async function make105(run, command) {
-  await expectPiece(run, "/#2.8..z256e64z2752")
+  await expectPiece(run, linkA)
   await dragThrough(run, command, [[0, 19], [40, 19]])
   await expectPiece(run, link105)
 }

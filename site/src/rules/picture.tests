@@ -95,7 +95,7 @@ table Scene     | spots: List<(Int, Int)> {
   piled_up      | [(34, 23), (34, 23), (34, 23), (33, 22)]
 }
 
-test "and so it is beside a drip, aslant from one, and where ripples pile up" {
+test "a tone's pitch is its stripe's height beside a drip, aslant from one, and in a pile-up" {
   set_time_limit(2m)
   scene = each(Scene.on_the_stripe, Scene.beside_it, Scene.aslant, Scene.crossing, Scene.piled_up)
   var pitches = List<F64>()
@@ -171,7 +171,7 @@ test "where two ripples cross, the bare floor is still darker than any tile" {
   expect brightest_on_bare_floor(water) < dimmest_tile
 }
 
-test "and so it is under any ripples, for a tile of any glaze, anywhere" (
+test "under any ripples, the bare floor is darker than a tile of any glaze, anywhere" (
   drips: Drips,
   time: Across,
   spot: Spot,

@@ -11,7 +11,7 @@ pub fn sine(turns: F64) -> F64 {
   sines[step] + (sines[step + 1] - sines[step]) * (place - F64(step))
 }
 
-test "it's within a few millionths of the true sine" {
+test "the quick sine is within a few millionths of the true one" {
   for i in -3000..3000 {
     turns = F64(i) / 997.0
     expect (sine(turns) - (tau * turns).sin()).abs() < 2e-6

@@ -143,7 +143,7 @@ pub fn allow_saving_over(theirs: Piece) { @last_stored = theirs }
 // Waits until the open piece is the latest that was saved, by any tab or before a crash.
 pub fn catch_up() {
   // Nothing says when a crash has taken nothing. But files are read in turn, after what it took has
-  // been put back, so any file will do to wait on. test/recovery.mjs checks that.
+  // been put back, so any file will do to wait on. test/crash_then_open_another.mjs checks that.
   _ = await Storage.get_file("piece")
 
   // A tab that was frozen hasn't heard the others.

@@ -2,7 +2,7 @@
 // Checks in a real browser that a tab lists the piece that another has kept. It does so even when
 // there's no room for texts, by which tabs hear of each other's files.
 import { until, withPage } from "./support/chromium.mjs"
-import { expectListed, expectPiece, linkB } from "./support/visitor.mjs"
+import { expectListed, expectPiece, linkA, linkB } from "./support/visitor.mjs"
 
 // This runs in the page.
 function fillTexts() {
@@ -15,10 +15,9 @@ function fillTexts() {
   }
 }
 
-const mine = "/#2.8..z256e64z2752"
 for (const isFull of [false, true]) {
-  await withPage(process.env.SITE, mine, "", async run => {
-    await expectPiece(run, mine)
+  await withPage(process.env.SITE, linkA, "", async run => {
+    await expectPiece(run, linkA)
     if (isFull) await run(`(${fillTexts})()`)
     await run(`void (window.second = open("${linkB}"))`)
 
