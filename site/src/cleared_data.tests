@@ -1,7 +1,10 @@
 // A tab's piece outlasts the clearing of the browser's data.
-import test_tabs
-import ./pieces { link_a, link_b, link_old, title_b }
-import ./visitor { clear_saved_piece, drag_through, listed, open_page, save_elsewhere, saved_code }
+import test_tabs { css }
+import ./pieces { link_a, link_b, link_old, title_a, title_b }
+import ./visitor {
+  clear_saved_piece, clear_texts, copied_code, drag_through, lasting_notices, listed, open_page,
+  save_elsewhere, saved_code,
+}
 
 with test_tabs
 
@@ -29,6 +32,18 @@ test "after the browser's data is cleared, a link in another tab doesn't cost th
   clear_saved_piece(first)
   second = open_page(link_a)
   expect first.is_visible("A3 in columns 1 to 64") and listed(second) == [title_b]
+}
+
+test "a tab whose piece is replaced after a clearing says where it is, until that's dismissed" {
+  set_time_limit(2m)
+  first = open_page(link_a)
+  clear_texts(first)
+  _ = open_page(link_b)
+  expect lasting_notices(first)
+    == ["Another tab has changed the mosaic. The one that was here is under Open."]
+  first.click(css(".toast button"))
+  expect lasting_notices(first).is_empty()
+  expect "/#{copied_code(first)}" == link_b and listed(first) == [title_a]
 }
 
 test "after a clearing, a piece that's replaced and can't be kept can be had back" {

@@ -1,8 +1,8 @@
 // Scheduling drips. The piece that the page opens with has three.
 import test_tabs { BrowserTab, css, wait }
 import ./visitor {
-  brightness_of, drag_through, line_slider, open_page, pitches_on_line, pixel_of, point_at_spot,
-  saved_code,
+  brightness_of, copied_code, drag_through, line_slider, open_page, pitches_on_line, pixel_of,
+  point_at_spot, saved_code,
 }
 
 with test_tabs
@@ -182,4 +182,28 @@ test "a drag along the strip doesn't pass to another drip when Undo takes its ow
   tab.click("Drip 1")
   tab.point_at(css(".lane"), along_strip(tab, 30), 15.0)
   expect tab.count(css(".drop")) == 1 and tab.is_visible("Drip 1 falls at column 11")
+}
+
+// A3 across the pool, with a light, a heavy and a medium drip on it.
+const link_d = "/#2.8.10-4-6-light_30-4-26-heavy_50-4-46-medium.z256e64z2752"
+
+test "choosing a drip ends still water, takes up the Drip tool and puts the line in its ripple" {
+  tab = open_page(link_d)
+  tab.click("Still water")
+  expect tab.is_checked("Still water")
+  tab.click("Drip 2")
+  expect not tab.is_checked("Still water") and tab.attribute("Drip", "aria-pressed") == "true"
+  expect tab.value(line_slider) == "34"
+}
+
+test "a new drip has the chosen one's weight, and removing a drip chooses the one before" {
+  tab = open_page(link_d)
+  tab.click("Drip 2")
+  drag_through(tab, [(20, 19)])
+  expect copied_code(tab)
+    == "2.8.10-4-6-light_30-4-26-heavy_50-4-46-medium_20-19-16-heavy.z256e64z2752"
+  tab.click("Drip 3")
+  tab.click("Remove this drip")
+  expect copied_code(tab) == "2.8.10-4-6-light_30-4-26-heavy_20-19-16-heavy.z256e64z2752"
+  expect schedule(tab) == "Lands on A3 in column 31, as the line reaches column 27."
 }

@@ -2,8 +2,8 @@
 import test_tabs { BrowserTab, css }
 import ./pieces { code_a, link_a, link_b, title_a }
 import ./visitor {
-  click_times, drag_through, is_kept, lasting_notices, line_slider, listed, open_and_select,
-  open_page, point_at_spot, save_elsewhere, saved_code, summary,
+  click_times, copied_code, drag_through, is_kept, lasting_notices, line_slider, listed,
+  open_and_select, open_page, point_at_spot, save_elsewhere, saved_code, summary,
 }
 
 with test_tabs
@@ -133,4 +133,15 @@ test "however a selection hides something, the piece from before that is kept ex
   expect summary(tab) == "" and listed(tab).size == kept.size
   expect kept.all(code => is_kept(tab, code))
   expect lasting_notices(tab).has(notice) == not kept.is_empty()
+}
+
+test "a Cut that's pasted back hides nothing, so nothing is kept, and it can be pasted again" {
+  set_time_limit(2m)
+  first = open_page(link_a)
+  for control in ["Select all", "Cut", "Back to the start", "Paste"] { first.click(control) }
+  expect summary(first) != ""
+  drag_through(open_page(), [(50, 45)])
+  expect copied_code(first) == "2.8..z256e64z2610ez141"
+  expect summary(first) == "" and first.is_enabled("Paste")
+  expect listed(first).is_empty() and lasting_notices(first).is_empty()
 }

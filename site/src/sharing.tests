@@ -1,6 +1,6 @@
 // Links, and the downloaded sound.
 import test_tabs { css, wait }
-import ./pieces { link_b, link_old }
+import ./pieces { link_a, link_b, link_old }
 import ./rules/ear { hertz_heard, rows_heard }
 import ./visitor {
   brightness_of, copied_code, download_samples, drag_through, open_page, save_elsewhere,
@@ -118,4 +118,19 @@ test "the recording is one lap, and warbles unless the water is stilled" {
   tab.click("Still water")
   still = download_samples(tab)
   expect still[44_100..88_000].chunks(500).all(it => hertz_heard(it, 22_050.0).is_near(440.0, 0.5))
+}
+
+test "Volume isn't part of the piece, its link or its recording, and a reload resets it" {
+  set_time_limit(2m)
+  tab = open_page(link_a)
+  tab.reload()
+  sound = download_samples(tab)
+  expect tab.value("Volume") == "70"
+  tab.type("Volume", "0")
+  tab.focus("Play")
+  expect tab.value("Volume") == "0" and tab.is_disabled("Undo")
+  expect "/#{copied_code(tab)}" == link_a
+  expect download_samples(tab) == sound and tab.downloads().size == 2
+  tab.reload()
+  expect tab.value("Volume") == "70"
 }

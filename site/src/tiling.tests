@@ -1,7 +1,9 @@
 // Laying and lifting tiles. Rows 10 and 11 of the piece that the page opens with are bare.
 import test_tabs { css, wait }
+import ./pieces { link_a }
 import ./visitor {
-  brightness_of, drag_through, open_page, pitches_on_line, pixel_of, point_at_spot, row_seen,
+  brightness_of, click_times, drag_through, open_page, pitches_on_line, pixel_of, point_at_spot,
+  row_seen, saved_code,
 }
 
 with test_tabs
@@ -105,4 +107,21 @@ test "a stroke ends when the focus leaves the pool, as its release may never com
   point_at_spot(tab, 3, 10)
   wait(500ms)
   expect row_seen(tab, 10, 1, 4) == [5, 0, 0] and tab.is_enabled("Undo")
+}
+
+test "Undo goes back 200 steps, so a tile that was laid before those stays" {
+  set_time_limit(5m)
+  tab = open_page(link_a)
+  tab.reload()
+  drag_through(tab, [(50, 45)])
+  for step in 0..200 {
+    tab.type("Speed", "{9 + step % 2}")
+    tab.press("enter")
+  }
+
+  click_times(tab, "Undo", 199)
+  expect tab.value("Speed") == "9"
+  tab.click("Undo")
+  expect tab.is_disabled("Undo") and tab.value("Speed") == "8"
+  expect saved_code(tab) == "1.8.z256e64z2610ez141."
 }
