@@ -64,7 +64,7 @@ claim never uses selecting.delete except [SelectionBar, keys.press]
 claim never uses tools.move_to except [pool.press_tool, pool.move_tool, pool.use_key]
 claim never uses offers.accept except [OfferForm]
 claim never uses studio.open_over except [library.open]
-claim never uses library.open except [Commands, library.open_link, library.rescue]
+claim never uses library.open except [Commands, library.open_link, library.open_wanted_back]
 
 // Only its menus change the scale.
 claim never uses tuning.choose_mode except [ScalePicker]

@@ -11,16 +11,12 @@ import ../rules/piece { Piece }
 import ../rules/piece_code
 import ../rules/recording
 import ../rules/selection { Selection }
+import ../rules/words { tiles }
+import ./keeping { agrees_to_lose, keep_or_ask, needs_keeping }
 import ./overtones
 import ./shelf
 import ./studio
 import ./transport
-
-fn is_own_work(piece: Piece) -> Bool { Example.all.all(example => example.piece() != piece) }
-
-pub fn tiles(count: Int) -> Text { count.with_noun("tile", "tiles") }
-
-fn needs_keeping(mine: Piece, other: Piece) -> Bool { mine != other and is_own_work(mine) }
 
 fn agrees_to_replace(title: Str) -> Bool {
   claim if result { dialog.confirm returned true }
@@ -29,17 +25,6 @@ fn agrees_to_replace(title: Str) -> Bool {
     "Replace your mosaic with {title}?",
     detail: "Yours will be kept under Open, in this browser, until you delete it.",
     accept: "Replace",
-  )
-}
-
-fn agrees_to_lose(mine: Piece, title: Str) -> Bool {
-  claim if result { dialog.confirm returned true }
-
-  await dialog.confirm(
-    "Your mosaic can't be kept. Replace it with {title} anyway?",
-    detail: "This browser won't store it, so you'd lose your {tiles(mine.mosaic.tile_count())} and any drips. To keep it, cancel and copy its link under Share.",
-    accept: "Replace anyway",
-    is_destructive: true,
   )
 }
 
@@ -55,15 +40,16 @@ fn make_way_for(piece: Piece, title: Str) -> Piece? {
 
   var mine = studio.piece
   if not needs_keeping(mine, piece) { return mine }
-  if await shelf.can_keep(mine) {
-    if not await agrees_to_replace(title) { return none }
-
-    // Another tab may have changed it while the question was up.
-    mine = studio.piece
-    if not needs_keeping(mine, piece) or await shelf.keep(mine) { return mine }
+  if not await shelf.can_keep(mine) {
+    return if await agrees_to_lose(mine, title) { mine } else { none }
   }
 
-  if await agrees_to_lose(mine, title) { mine } else { none }
+  if not await agrees_to_replace(title) { return none }
+
+  // Another tab may have changed it while the question was up.
+  mine = studio.piece
+  if needs_keeping(mine, piece) and await keep_or_ask(mine, title) == :wanted { return none }
+  mine
 }
 
 // Lets `piece` be saved over another tab's that this one hasn't followed, once that's safe or given
@@ -77,20 +63,19 @@ pub fn set_aside(theirs: Piece, piece: Piece, title: Str) -> Bool {
   }
 
   if needs_keeping(theirs, piece) {
-    if await shelf.keep(theirs) {
+    fate = await keep_or_ask(theirs, title)
+    if fate == :wanted { return false }
+    if fate == :kept {
       count = tiles(theirs.mosaic.tile_count())
-      tell("Another tab had saved a different mosaic. That one, of {count}, is kept under Open.")
-    } else if not await agrees_to_lose(theirs, title) {
-      return false
+      keeping.tell(
+        "Another tab had saved a different mosaic. That one, of {count}, is kept under Open."
+      )
     }
   }
 
   studio.allow_saving_over(theirs)
   true
 }
-
-// This stays until it's dismissed, since the artist may be looking at another tab.
-fn tell(notice: Str) { toasts.show(notice, duration: 0s) }
 
 pub action open(piece: Piece, title: Text) {
   queue if running
@@ -112,31 +97,22 @@ pub action open(piece: Piece, title: Text) {
 // The open piece has taken the place of one that it didn't come from, so nothing has kept that.
 pub fn rescue_replaced(mine: Piece, cause: Str) {
   if needs_keeping(mine, studio.piece) {
-    rescue([mine], "{cause} The one that was here is under Open.")
+    keeping.rescue([mine], "{cause} The one that was here is under Open.")
   }
 }
 
 pub fn rescue_hidden(dropped: Selection) {
-  rescue(
+  keeping.rescue(
     dropped.pieces_with_hidden(),
     "Another tab's change let go of your selection. The mosaic with what it was hiding is kept under Open.",
   )
 }
 
-action rescue(pieces: List<Piece>, notice: Text) {
-  queue if running
-
-  var is_all_kept = true
-  for mine in pieces {
-    // An example is under Open already.
-    if not is_own_work(mine) or await shelf.keep(mine) { continue }
-    is_all_kept = false
-    if not await agrees_to_lose(mine, "the one from another tab") {
-      open(mine, "the one that was here")
-    }
+task open_wanted_back {
+  loop {
+    await until keeping.wanted_back is not none
+    if keeping.take_wanted_back() is some(piece) { open(piece, "the one that was here") }
   }
-
-  if is_all_kept and not pieces.is_empty() { tell(notice) }
 }
 
 // Back may load the page afresh, after the browser's data has been cleared. So a page that's left

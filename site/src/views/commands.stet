@@ -3,6 +3,7 @@ import icons { Icon }
 import widgets/menus
 import ../rules/examples { Example }
 import ../rules/kept { Kept }
+import ../rules/words
 import ../state/keys
 import ../state/library
 import ../state/shelf
@@ -70,7 +71,7 @@ view KeptPieces() {
 
 // Delete is an item of the menu too, so that the arrow keys reach it.
 view KeptPiece(entry: Kept) {
-  tiles = library.tiles(entry.tile_count)
+  tiles = words.tiles(entry.tile_count)
   when = library.replaced_when(entry)
 
   <div class="kept" role="none">

@@ -2,7 +2,7 @@
 import icons { Icon }
 import ../rules/pitch { name_of }
 import ../rules/selection { Count, Selection }
-import ../state/library
+import ../rules/words { drips, tiles }
 import ../state/selecting { Step }
 import ../state/studio
 import ../state/tools
@@ -92,15 +92,13 @@ fn extent_of(selection: Selection) -> Text {
   if bottom == top { "{columns}, {bottom}" } else { "{columns}, {bottom} to {top}" }
 }
 
-fn drips(count: Int) -> Text { count.with_noun("drip", "drips") }
-
-fn both_of(count: Count) -> Text { "{library.tiles(count.tiles)} and {drips(count.drips)}" }
+fn both_of(count: Count) -> Text { "{tiles(count.tiles)} and {drips(count.drips)}" }
 
 fn left_out(count: Count) -> Text? {
   verb = if count.tiles + count.drips == 1 { "is" } else { "are" }
   match (count.tiles, count.drips) {
     (0, 0) => none
-    (_, 0) => "{library.tiles(count.tiles)} {verb}"
+    (_, 0) => "{tiles(count.tiles)} {verb}"
     (0, _) => "{drips(count.drips)} {verb}"
     else => "{both_of(count)} {verb}"
   }
