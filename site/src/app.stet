@@ -4,9 +4,11 @@ import widgets/dialog
 import widgets/toasts
 import widgets/tooltips
 import ./rules/draft { Draft }
+import ./state/gestures
 import ./state/keys
 import ./state/library
 import ./state/offers
+import ./state/saving
 import ./state/selecting
 import ./state/shelf
 import ./state/stray_presses
@@ -34,7 +36,7 @@ const config = site.Config { wasm: ["site/src/rules/picture"] }
 claim never uses Draft.adjust_tiles except [
   Draft.draw,
   Draft.take_offers,
-  studio.open_over,
+  studio.replace_piece,
   Draft.hold,
 ]
 
@@ -63,17 +65,22 @@ claim never uses selecting.lay_copy except [SelectionBar, keys.press]
 claim never uses selecting.delete except [SelectionBar, keys.press]
 claim never uses tools.move_to except [pool.press_tool, pool.move_tool, pool.use_key]
 claim never uses offers.accept except [OfferForm]
-claim never uses studio.open_over except [library.open]
+claim never uses studio.replace_piece except [library.open]
+claim never uses studio.reopen_saved except [saving.take_up_outside_change]
 claim never uses library.open except [Commands, library.open_link, library.open_wanted_back]
 
 // Only its menus change the scale.
 claim never uses tuning.choose_mode except [ScalePicker]
 claim never uses tuning.choose_key except [ScalePicker]
 
+// Steps of Undo are made and taken only by the functions that save them.
+claim never uses studio.finish_gesture except [gestures.finish]
+claim never uses studio.step_back except [gestures.undo]
+claim never uses studio.step_forward except [gestures.redo]
+
 // Nothing else writes over the saved piece, or the files of those that are kept.
-claim never uses Storage.set except [studio.store, Storage.set_file]
-claim never uses studio.store except [studio.save_if_safe]
-claim never uses studio.allow_saving_over except [library.set_aside]
+claim never uses Storage.set except [saving.store, Storage.set_file]
+claim never uses saving.store except [saving.save_if_safe]
 claim never uses Storage.set_file except [shelf.keep, shelf.can_keep, shelf.remove]
 claim never uses shelf.remove except [library.delete]
 

@@ -3,6 +3,7 @@ import widgets/toasts
 import ../rules/mosaic { ColumnIndex, Spot, column_count }
 import ../rules/piece { most_drips }
 import ../rules/water { Drip, Weight }
+import ./gestures
 import ./studio
 import ./transport
 
@@ -69,12 +70,12 @@ pub fn fall_at(column: ColumnIndex) { adjust(drip => drip.falls_at = column) }
 
 pub fn weigh(weight: Weight) {
   adjust(drip => drip.weight = weight)
-  studio.finish_gesture()
+  gestures.finish()
 }
 
 pub fn remove_chosen() {
   if @chosen is none { return }
   index = @chosen_index
-  studio.change(piece => piece.remove_drip(index))
+  gestures.in_one_step(() => studio.adjust(piece => piece.remove_drip(index)))
   @chosen_index = max(index - 1, 0)
 }

@@ -3,6 +3,7 @@ import browser
 import widgets/menus
 import widgets/shortcuts { Command }
 import ../rules/mosaic { Brightness, brightest }
+import ./gestures
 import ./overtones
 import ./selecting { Step }
 import ./studio
@@ -117,8 +118,8 @@ pub fn obey(order: Order) {
     :loudness(brightness) => tools.choose_brightness(brightness)
     :scale => menus.open_menu("scale")
     :key => menus.open_menu("key")
-    :undo => studio.step_back()
-    :redo => studio.step_forward()
+    :undo => gestures.undo()
+    :redo => gestures.redo()
     :help => @is_help_open = true
   }
 }

@@ -1,4 +1,4 @@
-// Opening another piece, and passing this one on.
+// What the Open and Share menus do: opening a piece, deleting a kept one, and passing this one on.
 import browser
 import locale
 import router
@@ -10,10 +10,11 @@ import ../rules/kept { Kept }
 import ../rules/piece { Piece }
 import ../rules/piece_code
 import ../rules/recording
-import ../rules/selection { Selection }
 import ../rules/words { tiles }
+import ./gestures
 import ./keeping { agrees_to_lose, keep_or_ask, needs_keeping }
 import ./overtones
+import ./saving
 import ./shelf
 import ./studio
 import ./transport
@@ -52,60 +53,24 @@ fn make_way_for(piece: Piece, title: Str) -> Piece? {
   mine
 }
 
-// Lets `piece` be saved over another tab's that this one hasn't followed, once that's safe or given
-// up. Returns false if the artist declines.
-pub fn set_aside(theirs: Piece, piece: Piece, title: Str) -> Bool {
-  claim if result {
-    theirs == piece
-      or (any example: Example { example.piece() == theirs })
-      or shelf.keep(theirs) returned true
-      or agrees_to_lose(theirs) returned true
-  }
-
-  if needs_keeping(theirs, piece) {
-    fate = await keep_or_ask(theirs, title)
-    if fate == :wanted { return false }
-    if fate == :kept {
-      count = tiles(theirs.mosaic.tile_count())
-      keeping.tell(
-        "Another tab had saved a different mosaic. That one, of {count}, is kept under Open."
-      )
-    }
-  }
-
-  studio.allow_saving_over(theirs)
-  true
-}
-
 pub action open(piece: Piece, title: Text) {
   queue if running
 
-  await studio.catch_up()
+  await saving.catch_up()
   loop {
     mine = await make_way_for(piece, title) else return
-    if studio.unseen_piece() is some(theirs) and needs_keeping(theirs, piece) {
-      if not await set_aside(theirs, piece, title) { return }
+    if saving.unseen_piece() is some(theirs) and needs_keeping(theirs, piece) {
+      if not await saving.set_aside(theirs, piece, title) { return }
     }
 
-    if studio.open_over(mine, piece) { break }
+    // Only the piece that was checked may be replaced, so start again if it has changed since.
+    saving.look_again()
+    if studio.piece == mine { break }
   }
 
+  gestures.in_one_step(() => studio.replace_piece(piece))
   transport.seek(0)
   overtones.show(0)
-}
-
-// The open piece has taken the place of one that it didn't come from, so nothing has kept that.
-pub fn rescue_replaced(mine: Piece, cause: Str) {
-  if needs_keeping(mine, studio.piece) {
-    keeping.rescue([mine], "{cause} The one that was here is under Open.")
-  }
-}
-
-pub fn rescue_hidden(dropped: Selection) {
-  keeping.rescue(
-    dropped.pieces_with_hidden(),
-    "Another tab's change let go of your selection. The mosaic with what it was hiding is kept under Open.",
-  )
 }
 
 task open_wanted_back {
@@ -113,29 +78,6 @@ task open_wanted_back {
     await until keeping.wanted_back is not none
     if keeping.take_wanted_back() is some(piece) { open(piece, "the one that was here") }
   }
-}
-
-// Back may load the page afresh, after the browser's data has been cleared. So a page that's left
-// notes its piece in its entry of the tab's history, which outlasts that.
-task rescue_on_return {
-  if not window.supports("navigation") { return }
-  navigation = window.navigation
-  window.on_pagehide(
-    _ => navigation.update_current_entry(state: "{studio.lineage} {piece_code.write(studio.piece)}")
-  )
-
-  if navigation.activation?.navigation_type == :traverse
-      and navigation.current_entry?.get_state()?.as_text() is some(note)
-      and note.cut(' ') is (lineage, some(code))
-      and piece_code.parse(code) is some(mine) {
-    await studio.catch_up()
-    if lineage != studio.lineage {
-      rescue_replaced(mine, "This browser's saved mosaic has been cleared.")
-    }
-  }
-
-  // The listener lasts as long as this task.
-  await until false
 }
 
 pub fn open_kept(entry: Kept) {

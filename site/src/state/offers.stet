@@ -2,6 +2,7 @@
 import ../rules/mosaic { column_count }
 import ../rules/offer { Style, offer_for, offers_between }
 import ../rules/scale { every_row }
+import ./gestures
 import ./overtones
 import ./studio
 import ./tuning
@@ -38,8 +39,6 @@ pub fn set_outlined(is_on: Bool) { @is_outlined = is_on }
 
 pub fn accept() {
   (start, end) = @span
-  studio.finish_gesture()
-  studio.take_offers(start, end, @style)
-  studio.finish_gesture()
+  gestures.in_one_step(() => studio.take_offers(start, end, @style))
   overtones.examine(overtones.examined)
 }

@@ -4,6 +4,7 @@ import ../rules/area { Area, Shift, whole_pool }
 import ../rules/mosaic { Spot }
 import ../rules/piece { most_drips }
 import ../rules/selection { Selection }
+import ./gestures
 import ./studio
 import ./tools
 import ./transport
@@ -79,7 +80,7 @@ pub fn take_step(step: Step) {
   if not held.source.allows(shift) { return }
   begin()
   studio.move_selection(shift)
-  studio.finish_gesture()
+  gestures.finish()
 }
 
 // This is the tab's own, and not the system's clipboard.
@@ -95,7 +96,7 @@ pub fn copy_held() {
 pub fn delete() {
   begin()
   studio.delete_selection()
-  studio.finish_gesture()
+  gestures.finish()
 }
 
 pub fn cut() {
@@ -117,7 +118,7 @@ fn lay_copy(original: Selection, shift: Shift) {
   if not original.source.allows(shift) { return }
   begin()
   studio.lay_copy(original, shift, @with_drips)
-  studio.finish_gesture()
+  gestures.finish()
 
   wanted = original.count().drips
   if studio.selection?.count().drips == wanted { return }

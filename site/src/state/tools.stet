@@ -3,6 +3,7 @@ import ../rules/mosaic { Brightness, Glaze, Spot, Tile, column_count, spots_betw
 import ../rules/pitch { Row, row_count }
 import ../rules/scale { every_row }
 import ./drips
+import ./gestures
 import ./overtones
 import ./selecting
 import ./studio
@@ -97,7 +98,7 @@ fn drag_drip(from: Spot, to: Spot) {
 
 pub fn release() {
   @stroke = none
-  studio.finish_gesture()
+  gestures.finish()
 }
 
 pub fn leave() { @pointed = none }

@@ -4,6 +4,7 @@ import widgets/menus
 import ../rules/examples { Example }
 import ../rules/kept { Kept }
 import ../rules/words
+import ../state/gestures
 import ../state/keys
 import ../state/library
 import ../state/shelf
@@ -16,7 +17,7 @@ pub view Commands() {
       aria-label="Undo"
       data-tip="Undo"
       disabled={not studio.can_undo}
-      on.click={studio.step_back()}
+      on.click={gestures.undo()}
     >
       <Icon name={icons.undo_2}/>
     </button>
@@ -25,7 +26,7 @@ pub view Commands() {
       aria-label="Redo"
       data-tip="Redo"
       disabled={not studio.can_redo}
-      on.click={studio.step_forward()}
+      on.click={gestures.redo()}
     >
       <Icon name={icons.redo_2}/>
     </button>

@@ -5,6 +5,7 @@ import ../rules/piece { most_drips }
 import ../rules/pitch { name_of }
 import ../rules/water { Drip, Weight }
 import ../state/drips
+import ../state/gestures
 import ../state/studio
 import ../state/tools
 
@@ -50,7 +51,7 @@ view Settings(drip: Drip) {
     max={column_count}
     value={drip.falls_at + 1}
     on.input={drips.fall_at(value - 1)}
-    on.change={studio.finish_gesture()}
+    on.change={gestures.finish()}
   />
   <div class="actions">
     <div class="segmented" role="group" aria-label="Weight">

@@ -1,6 +1,7 @@
 // The controls for listening.
 import icons { Icon }
 import ../rules/piece { fastest, slowest }
+import ../state/gestures
 import ../state/speaker
 import ../state/studio
 import ../state/transport
@@ -36,7 +37,7 @@ pub view Playback() {
         max={fastest}
         value={studio.piece.speed}
         on.input={studio.adjust(it => it.speed = value)}
-        on.change={studio.finish_gesture()}
+        on.change={gestures.finish()}
       />
     </label>
     <label class="slider">

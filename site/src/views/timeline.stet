@@ -2,6 +2,7 @@
 import ../rules/mosaic { column_count }
 import ../rules/water { Drip }
 import ../state/drips
+import ../state/gestures
 import ../state/overtones
 import ../state/studio
 import ../state/tools
@@ -55,7 +56,7 @@ view DripLane() {
 
   fn let_go() {
     @grip = none
-    studio.finish_gesture()
+    gestures.finish()
   }
 
   // A held marker keeps its pointer, so that leaves the lane only if Undo takes the marker away.
