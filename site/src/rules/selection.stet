@@ -77,6 +77,8 @@ pub fn Selection.copy_over(self, piece: Piece, shift: Shift, with_drips: Bool) -
   Selection { ..self, shift, beneath: piece.mosaic, schedule, before: piece, origin }
 }
 
+// Whether `piece` has every held tile and drip, just where the selection has it. If so, keeping
+// that piece keeps all that a copy could hide, and the copy needs no `origin`.
 fn Selection.lies_whole_in(self, piece: Piece) -> Bool {
   not @is_past_wall()
     and Mosaic.of(spot => @held_tile_over(spot) else piece.mosaic.tile_at(spot)) == piece.mosaic
@@ -88,6 +90,8 @@ fn Selection.lies_whole_in(self, piece: Piece) -> Bool {
 // The selection once something else has changed the piece. Only a change of speed leaves it held.
 pub fn Selection.after_change_to(self, piece: Piece) -> Selection? {
   if not @makes(piece) { return none }
+
+  // `before` is to have the speed that the piece had when it was moved, so until then it follows.
   is_unmoved = piece.mosaic == @before.mosaic and piece.drips == @before.drips
   if is_unmoved { Selection { ..self, before: piece } } else { self }
 }

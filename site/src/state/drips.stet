@@ -31,7 +31,8 @@ fn show_ripple() {
   }
 }
 
-// Chooses the drip at a spot, or adds one there. Returns false if there's no room for another.
+// Begins a drag by choosing the drip at a spot, or adding one there. Returns false if there's no
+// room for another.
 pub fn choose_or_add(spot: Spot) -> Bool {
   if studio.piece.drip_near(spot, @chosen_index) is some(index) {
     choose(index)
@@ -63,11 +64,12 @@ fn adjust(make_change: fn(edit Drip)) {
   show_ripple()
 }
 
-// These two are parts of a gesture, which the caller finishes.
+// These two are parts of a drag, which its control finishes.
 pub fn move_to(spot: Spot) { adjust(drip => drip.spot = spot) }
 
 pub fn fall_at(column: ColumnIndex) { adjust(drip => drip.falls_at = column) }
 
+// Unlike `in_one_step`, this joins a drag that was left unfinished, so one Undo takes back both.
 pub fn weigh(weight: Weight) {
   adjust(drip => drip.weight = weight)
   gestures.finish()

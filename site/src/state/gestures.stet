@@ -1,7 +1,7 @@
 // Turns the studio's changes into steps of Undo, and saves each step.
 //
-// No change finishes by itself. One that's made all at once goes inside `in_one_step`. A drag makes
-// many, and the control that hears its release calls `finish`.
+// None of the studio's changes finishes by itself. One that's made all at once goes inside
+// `in_one_step`. A drag makes many, and the control that hears its release calls `finish`.
 import ./saving
 import ./studio
 

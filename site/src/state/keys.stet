@@ -69,7 +69,8 @@ fn edits_in_force() -> List<Command<Edit>> {
 
 var listener = shortcuts.Listener()
 
-// Someone who reached a control with Tab expects Space to press it. After a click, it plays.
+// Someone who reached a control with Tab expects Space to press it. After a click, it plays. The
+// pool has nothing to press, so its own `use_key` plays either way.
 var is_tabbing = false
 
 pub fn note_pointer() { @is_tabbing = false }

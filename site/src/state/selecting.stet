@@ -16,7 +16,7 @@ type Grip = corner(Spot) | inside(Spot, Shift)
 
 var grip: Grip? = none
 
-// These two are the parts of a drag in the pool, which the caller finishes.
+// These two are the parts of a drag in the pool, which `tools.release` finishes.
 pub fn press(spot: Spot) {
   @grip = match studio.selection {
     some(held) if held.area().has(spot) => Grip.inside(spot, held.shift)
@@ -38,25 +38,25 @@ pub fn drag_to(column: Int, row: Int) {
 // The keys draw a rectangle a spot at a time, so one that has a corner at `from` is carried on.
 pub fn stretch(from: Spot, to: Spot) {
   corner = studio.selection?.area().corner_opposite(from) else from
-  begin()
+  take_up_tool()
   studio.select(Area.between(corner, to), @with_drips)
 }
 
-// Ends any drag, so that what follows is a step by itself.
-fn begin() {
+// Choosing the tool also ends any drag that's under way.
+fn take_up_tool() {
   tools.choose(:select)
   transport.settle()
 }
 
 pub fn select_all() {
-  begin()
+  take_up_tool()
   studio.select(whole_pool, @with_drips)
 }
 
 pub fn set_with_drips(is_on: Bool) {
   @with_drips = is_on
   area = studio.selection?.area() else return
-  begin()
+  take_up_tool()
   studio.select(area, is_on)
 }
 
@@ -78,9 +78,8 @@ pub fn take_step(step: Step) {
   held = studio.selection else return
   shift = held.shift.plus(Shift { columns: step.columns, rows: step.rows })
   if not held.source.allows(shift) { return }
-  begin()
-  studio.move_selection(shift)
-  gestures.finish()
+  take_up_tool()
+  gestures.in_one_step(() => studio.move_selection(shift))
 }
 
 // This is the tab's own, and not the system's clipboard.
@@ -94,9 +93,8 @@ pub fn copy_held() {
 }
 
 pub fn delete() {
-  begin()
-  studio.delete_selection()
-  gestures.finish()
+  take_up_tool()
+  gestures.in_one_step(() => studio.delete_selection())
 }
 
 pub fn cut() {
@@ -116,9 +114,8 @@ pub fn repeat() {
 
 fn lay_copy(original: Selection, shift: Shift) {
   if not original.source.allows(shift) { return }
-  begin()
-  studio.lay_copy(original, shift, @with_drips)
-  gestures.finish()
+  take_up_tool()
+  gestures.in_one_step(() => studio.lay_copy(original, shift, @with_drips))
 
   wanted = original.count().drips
   if studio.selection?.count().drips == wanted { return }

@@ -20,7 +20,7 @@ var unheard_start: F64? = none
 var seconds_to_wait = 0.0
 
 pub fn toggle() {
-  catch_up()
+  advance_line()
   @unheard_start = @place
   @is_playing = not @is_playing
   unsettle()
@@ -31,7 +31,7 @@ pub fn toggle() {
 pub var seeks = 0
 
 pub fn seek(to: ColumnIndex) {
-  catch_up()
+  advance_line()
   @place = F64(middle_of(to))
   @unheard_start = @place
   @seeks += 1
@@ -46,7 +46,8 @@ pub fn audition(heard: ColumnIndex) {
   sound_briefly()
 }
 
-fn catch_up() {
+// Moves the line on to where the clock says that it is.
+fn advance_line() {
   now = Clock.monotonic()
   if @is_playing {
     seconds = (now - @placed_at).float_seconds()
@@ -63,7 +64,7 @@ task scan {
 
   loop {
     _ = await Window.next_frame()
-    catch_up()
+    advance_line()
   }
 }
 
@@ -144,7 +145,7 @@ pub fn cue(delay: F64) -> Cue {
     }
   }
 
-  catch_up()
+  advance_line()
   here = Cue { motion: @motion, place: @place, swell: @swell }
   if not @is_playing { return here }
   start = @unheard_start.take() else return Cue {

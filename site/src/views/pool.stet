@@ -28,10 +28,10 @@ pub view Pool() {
   }
 
   fn release(event: PointerEvent) {
-    if @held_pointer == event.id { let_go() }
+    if @held_pointer == event.id { end_drag() }
   }
 
-  fn let_go() {
+  fn end_drag() {
     @held_pointer = none
     tools.release()
   }
@@ -49,7 +49,7 @@ pub view Pool() {
     on.pointerleave={tools.leave()}
     on.keydown={use_key(event)}
     on.blur={
-      let_go()
+      end_drag()
       tools.leave()
     }
   >
@@ -92,6 +92,7 @@ fn use_key(event: KeyEvent) {
     "ArrowUp" => tools.nudge(0, 1, event.shift)
     "ArrowDown" => tools.nudge(0, -1, event.shift)
     "Enter" => tools.press_at_cursor()
+    // The page's shortcuts leave Space to a control that was reached with Tab, as the pool may be.
     " " => if not event.repeat { transport.toggle() }
     else => return
   }

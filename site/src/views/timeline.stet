@@ -51,10 +51,10 @@ view DripLane() {
   }
 
   fn release(event: PointerEvent) {
-    if @grip?.pointer == event.id { let_go() }
+    if @grip?.pointer == event.id { end_drag() }
   }
 
-  fn let_go() {
+  fn end_drag() {
     @grip = none
     gestures.finish()
   }
@@ -76,7 +76,7 @@ view DripLane() {
         on.click={choose(index)}
         on.pointerdown={press(event, index, drip)}
         on.pointermove={}
-        on.blur={if @grip?.index == index { let_go() }}
+        on.blur={if @grip?.index == index { end_drag() }}
       >
         "{index + 1}"
       </button>
