@@ -109,15 +109,6 @@ pub fn note_of(column: Column) -> Note? {
     }
   }
 
-  // The same again, in terms of the search's own measure.
-  claim (result is none) == every note: Note { fit_of(column, note) == 0 }
-  claim if result is some(best) {
-    every note: Note {
-      fit_of(column, note) <= fit_of(column, best)
-        and (note <= best or fit_of(column, note) < fit_of(column, best))
-    }
-  }
-
   // It never names a note that nothing in the column belongs to.
   claim if result is some(best) { lit_harmonics(column, best).size >= 1 }
 
