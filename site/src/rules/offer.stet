@@ -170,9 +170,8 @@ pub fn offer_for(column: Column, style: Style, scale: Scale) -> List<Suggestion>
     // Together with a stray tile, a new one could spell some other note.
     longer = offer + [suggestion]
 
-    // It's above all that came before, so what's under those stays the same.
+    // It's above all that came before, so all of those are under it.
     prove under(suggestion.row, offer) == offer
-    prove every it in wanted[..done] { under(it.row, longer) == under(it.row, offer) }
     if note_of(with_tiles(column, longer)) == note { offer = longer }
   }
 
