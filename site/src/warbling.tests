@@ -2,8 +2,8 @@
 import test_tabs { BrowserTab, css, wait }
 import ./rules/ear { warble_heard }
 import ./visitor {
-  brightness_seen, copied_code, download_samples, drag_through, line_slider, open_from_menu,
-  open_page, pitches_on_line,
+  brightness_seen, copied_code, download_samples, drag_through, line_slider, notes_of,
+  open_from_menu, open_page, pitches_on_line, point_at_spot,
 }
 
 with test_tabs
@@ -88,4 +88,32 @@ test "with still water, a drip on a tone changes neither the recording nor the l
   wait(500ms)
   expect download_samples(tab) == with_no_drip
   expect copied_code(tab) == medium_drip_link
+}
+
+test "README.md's first piece is made by the steps that it gives" {
+  set_time_limit(2m)
+  tab = open_page()
+  open_from_menu(tab, "Empty pool")
+  tab.click("Hold")
+  point_at_spot(tab, 0, 4)
+  expect tab.is_visible("Column 1 · A3 · 220 Hz")
+  drag_through(tab, [(0, 4), (63, 4)])
+  expect notes_of(tab) == ["A3 in columns 1 to 64"]
+  tab.click("Lay 448 suggested tiles")
+  tab.click("Drip")
+  drag_through(tab, [(24, 4)])
+  expect tab.is_visible("Lands on A3 in column 25, as the line reaches column 21.")
+  expect copied_code(tab)
+    == "2.8.24-4-20-medium.z256e64z704d64z384c64z256c64z192c64z128b64z128b64z64b64z448"
+
+  rows = [4.0, 16.0, 23.0, 28.0, 32.0, 35.0, 38.0, 40.0]
+  tab.click("Back to the start")
+  tab.click("Play")
+  wait(2s)
+  expect pitches_on_line(tab) == rows
+  wait(1200ms)
+  expect pitches_on_line(tab)[0] != 4.0
+  tab.click("Still water")
+  wait(500ms)
+  expect pitches_on_line(tab) == rows
 }
